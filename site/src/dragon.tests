@@ -1,0 +1,23 @@
+import ./helpers { recipe_of }
+
+fn points_of(letters: Str) -> List<(Int, Int)> {
+  Dragon(recipe_of(letters)).points.map(point => (point.x, point.y))
+}
+
+test "a left fold turns left on the screen, and a right fold turns right" {
+  expect points_of("L") == [(0, 0), (1, 0), (1, -1)]
+  expect points_of("R") == [(0, 0), (1, 0), (1, 1)]
+}
+
+test "three left folds make the start of Heighway's dragon" {
+  expect points_of("LLL")
+    == [(0, 0), (1, 0), (1, -1), (0, -1), (0, -2), (-1, -2), (-1, -1), (-2, -1), (-2, -2)]
+}
+
+test "a strip never runs along the same edge twice" (recipe: Recipe) {
+  dragon = Dragon(recipe)
+  var edges = Set<Edge>()
+  for segment in 0..dragon.segment_count() { edges.add(dragon.edge(Pose {}, segment)) }
+
+  expect edges.size == 1 << recipe.folds.size
+}

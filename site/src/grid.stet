@@ -1,0 +1,47 @@
+// The square grid that dragons lie on. As on a screen, x grows to the right and y grows downward.
+
+pub data Point { x: Int = 0, y: Int = 0 }
+
+// A side of a square of the grid. Its ends are in a fixed order, so that it's the same edge
+// whichever way a strip runs along it.
+pub type Edge { pub readonly from: Point, pub readonly to: Point }
+
+pub fn Edge.new(a: Point, b: Point) -> Edge {
+  if a.x < b.x or (a.x == b.x and a.y < b.y) {
+    Edge { from: a, to: b }
+  } else {
+    Edge { from: b, to: a }
+  }
+}
+
+pub proof fn an_edge_is_known_by_its_ends(a: Point, b: Point, c: Point, d: Point) {
+  claim (Edge(a, b) == Edge(c, d)) == ((a == c and b == d) or (a == d and b == c))
+}
+
+// The turns that keep a dragon on the grid, clockwise.
+pub table Turn   | degrees: Int {
+  unturned       | 0
+  quarter        | 90
+  half           | 180
+  three_quarters | 270
+}
+
+pub fn Turn.apply(self, point: Point) -> Point {
+  match self {
+    :unturned => point
+    :quarter => Point { x: -point.y, y: point.x }
+    :half => Point { x: -point.x, y: -point.y }
+    :three_quarters => Point { x: point.y, y: -point.x }
+  }
+}
+
+// Where a copy of a dragon lies. It's turned about its start, and then shifted.
+pub data Pose { turn: Turn = :unturned, shift: Point = Point {} }
+
+pub fn Pose.apply(self, point: Point) -> Point {
+  turned = @turn.apply(point)
+  Point { x: turned.x + @shift.x, y: turned.y + @shift.y }
+}
+
+expect Pose { turn: :quarter, shift: Point { x: 10, y: 20 } }.apply(Point { x: 3, y: 1 })
+  == Point { x: 9, y: 23 }
