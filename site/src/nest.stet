@@ -1,0 +1,136 @@
+// A nest is a dragon and the copies of it that have been placed beside it. This file decides which
+// copies are accepted, and which of them wins.
+import ./dragon { Dragon }
+import ./grid { Edge, Point, Pose }
+
+spec fn share_an_edge(dragon: Dragon, a: Pose, b: Pose) -> Bool {
+  any i in 0..dragon.points.size - 1 {
+    any j in 0..dragon.points.size - 1 { dragon.edge(a, i) == dragon.edge(b, j) }
+  }
+}
+
+spec fn is_on_a_dragon(corner: Point, dragon: Dragon, poses: [Pose]) -> Bool {
+  any pose in poses {
+    any point in dragon.points { pose.apply(point) == corner }
+  }
+}
+
+pub type Nest {
+  pub readonly dragon: Dragon,
+  pub readonly poses: List<Pose>,
+  // A strip comes to many corners twice, and this has each of them once.
+  own_corners: List<Point>,
+  taken_edges: Set<Edge>,
+  taken_corners: Set<Point>,
+}
+  // No two dragons ever share a grid edge.
+  claim every later in 0..@poses.size {
+    every earlier in 0..later { not share_an_edge(@dragon, @poses[later], @poses[earlier]) }
+  }
+  // The sets are only there for speed, and hold just what the dragons cover.
+  claim every edge: Edge {
+    @taken_edges.has(edge) == any pose in @poses {
+      any i in 0..@dragon.points.size - 1 { @dragon.edge(pose, i) == edge }
+    }
+  }
+  claim every corner: Point {
+    @taken_corners.has(corner) == is_on_a_dragon(corner, @dragon, @poses)
+  }
+  claim @own_corners == Set.of(@dragon.points).keys()
+
+// How a companion was chosen. Of the poses that were `tried`, `refused` shared an edge.
+pub data Choice { pose: Pose, corners: Int, tried: Int, refused: Int }
+
+// A nest that has only the first dragon.
+pub fn Nest.new(dragon: Dragon) -> Nest {
+  claim result.dragon == dragon and result.poses == [Pose {}]
+
+  own_corners = Set.of(dragon.points).keys()
+  var nest = Nest { dragon, poses: [], own_corners, taken_edges: Set(), taken_corners: Set() }
+  nest.place(Pose {})
+  nest
+}
+
+pub fn Nest.accepts(self, pose: Pose) -> Bool {
+  claim result == every placed in @poses { not share_an_edge(@dragon, pose, placed) }
+
+  // Copies that overlap mostly do so for a long stretch, so a sample refuses them sooner.
+  for segment in 0..@dragon.segment_count() by 37 {
+    if @taken_edges.has(@dragon.edge(pose, segment)) { return false }
+  }
+
+  for segment in 0..@dragon.segment_count() {
+    if @taken_edges.has(@dragon.edge(pose, segment)) { return false }
+  }
+
+  true
+}
+
+// Whether a dragon that's already placed passes through this corner of the grid, or ends there.
+fn Nest.reaches(self, corner: Point) -> Bool {
+  claim result == is_on_a_dragon(corner, @dragon, @poses)
+
+  @taken_corners.has(corner)
+}
+
+// The number of corners at which a copy would touch the dragons that are already placed.
+pub fn Nest.corners_touched(self, pose: Pose) -> Int {
+  claim result == Set.of(@dragon.points).keys().count(corner => @reaches(pose.apply(corner)))
+
+  @own_corners.count(corner => @reaches(pose.apply(corner)))
+}
+
+// Finds the accepted pose that touches at the most corners. A tie goes to the one tried first.
+pub fn Nest.choose(self, tried: [Pose]) -> Choice? {
+  claim (result is none) == every pose in tried { not @accepts(pose) }
+  claim if result is some(choice) {
+    tried.has(choice.pose)
+      and @accepts(choice.pose)
+      and choice.corners == @corners_touched(choice.pose)
+  }
+
+  claim if result is some(choice) {
+    every pose in tried {
+      if @accepts(pose) { @corners_touched(pose) <= choice.corners }
+    }
+  }
+
+  var best: (Pose, Int)? = none
+  var refused = 0
+  for pose in tried {
+    if not @accepts(pose) {
+      refused += 1
+      continue
+    }
+
+    corners = @corners_touched(pose)
+    if best is some((_, most)) and most >= corners { continue }
+    best = (pose, corners)
+  }
+
+  (pose, corners) = try best
+  Choice { pose, corners, tried: tried.size, refused }
+}
+
+// Places the winner among `tried`. This is the only way for a companion to join a nest.
+pub fn Nest.add_companion(edit self, tried: [Pose]) -> Choice? {
+  claim result == (old self).choose(tried)
+  claim @dragon == old @dragon
+  claim if result is some(choice) {
+    @poses == old @poses + [choice.pose]
+  } else {
+    identical(self, old self)
+  }
+
+  choice = try @choose(tried)
+  @place(choice.pose)
+  choice
+}
+
+fn Nest.place(edit self, pose: Pose) {
+  proved require every placed in @poses { not share_an_edge(@dragon, pose, placed) }
+
+  @taken_edges.extend(List.filled_by(@dragon.segment_count(), i => @dragon.edge(pose, i)))
+  @taken_corners.extend(@dragon.points.map(point => pose.apply(point)))
+  @poses.push(pose)
+}
