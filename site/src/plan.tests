@@ -1,0 +1,75 @@
+import ./grid { Point, Pose, Turn }
+import ./helpers { pose_at, recipe_of }
+import ./recipe { Side }
+
+// Counts the corners that a copy touches, or gives none if it shares an edge. It compares every
+// segment with every other, and so has none of the nest's sets.
+fn slow_score(dragon: Dragon, placed: [Pose], pose: Pose) -> Int? {
+  mine = dragon.points.map(point => pose.apply(point))
+  var touched = List<Point>()
+  for other in placed {
+    theirs = dragon.points.map(point => other.apply(point))
+    for i, point in mine {
+      for j in 0..theirs.size {
+        if theirs[j] != point { continue }
+        if not touched.has(point) { touched.push(point) }
+        next = mine.get(i + 1) else continue
+        if theirs.get(j + 1) == next or theirs.get(j - 1) == next { return none }
+      }
+    }
+  }
+
+  touched.size
+}
+
+fn numbered_recipe(folds: Int, number: Int) -> Recipe {
+  Recipe { folds: List.filled_by(folds, i => Side.all[(number >> i) & 1]) }
+}
+
+test "for a small dragon, no pose at all beats the one that's found" {
+  recipe = numbered_recipe(4, each(0..16))
+  Arrangement { nest, choices, .. } = Plan { recipe, companions: 3 }.arrange()
+  expect choices.size == 3
+
+  for i, choice in choices {
+    placed = nest.poses[..i + 1]
+    expect slow_score(nest.dragon, placed, choice.pose) == choice.corners
+
+    var scores = List<Int>()
+    for x in -16..=16 {
+      for y in -16..=16 {
+        scores.append(
+          Turn.all.filter_map(turn => slow_score(nest.dragon, placed, pose_at(turn, x, y)))
+        )
+      }
+    }
+
+    expect scores.max() == choice.corners
+  }
+}
+
+test "every recipe of up to six folds has room for all its companions, and each one touches" {
+  set_time_limit(120s)
+  folds = each(1..=6)
+  for number in 0..(1 << folds) {
+    choices =
+      Plan { recipe: numbered_recipe(folds, number), companions: max_companions }.arrange().choices
+    expect choices.size == max_companions and choices.all(choice => choice.corners > 0)
+  }
+}
+
+test "the largest plans get all their companions" {
+  set_time_limit(120s)
+  plan = Plan {
+    recipe: recipe_of(each("LLLLLLLLLLLL", "LRRLRLLLRLRR")),
+    companions: max_companions,
+  }
+
+  expect plan.arrange().choices.size == max_companions
+}
+
+test "asking for more companions doesn't move the earlier ones" {
+  recipe = recipe_of("LLRLRRL")
+  expect Plan { recipe, companions: 6 }.arrange().choices[..3]
+    == Plan { recipe, companions: 3 }.arrange().choices
+}
