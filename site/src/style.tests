@@ -1,0 +1,33 @@
+import ./helpers { recipe_of }
+import ./plan { Plan }
+
+test "every ink gets darker with distance along the strip" {
+  shades = Style { theme: each(Theme.all) }.band_colors(each(0..inks_per_theme), 16)
+  for i in 1..shades.size { expect shades[i].to_oklab().0 < shades[i - 1].to_oklab().0 }
+}
+
+test "the rainbow is the same on every dragon, and flat ink is the same on every band" {
+  rainbow = Style { theme: each(Theme.all), coloring: :shared }
+  expect rainbow.band_colors(0, 9) == rainbow.band_colors(3, 9)
+  expect Style { coloring: :flat }.band_colors(1, 2).map(color => "{color}")
+    == ["#22c8e6", "#22c8e6"]
+}
+
+test "dragons that lie side by side get different inks" {
+  nest = Plan {
+    recipe: recipe_of(each("LLLLLLLL", "LRLRLRLR", "LLRRLRL")),
+    companions: 15,
+  }.arrange().nest
+
+  assigned = assign_inks(nest)
+  corners = nest.poses.map(pose => Set.of(nest.dragon.points.map(point => pose.apply(point))))
+
+  expect assigned[..6] == [0, 1, 2, 3, 4, 5]
+  for later in 0..assigned.size {
+    for earlier in 0..later {
+      if corners[later].count(corner => corners[earlier].has(corner)) > 1 {
+        expect assigned[later] != assigned[earlier]
+      }
+    }
+  }
+}
