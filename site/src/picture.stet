@@ -1,0 +1,59 @@
+// Draws the print.
+import ./grid { Pose }
+import ./plane { Bounds, Vector }
+import ./ribbon
+import ./sheet
+import ./studio
+
+live nest = studio.arrangement.nest
+live rounding = F64(studio.look.rounding) / 100.0
+live open_bands = ribbon.bands(@nest.dragon.points.map(Vector.of), @rounding)
+
+pub view Print() {
+  <svg
+    class="print"
+    viewBox="0 0 {sheet.width} {sheet.height}"
+    role="img"
+    aria-label={sheet.caption(@nest)}
+  >
+    <rect width={sheet.width} height={sheet.height} fill={studio.look.theme.paper}/>
+    <Framed bounds={Bounds.around_copies(@nest.dragon.points, @nest.poses)}>
+      for i, pose in @nest.poses key i {
+        <Strip bands={@open_bands} pose={pose} ink={studio.inks[i]}/>
+      }
+    </Framed>
+    <text
+      x={sheet.width / 2}
+      y={sheet.caption_baseline}
+      text-anchor="middle"
+      letter-spacing="2"
+      font-family={sheet.caption_font}
+      font-size={sheet.caption_size}
+      fill={studio.look.theme.lettering}
+    >
+      {sheet.caption(@nest)}
+    </text>
+  </svg>
+}
+
+// Fits `bounds` to the sheet, and sets the pen for the strips inside it.
+view Framed(bounds: Bounds, children: view()) {
+  <g
+    class="framed"
+    transform={sheet.framing(bounds)}
+    fill="none"
+    stroke-width={studio.look.width * ribbon.unit / 100}
+    stroke-linecap="round"
+    stroke-miterlimit="1.5"
+  >
+    children()
+  </g>
+}
+
+view Strip(bands: [Text], pose: Pose, ink: Int) {
+  live shades = studio.look.band_colors(ink, bands.size)
+
+  <g class="dragon" transform={ribbon.transform(pose)}>
+    for i, band in bands key i { <path d={band} stroke="{@shades[i]}"/> }
+  </g>
+}

@@ -1,0 +1,38 @@
+// The layout of the print, which is the same on the screen and in a downloaded file.
+import ./nest { Nest }
+import ./plane { Bounds, Vector }
+import ./ribbon
+
+pub const width = 1200
+pub const height = 1000
+pub const caption_baseline = 962
+pub const caption_size = 19
+pub const caption_font = "Georgia, serif"
+
+// The part of the sheet that's inside the margins and above the caption.
+const picture_area = Bounds {
+  low: Vector { x: 50.0, y: 50.0 },
+  high: Vector { x: 1150.0, y: 910.0 },
+}
+
+// The picture never shows fewer grid squares than this, or a short strip would fill the sheet.
+const least_span = 4.0
+
+// The SVG transform that fits `bounds` in the middle of the picture.
+pub fn framing(bounds: Bounds) -> Text {
+  // The widest strip reaches half a square beyond its points on each side.
+  needed = bounds.extent() + Vector { x: 1.0, y: 1.0 }
+  room = picture_area.extent()
+  square = min(room.x / max(needed.x, least_span), room.y / max(needed.y, least_span))
+  origin = picture_area.middle() - bounds.middle() * square
+  "translate({origin.x.to_fixed(2)} {origin.y.to_fixed(2)}) scale({(square / F64(ribbon.unit)).to_fixed(7)})"
+}
+
+pub fn caption(nest: Nest) -> Text {
+  dragons = nest.poses.size.with_noun("dragon", "dragons")
+  "{nest.dragon.recipe.letters()} · {dragons} of {nest.dragon.segment_count().with_commas()} segments"
+}
+
+// Twenty-two squares fill the 1,100 across, and the middle of the box lands at (600, 480).
+expect framing(Bounds { low: Vector { x: -1.0 }, high: Vector { x: 20.0, y: 4.0 } })
+  == "translate(125.00 380.00) scale(0.0500000)"
