@@ -25,6 +25,38 @@
 
 .paper { position: relative; aspect-ratio: 6 / 5; overflow: hidden }
 
+.searching {
+  position: absolute;
+  inset: 0.75rem auto auto 1rem;
+  margin: 0;
+  /* Most searches are over too soon to be worth a mention. */
+  animation: appear 200ms 200ms both;
+}
+
+@keyframes appear { from { opacity: 0 } }
+
+.controls { display: flex; flex-direction: column; min-height: 0 }
+
+.toolbar {
+  display: flex;
+  align-items: center;
+  margin-inline: var(--gutter);
+  border-bottom: 1px solid var(--border);
+}
+
+.panel {
+  display: grid;
+  flex: 1;
+  grid-template-columns: minmax(0, 1fr);
+  grid-auto-rows: max-content;
+  gap: 1rem;
+  margin: 0;
+  padding: 1rem var(--gutter);
+  overflow-y: auto;
+}
+
+.hint { margin: 0.5rem 0 0; color: var(--muted-foreground); font-size: 0.8125rem }
+
 /* On a wide screen, the print fills all that's to the right of the controls. */
 @media (width >= 56rem) {
   .studio { height: 100dvh; grid-template: auto minmax(0, 1fr) / 26rem minmax(0, 1fr) }

@@ -1,6 +1,8 @@
+import icons { Icon }
 import site
-import extra/zoomable { Zoomable }
-import ./picture
+import widgets/tooltips
+import ./fold_panel { FoldPanel }
+import ./stage { Stage }
 import ./studio
 
 const config = site.Config { base: "./" }
@@ -13,10 +15,34 @@ view Page() {
         "Fold a strip of paper in half, again and again. Open each crease to a right angle, and out comes a dragon."
       </p>
     </header>
-    <section class="stage" aria-label="The print">
-      <div class="paper" style.background-color={studio.look.theme.paper}>
-        <Zoomable label="The print" fills={true} most={16.0}><picture.Print/></Zoomable>
-      </div>
-    </section>
+    <Stage/>
+    <Controls/>
+    <tooltips.Tooltips/>
   </main>
+}
+
+view Controls() {
+  <section class="controls" aria-label="Controls">
+    <div class="toolbar">
+      <button
+        class="ghost icon"
+        aria-label="Undo"
+        data-tip="Undo"
+        disabled={not studio.history.can_undo()}
+        on.click={studio.go_back()}
+      >
+        <Icon name={icons.undo_2}/>
+      </button>
+      <button
+        class="ghost icon"
+        aria-label="Redo"
+        data-tip="Redo"
+        disabled={not studio.history.can_redo()}
+        on.click={studio.go_forward()}
+      >
+        <Icon name={icons.redo_2}/>
+      </button>
+    </div>
+    <div class="panel"><FoldPanel/></div>
+  </section>
 }

@@ -68,3 +68,17 @@ pub fn Recipe.creases(self) -> List<Crease> {
 
   creases
 }
+
+// Recipes that are worth a look. Each repeats its pattern for as many folds as there are.
+pub table Preset | label: Str | pattern: Str {
+  classic        | "Classic"  | "L"
+  triangle       | "Triangle" | "LR"
+  fern           | "Fern"     | "LLRR"
+  coral          | "Coral"    | "LLR"
+  serpent        | "Serpent"  | "LLLRRR"
+}
+
+pub fn Recipe.follow(edit self, preset: Preset) {
+  pattern = (Recipe.parse(preset.pattern) else panic("not a pattern")).folds
+  @folds = List.filled_by(@folds.size, round => pattern[round % pattern.size])
+}

@@ -49,3 +49,10 @@ test "a recipe grows by its last fold, and stops at its limits" {
   for _ in 0..20 { recipe.shorten() }
   expect recipe.letters() == "L"
 }
+
+test "a preset repeats its pattern, and keeps the number of folds" {
+  preset = each(Preset.all)
+  var recipe = recipe_of("RRRRRRR")
+  recipe.follow(preset)
+  expect recipe.letters() == preset.pattern.repeat(7).first_bytes(7)
+}

@@ -1,0 +1,54 @@
+import test_tabs { css, open_tab, wait }
+
+with test_tabs
+
+test "pressing a fold flips that one alone, and pressing it again flips it back" {
+  tab = open_tab("/")
+  tab.click("Fold 2: left")
+  wait(1s)
+  expect tab.texts(css(".print text")) == ["LRLLLLLLL · 8 dragons of 512 segments"]
+  tab.click("Fold 2: right")
+  wait(1s)
+  expect tab.texts(css(".print text")) == ["LLLLLLLLL · 8 dragons of 512 segments"]
+}
+
+test "each fold doubles the segments, from one fold to twelve" {
+  set_time_limit(120s)
+  tab = open_tab("/")
+  for _ in 0..8 { tab.click("One fold fewer") }
+  expect tab.is_disabled("One fold fewer")
+    and tab.texts(css(".count strong, .count b")) == ["1 fold", "2"]
+  expect tab.attribute(css("polyline"), "points") == "0 0 707 707 1414 0"
+
+  for segments in ["4", "8", "16", "32", "64", "128", "256", "512", "1,024", "2,048", "4,096"] {
+    tab.click("One fold more")
+    expect tab.texts(css(".count b")) == [segments]
+  }
+
+  expect tab.is_disabled("One fold more") and tab.count(css(".round")) == 12
+}
+
+test "after several quick changes, the print shows the last" {
+  tab = open_tab("/")
+  tab.click("Fern")
+  tab.click("Triangle")
+  expect tab.is_visible("Finding companions…")
+  wait(1s)
+  expect tab.texts(css(".print text")) == ["LRLRLRLRL · 8 dragons of 512 segments"]
+  expect not tab.is_visible("Finding companions…")
+}
+
+test "a shuffle always changes the recipe, and can be undone and redone" {
+  tab = open_tab("/")
+  expect tab.is_disabled("Undo")
+  for _ in 0..8 { tab.click("One fold fewer") }
+  for side in ["right", "left", "right", "left", "right"] {
+    tab.click("Shuffle")
+    expect tab.is_visible("Fold 1: {side}")
+  }
+
+  tab.click("Undo")
+  expect tab.is_visible("Fold 1: left")
+  tab.click("Redo")
+  expect tab.is_visible("Fold 1: right") and tab.is_disabled("Redo")
+}
