@@ -25,6 +25,15 @@
 
 .paper { position: relative; aspect-ratio: 6 / 5; overflow: hidden }
 
+.stage-bar {
+  display: flex;
+  flex-wrap: wrap;
+  align-items: center;
+  gap: 0.5rem 0.75rem;
+  padding: 0.75rem var(--gutter);
+  border-top: 1px solid var(--border);
+}
+
 .searching {
   position: absolute;
   inset: 0.75rem auto auto 1rem;

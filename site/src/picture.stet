@@ -6,7 +6,7 @@ import ./sheet
 import ./studio
 
 live nest = studio.arrangement.nest
-live rounding = F64(studio.look.rounding) / 100.0
+live rounding = studio.look.curve()
 live open_bands = ribbon.bands(@nest.dragon.points.map(Vector.of), @rounding)
 
 pub view Print() {
@@ -42,7 +42,7 @@ view Framed(bounds: Bounds, children: view()) {
     class="framed"
     transform={sheet.framing(bounds)}
     fill="none"
-    stroke-width={studio.look.width * ribbon.unit / 100}
+    stroke-width={ribbon.stroke_width(studio.look.width)}
     stroke-linecap="round"
     stroke-miterlimit="1.5"
   >

@@ -47,6 +47,8 @@ fn scaled(length: F64) -> Int {
   (length * F64(unit)).round().to_int() else panic("not a length")
 }
 
+pub fn stroke_width(percent: Int) -> Int { percent * unit / 100 }
+
 // The SVG transform that puts a path in a pose.
 pub fn transform(pose: Pose) -> Text {
   "translate({pair(Vector.of(pose.shift))}) rotate({pose.turn.degrees})"

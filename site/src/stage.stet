@@ -1,7 +1,16 @@
 // The part of the page that shows the print.
+import icons { Icon }
 import extra/zoomable { Zoomable }
 import ./picture
 import ./studio
+import ./svg_file
+
+fn save_print() {
+  nest = studio.arrangement.nest
+  Files.download(
+    Files.from_bytes(svg_file.name(nest), "image/svg+xml", svg_file.write(nest, studio.look))
+  )
+}
 
 pub view Stage() {
   <section class="stage" aria-label="The print">
@@ -12,6 +21,11 @@ pub view Stage() {
     >
       <Zoomable label="The print" fills={true} most={16.0}><picture.Print/></Zoomable>
       if studio.is_searching { <p class="searching">"Finding companions…"</p> }
+    </div>
+    <div class="stage-bar">
+      <button disabled={studio.is_searching} on.click={save_print()}>
+        <Icon name={icons.download}/>"Save SVG"
+      </button>
     </div>
   </section>
 }

@@ -37,6 +37,8 @@ pub data Style {
   width: Width = 30,
 }
 
+pub fn Style.curve(self) -> F64 { F64(@rounding) / 100.0 }
+
 // The colors of a strip's bands, which are of about equal length.
 pub fn Style.band_colors(self, ink: Int, bands: Int) -> List<Color> {
   stops = @stops(ink)

@@ -1,0 +1,33 @@
+import colors
+import test_tabs { css, open_tab, wait }
+
+with test_tabs
+
+test "the download is the print that's on the screen" {
+  tab = open_tab("/")
+  tab.click("Fold 3: left")
+  wait(1s)
+  tab.click("Save SVG")
+
+  [file] = tab.downloads() else panic("not one download")
+  text = file.text()
+  expect file.name == "dragon-LLRLLLLLL.svg"
+  expect text.contains(">LLRLLLLLL · 8 dragons of 512 segments</text>")
+  expect text.split_text("<path").list().size - 1 == tab.count(css(".print path"))
+
+  last_band = ".dragon:last-child path:last-child"
+  for (selector, name) in [
+    (".framed", "transform"),
+    (".framed", "stroke-width"),
+    (".print rect", "fill"),
+    (".dragon:last-child", "transform"),
+    (last_band, "d"),
+  ] {
+    shown = tab.attribute(css(selector), name) else panic("no {name}")
+    expect text.contains(" {name}=\"{shown}\"")
+  }
+
+  // The page spells a color with its opacity, and the file without.
+  stroke = colors.parse(tab.attribute(css(last_band), "stroke") else "") else panic("no color")
+  expect text.contains(" stroke=\"{stroke}\"/>\n</g>\n</g>")
+}
