@@ -43,5 +43,13 @@ pub fn Pose.apply(self, point: Point) -> Point {
   Point { x: turned.x + @shift.x, y: turned.y + @shift.y }
 }
 
+// The pose with this turn that puts `point` on `target`.
+pub fn Pose.pinning(turn: Turn, point: Point, target: Point) -> Pose {
+  claim result.turn == turn and result.apply(point) == target
+
+  turned = turn.apply(point)
+  Pose { turn, shift: Point { x: target.x - turned.x, y: target.y - turned.y } }
+}
+
 expect Pose { turn: :quarter, shift: Point { x: 10, y: 20 } }.apply(Point { x: 3, y: 1 })
   == Point { x: 9, y: 23 }

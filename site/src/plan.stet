@@ -2,13 +2,13 @@
 import ./dragon { Dragon }
 import ./nest { Choice, Nest }
 import ./recipe { Recipe }
-import ./search
+import ./search { Reach }
 
 pub const max_companions = 15
 
 pub type CompanionCount = Int where 0 <= it <= max_companions
 
-pub data Plan { recipe: Recipe, companions: CompanionCount }
+pub data Plan { recipe: Recipe, companions: CompanionCount, reach: Reach = :nearby }
 
 pub type Arrangement {
   pub readonly plan: Plan,
@@ -25,7 +25,7 @@ pub fn Plan.arrange(self) -> Arrangement {
   var nest = Nest(Dragon(@recipe))
   var choices = List<Choice>()
   for _ in 0..@companions {
-    choice = nest.add_companion(search.candidates(nest)) else break
+    choice = nest.add_companion(search.candidates(nest, @reach)) else break
     choices.push(choice)
   }
 

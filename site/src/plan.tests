@@ -1,5 +1,6 @@
 import ./grid { Point, Pose, Turn }
 import ./helpers { pose_at, recipe_of }
+import ./plane { Bounds }
 import ./recipe { Side }
 
 // Counts the corners that a copy touches, or gives none if it shares an edge. It compares every
@@ -28,7 +29,7 @@ fn numbered_recipe(folds: Int, number: Int) -> Recipe {
 
 test "for a small dragon, no pose at all beats the one that's found" {
   recipe = numbered_recipe(4, each(0..16))
-  Arrangement { nest, choices, .. } = Plan { recipe, companions: 3 }.arrange()
+  Arrangement { nest, choices, .. } = Plan { recipe, companions: 3, reach: :anywhere }.arrange()
   expect choices.size == 3
 
   for i, choice in choices {
@@ -50,18 +51,24 @@ test "for a small dragon, no pose at all beats the one that's found" {
 
 test "every recipe of up to six folds has room for all its companions, and each one touches" {
   set_time_limit(120s)
-  folds = each(1..=6)
+  (folds, reach) = (each(1..=6), each(Reach.all))
   for number in 0..(1 << folds) {
-    choices =
-      Plan { recipe: numbered_recipe(folds, number), companions: max_companions }.arrange().choices
+    choices = Plan {
+      recipe: numbered_recipe(folds, number),
+      reach,
+      companions: max_companions,
+    }.arrange().choices
+
     expect choices.size == max_companions and choices.all(choice => choice.corners > 0)
   }
 }
 
 test "the largest plans get all their companions" {
   set_time_limit(120s)
+  reach = each(Reach.all)
   plan = Plan {
     recipe: recipe_of(each("LLLLLLLLLLLL", "LRRLRLLLRLRR")),
+    reach,
     companions: max_companions,
   }
 
@@ -72,4 +79,19 @@ test "asking for more companions doesn't move the earlier ones" {
   recipe = recipe_of("LLRLRRL")
   expect Plan { recipe, companions: 6 }.arrange().choices[..3]
     == Plan { recipe, companions: 3 }.arrange().choices
+}
+
+fn longest_side(reach: Reach) -> F64 {
+  nest = Plan { recipe: recipe_of("LLLLLLL"), companions: 15, reach }.arrange().nest
+  extent = Bounds.around_copies(nest.dragon.points, nest.poses).extent()
+  max(extent.x, extent.y)
+}
+
+test "searching nearby keeps a nest from growing into a frieze" {
+  expect longest_side(:nearby) < longest_side(:anywhere) * 0.75
+}
+
+test "tip to tip, the first four dragons make a pinwheel about their start" {
+  poses = Plan { recipe: recipe_of("LRRLLRL"), companions: 3, reach: :tips }.arrange().nest.poses
+  expect poses.sorted_by(pose => pose.turn.degrees) == Turn.all.map(turn => Pose { turn })
 }
