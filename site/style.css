@@ -44,6 +44,9 @@
 
 @keyframes appear { from { opacity: 0 } }
 
+/* In their usual corner, toasts would cover the buttons under the print. */
+.toasts { --toasts-inset: 1rem 1rem auto auto }
+
 .controls { display: flex; flex-direction: column; min-height: 0 }
 
 .toolbar {

@@ -1,5 +1,6 @@
 import icons { Icon }
 import site
+import widgets/toasts
 import widgets/tooltips
 import ./fold_panel { FoldPanel }
 import ./stage { Stage }
@@ -17,6 +18,7 @@ view Page() {
     </header>
     <Stage/>
     <Controls/>
+    <toasts.ToastList/>
     <tooltips.Tooltips/>
   </main>
 }

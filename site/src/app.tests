@@ -1,9 +1,18 @@
-import test_tabs { css, open_tab }
+import test_tabs { css, open_tab, wait }
 
 with test_tabs
 
 test "the page opens on a finished print" {
   tab = open_tab("/")
-  expect tab.texts(css(".print text")) == ["LLLLLLLLL · 8 dragons of 512 segments"]
-  expect tab.count(css(".print .dragon")) == 8
+  expect tab.texts(css(".print text")) == ["LRRRRRRRRR · 4 dragons of 1,024 segments"]
+  expect tab.count(css(".print .dragon")) == 4
+}
+
+test "a reload keeps the print" {
+  tab = open_tab("/?folds=LLL&companions=1&theme=woodblock")
+  tab.click("Fold 3: left")
+  wait(1s)
+  tab.reload()
+  expect tab.texts(css(".print text")) == ["LLR · 2 dragons of 8 segments"]
+  expect tab.attribute(css(".print rect"), "fill") == "#f6eedc"
 }

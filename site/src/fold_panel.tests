@@ -3,7 +3,7 @@ import test_tabs { css, open_tab, wait }
 with test_tabs
 
 test "pressing a fold flips that one alone, and pressing it again flips it back" {
-  tab = open_tab("/")
+  tab = open_tab("/?folds=LLLLLLLLL&companions=7")
   tab.click("Fold 2: left")
   wait(1s)
   expect tab.texts(css(".print text")) == ["LRLLLLLLL · 8 dragons of 512 segments"]
@@ -14,7 +14,7 @@ test "pressing a fold flips that one alone, and pressing it again flips it back"
 
 test "each fold doubles the segments, from one fold to twelve" {
   set_time_limit(120s)
-  tab = open_tab("/")
+  tab = open_tab("/?folds=LLLLLLLLL&companions=7")
   for _ in 0..8 { tab.click("One fold fewer") }
   expect tab.is_disabled("One fold fewer")
     and tab.texts(css(".count strong, .count b")) == ["1 fold", "2"]
@@ -29,7 +29,7 @@ test "each fold doubles the segments, from one fold to twelve" {
 }
 
 test "after several quick changes, the print shows the last" {
-  tab = open_tab("/")
+  tab = open_tab("/?folds=LLLLLLLLL&companions=7")
   tab.click("Fern")
   tab.click("Triangle")
   expect tab.is_visible("Finding companions…")
@@ -39,7 +39,7 @@ test "after several quick changes, the print shows the last" {
 }
 
 test "a shuffle always changes the recipe, and can be undone and redone" {
-  tab = open_tab("/")
+  tab = open_tab("/?folds=LLLLLLLLL&companions=7")
   expect tab.is_disabled("Undo")
   for _ in 0..8 { tab.click("One fold fewer") }
   for side in ["right", "left", "right", "left", "right"] {

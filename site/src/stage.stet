@@ -1,6 +1,8 @@
 // The part of the page that shows the print.
+import browser
 import icons { Icon }
 import extra/zoomable { Zoomable }
+import widgets/toasts
 import ./picture
 import ./studio
 import ./svg_file
@@ -10,6 +12,20 @@ fn save_print() {
   Files.download(
     Files.from_bytes(svg_file.name(nest), "image/svg+xml", svg_file.write(nest, studio.look))
   )
+}
+
+action copy_link() {
+  skip if running
+
+  studio.update_address()
+  if await Clipboard.write(window.location.href) {
+    toasts.show("The link to this print is copied.", kind: :success)
+  } else {
+    toasts.show(
+      "The browser wouldn't copy it, but the same link is in the address bar.",
+      kind: :warning,
+    )
+  }
 }
 
 pub view Stage() {
@@ -23,6 +39,7 @@ pub view Stage() {
       if studio.is_searching { <p class="searching">"Finding companions…"</p> }
     </div>
     <div class="stage-bar">
+      <button on.click={copy_link()}><Icon name={icons.link}/>"Copy link"</button>
       <button disabled={studio.is_searching} on.click={save_print()}>
         <Icon name={icons.download}/>"Save SVG"
       </button>

@@ -4,7 +4,7 @@ import test_tabs { css, open_tab, wait }
 with test_tabs
 
 test "the download is the print that's on the screen" {
-  tab = open_tab("/")
+  tab = open_tab("/?folds=LLLLLLLLL&companions=7")
   tab.click("Fold 3: left")
   wait(1s)
   tab.click("Save SVG")
@@ -30,4 +30,16 @@ test "the download is the print that's on the screen" {
   // The page spells a color with its opacity, and the file without.
   stroke = colors.parse(tab.attribute(css(last_band), "stroke") else "") else panic("no color")
   expect text.contains(" stroke=\"{stroke}\"/>\n</g>\n</g>")
+}
+
+test "a link that's copied straight after a change has that change" {
+  tab = open_tab("/?folds=LLL&companions=0")
+  tab.click("Fold 1: left")
+  tab.click("Copy link")
+  expect tab.is_visible("The link to this print is copied.")
+
+  link = tab.copied() else panic("nothing was copied")
+  expect link.starts_with("http")
+  friend = open_tab("/?{link.cut('?').1 else ""}", browser: "friend")
+  expect friend.texts(css(".print text")) == ["RLL · 1 dragon of 8 segments"]
 }

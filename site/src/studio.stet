@@ -1,12 +1,14 @@
 // What's being made: the plan, the arrangement that was found for it, and the style.
+import router
 import worker
 import extra/undo
+import ./link
 import ./plan { Plan }
-import ./recipe { Recipe, Side }
-import ./style { Style, assign_inks }
+import ./recipe { Recipe }
+import ./style { assign_inks }
 
-pub var wanted = Plan { recipe: Recipe { folds: List.filled(9, Side.left) }, companions: 7 }
-pub var look = Style {}
+pub var wanted = link.read_plan(name => router.query(name) else "")
+pub var look = link.read_style(name => router.query(name) else "")
 pub var history = undo.History<Plan>.new()
 
 // This lags behind `wanted` while a search is running.
@@ -23,6 +25,16 @@ task search {
   asked = @wanted
   @arrangement = await worker.run(() => asked.arrange()) else asked.arrange()
 }
+
+// Browsers limit how often the address may change, so this waits for a slider to come to rest.
+task keep_address {
+  restart on @wanted, @look
+
+  await sleep(300ms)
+  update_address()
+}
+
+pub fn update_address() { router.replace(link.address(@wanted, @look)) }
 
 pub fn change_recipe(change: fn(edit Recipe)) {
   @history.change(edit @wanted, it => change(edit it.recipe))

@@ -1,0 +1,43 @@
+// Keeps a whole print in the page's address, so that it survives a reload and can be shared.
+// A link may have been edited by hand, so each part that makes no sense gets its usual value.
+import ./plan { CompanionCount, Plan }
+import ./recipe { Recipe, Side }
+import ./search { Reach }
+import ./style { Coloring, Rounding, Style, Theme, Width }
+
+const usual_plan = Plan {
+  recipe: Recipe { folds: [Side.left] + List.filled(9, Side.right) },
+  companions: 3,
+}
+
+const usual_style = Style {}
+
+pub fn address(wanted: Plan, look: Style) -> Href {
+  (folds, count, reach) = (wanted.recipe.letters(), wanted.companions, wanted.reach.name)
+  (theme, color, round, width) = (look.theme.name, look.coloring.name, look.rounding, look.width)
+  "?folds={folds}&companions={count}&reach={reach}&theme={theme}&color={color}&round={round}&width={width}"
+}
+
+// `query` gives the text of the address's parameter that has a name.
+pub fn read_plan(query: fn(Str) -> Text) -> Plan {
+  Plan {
+    recipe: Recipe.parse(query("folds")) else usual_plan.recipe,
+    companions: read_count(query("companions")) else usual_plan.companions,
+    reach: Reach.from_name(query("reach")) else usual_plan.reach,
+  }
+}
+
+pub fn read_style(query: fn(Str) -> Text) -> Style {
+  Style {
+    theme: Theme.from_name(query("theme")) else usual_style.theme,
+    coloring: Coloring.from_name(query("color")) else usual_style.coloring,
+    rounding: read_rounding(query("round")) else usual_style.rounding,
+    width: read_width(query("width")) else usual_style.width,
+  }
+}
+
+fn read_count(text: Str) -> CompanionCount? { CompanionCount.of(try text.to_int()) }
+
+fn read_rounding(text: Str) -> Rounding? { Rounding.of(try text.to_int()) }
+
+fn read_width(text: Str) -> Width? { Width.of(try text.to_int()) }
