@@ -25,4 +25,5 @@
 svg { width: 100%; height: 3.25rem; overflow: visible }
 polyline { fill: none; stroke: currentColor; stroke-linejoin: round; vector-effect: non-scaling-stroke }
 
-.presets { display: grid; grid-template-columns: repeat(3, 1fr); gap: 0.5rem }
+.presets { display: grid; grid-template-columns: repeat(4, 1fr); gap: 0.5rem }
+.presets button { gap: 0.3rem; padding-inline: 0 }

@@ -72,10 +72,12 @@ pub fn Recipe.creases(self) -> List<Crease> {
 // Recipes that are worth a look. Each repeats its pattern for as many folds as there are.
 pub table Preset | label: Str | pattern: Str {
   classic        | "Classic"  | "L"
+  seahorse       | "Seahorse" | "LRRRRRRRRRRR"
+  coral          | "Coral"    | "LRLLLLLLLLLL"
+  thorns         | "Thorns"   | "LLLRRR"
+  fern           | "Fern"     | "LLR"
+  icicles        | "Icicles"  | "LLRR"
   triangle       | "Triangle" | "LR"
-  fern           | "Fern"     | "LLRR"
-  coral          | "Coral"    | "LLR"
-  serpent        | "Serpent"  | "LLLRRR"
 }
 
 pub fn Recipe.follow(edit self, preset: Preset) {
