@@ -54,6 +54,9 @@
   align-items: center;
   margin-inline: var(--gutter);
   border-bottom: 1px solid var(--border);
+
+  [role="tablist"] { flex: 1; border: 0; box-shadow: none }
+  [role="tab"] { font-size: 1rem }
 }
 
 .panel {
@@ -65,6 +68,17 @@
   margin: 0;
   padding: 1rem var(--gutter);
   overflow-y: auto;
+}
+
+.setting {
+  display: grid;
+  gap: 0.5rem;
+
+  h2 { display: flex; justify-content: space-between; margin: 0; font: 600 0.875rem var(--font-sans) }
+  output { color: var(--muted-foreground); font-weight: 400 }
+  input, .segmented { width: 100% }
+  .segmented button { flex: 1 }
+  .hint { margin: 0 }
 }
 
 .hint { margin: 0.5rem 0 0; color: var(--muted-foreground); font-size: 0.8125rem }

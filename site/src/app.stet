@@ -1,12 +1,21 @@
 import icons { Icon }
 import site
+import widgets/tabs
 import widgets/toasts
 import widgets/tooltips
+import ./color_panel { ColorPanel }
 import ./fold_panel { FoldPanel }
 import ./stage { Stage }
 import ./studio
 
 const config = site.Config { base: "./" }
+
+table Step | label: Str {
+  fold     | "Fold"
+  color    | "Color"
+}
+
+var step = Step.fold
 
 view Page() {
   <main class="studio">
@@ -26,6 +35,15 @@ view Page() {
 view Controls() {
   <section class="controls" aria-label="Controls">
     <div class="toolbar">
+      <tabs.Tabs
+        id="steps"
+        aria-label="Steps"
+        items={Step.all}
+        selected={@step}
+        on.select={@step = value}
+      >
+        view label(item) { {item.label} }
+      </tabs.Tabs>
       <button
         class="ghost icon"
         aria-label="Undo"
@@ -45,6 +63,11 @@ view Controls() {
         <Icon name={icons.redo_2}/>
       </button>
     </div>
-    <div class="panel"><FoldPanel/></div>
+    <tabs.Panel id="steps" class="panel">
+      match @step {
+        :fold => <FoldPanel/>
+        :color => <ColorPanel/>
+      }
+    </tabs.Panel>
   </section>
 }

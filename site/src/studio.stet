@@ -5,7 +5,7 @@ import extra/undo
 import ./link
 import ./plan { Plan }
 import ./recipe { Recipe }
-import ./style { assign_inks }
+import ./style { Style, assign_inks }
 
 pub var wanted = link.read_plan(name => router.query(name) else "")
 pub var look = link.read_style(name => router.query(name) else "")
@@ -35,6 +35,8 @@ task keep_address {
 }
 
 pub fn update_address() { router.replace(link.address(@wanted, @look)) }
+
+pub fn change_look(change: fn(edit Style)) { change(edit @look) }
 
 pub fn change_recipe(change: fn(edit Recipe)) {
   @history.change(edit @wanted, it => change(edit it.recipe))

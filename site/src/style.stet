@@ -11,7 +11,7 @@ pub table Theme | label: Str  | paper: Literal | lettering: Literal {
 }
 
 // An ink is the colors that a strip passes through on the way from its start to its end.
-const inks_per_theme = 6
+pub const inks_per_theme = 6
 
 table inks(theme: Theme) -> List<Text> {
   :lantern   => ["#ffe680 #ff9d2e #ff4f38", "#a6fff0 #22c8e6 #2f74ff", "#ffc2e2 #ff5fae #c92bd1", "#f0ff9e #7ee05a #10ad7e", "#e6dcff #a68bff #6a4cf5", "#ffffff #ffe0c2 #d99a78"]
@@ -21,8 +21,8 @@ table inks(theme: Theme) -> List<Text> {
 }
 
 pub table Coloring | label: Str | note: Str {
-  own              | "One each" | "Each dragon has its own ink, which deepens along the strip."
-  shared           | "Rainbow"  | "On every dragon, the same color is the same distance along the strip."
+  shaded           | "Shaded"   | "Each dragon has its own ink, which deepens along the strip."
+  rainbow          | "Rainbow"  | "On every dragon, the same color is the same distance along the strip."
   flat             | "Flat"     | "Each dragon has one color from end to end."
 }
 
@@ -32,7 +32,7 @@ pub type Width = Int where 10 <= it <= 100
 // `rounding` is a percentage of the widest curve that fits, and `width` of a segment's length.
 pub data Style {
   theme: Theme = :lantern,
-  coloring: Coloring = :own,
+  coloring: Coloring = :shaded,
   rounding: Rounding = 100,
   width: Width = 30,
 }
@@ -53,8 +53,8 @@ fn Theme.stops(self, ink: Int) -> List<Color> {
 
 fn Style.stops(self, ink: Int) -> List<Color> {
   match @coloring {
-    :own => @theme.stops(ink)
-    :shared => rainbow_order(@theme).map(other => @theme.main_color(other))
+    :shaded => @theme.stops(ink)
+    :rainbow => rainbow_order(@theme).map(other => @theme.main_color(other))
     :flat => [@theme.main_color(ink)]
   }
 }

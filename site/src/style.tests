@@ -7,7 +7,7 @@ test "every ink gets darker with distance along the strip" {
 }
 
 test "the rainbow is the same on every dragon, and flat ink is the same on every band" {
-  rainbow = Style { theme: each(Theme.all), coloring: :shared }
+  rainbow = Style { theme: each(Theme.all), coloring: :rainbow }
   expect rainbow.band_colors(0, 9) == rainbow.band_colors(3, 9)
   expect Style { coloring: :flat }.band_colors(1, 2).map(color => "{color}")
     == ["#22c8e6", "#22c8e6"]

@@ -1,0 +1,78 @@
+// The controls for how the print is inked.
+import ./studio
+import ./style { Coloring, Theme, inks_per_theme }
+
+pub view ColorPanel() {
+  live look = studio.look
+
+  <div class="themes" role="group" aria-label="Paper and inks">
+    for theme in Theme.all { <ThemeButton theme={theme}/> }
+  </div>
+  <div class="setting">
+    <h2 id="coloring">"Color along the strip"</h2>
+    <div class="segmented" role="group" aria-labelledby="coloring">
+      for coloring in Coloring.all {
+        <button
+          aria-pressed={@look.coloring == coloring}
+          on.click={studio.change_look(it => it.coloring = coloring)}
+        >
+          {coloring.label}
+        </button>
+      }
+    </div>
+    <Legend/>
+    <p class="hint">{@look.coloring.note}</p>
+  </div>
+  <div class="setting">
+    <h2>"Rounded corners" <output>"{@look.rounding}%"</output></h2>
+    <input
+      type="range"
+      aria-label="Rounded corners"
+      min="0"
+      max="100"
+      value={@look.rounding}
+      on.input={studio.change_look(it => it.rounding = value)}
+    />
+  </div>
+  <div class="setting">
+    <h2>"Strip width" <output>"{@look.width}%"</output></h2>
+    <input
+      type="range"
+      aria-label="Strip width"
+      min="10"
+      max="100"
+      value={@look.width}
+      on.input={studio.change_look(it => it.width = value)}
+    />
+  </div>
+}
+
+view ThemeButton(theme: Theme) {
+  <button
+    class="plain theme"
+    aria-pressed={studio.look.theme == theme}
+    style.background-color={theme.paper}
+    style.color={theme.lettering}
+    on.click={studio.change_look(it => it.theme = theme)}
+  >
+    <span class="inks">
+      for ink in 0..inks_per_theme { <i style.background-color="{theme.main_color(ink)}"></i> }
+    </span>
+    {theme.label}
+  </button>
+}
+
+// The first dragon's strip, laid out straight.
+view Legend() {
+  <figure class="legend">
+    <div>
+      for i, color in studio.look.band_colors(studio.inks[0], 32) key i {
+        <i style.background-color="{color}"></i>
+      }
+    </div>
+    <figcaption>
+      <span>"Segment 1"</span>
+      <span>"Segment {studio.arrangement.nest.dragon.segment_count().with_commas()}"</span>
+    </figcaption>
+  </figure>
+}

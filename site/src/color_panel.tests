@@ -1,0 +1,32 @@
+import test_tabs { css, open_tab }
+
+with test_tabs
+
+test "the sliders round the corners and widen the strip" {
+  tab = open_tab("/?folds=L&companions=0")
+  tab.click("Color")
+  tab.type("Rounded corners", "0")
+  expect tab.attribute(css(".dragon path"), "d") == "M0 0L1000 0L1000 -1000"
+  tab.type("Rounded corners", "40")
+  expect tab.attribute(css(".dragon path"), "d") == "M0 0L800 0Q1000 0 1000 -200L1000 -1000"
+  tab.type("Strip width", "65")
+  expect tab.attribute(css(".framed"), "stroke-width") == "650"
+  expect tab.texts(css(".panel output")) == ["40%", "65%"]
+}
+
+test "the color follows the distance along the strip, unless it's flat" {
+  tab = open_tab("/?folds=LL&companions=1")
+  tab.click("Color")
+  tab.click("Woodblock")
+  expect tab.attribute(css(".print rect"), "fill") == "#f6eedc"
+  expect tab.texts(css(".legend span")) == ["Segment 1", "Segment 4"]
+
+  // There are three bands, and only the middle one has its ink's middle color.
+  (red, blue) = (css(`.dragon [stroke="#d9402aff"]`), css(`.dragon [stroke="#2a66a3ff"]`))
+  expect (tab.count(red), tab.count(blue)) == (1, 1)
+  expect tab.attribute(css(".dragon:first-child path:nth-child(2)"), "stroke") == "#d9402aff"
+  tab.click("Flat")
+  expect (tab.count(red), tab.count(blue)) == (3, 3)
+  tab.click("Rainbow")
+  expect tab.count(css(`.dragon :nth-child(2)[stroke="#a84577ff"]`)) == 2
+}
