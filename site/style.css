@@ -75,7 +75,7 @@
   gap: 0.5rem;
 
   h2 { display: flex; justify-content: space-between; margin: 0; font: 600 0.875rem var(--font-sans) }
-  output { color: var(--muted-foreground); font-weight: 400 }
+  h2 > * { color: var(--muted-foreground); font-weight: 400 }
   input, .segmented { width: 100% }
   .segmented button { flex: 1 }
   .hint { margin: 0 }

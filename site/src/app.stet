@@ -5,6 +5,7 @@ import widgets/toasts
 import widgets/tooltips
 import ./color_panel { ColorPanel }
 import ./fold_panel { FoldPanel }
+import ./nest_panel { NestPanel }
 import ./stage { Stage }
 import ./studio
 
@@ -12,10 +13,16 @@ const config = site.Config { base: "./" }
 
 table Step | label: Str {
   fold     | "Fold"
+  nest     | "Nest"
   color    | "Color"
 }
 
 var step = Step.fold
+
+fn open_step(next: Step) {
+  @step = next
+  studio.set_spotlight(none)
+}
 
 view Page() {
   <main class="studio">
@@ -40,7 +47,7 @@ view Controls() {
         aria-label="Steps"
         items={Step.all}
         selected={@step}
-        on.select={@step = value}
+        on.select={open_step(value)}
       >
         view label(item) { {item.label} }
       </tabs.Tabs>
@@ -66,6 +73,7 @@ view Controls() {
     <tabs.Panel id="steps" class="panel">
       match @step {
         :fold => <FoldPanel/>
+        :nest => <NestPanel/>
         :color => <ColorPanel/>
       }
     </tabs.Panel>

@@ -80,6 +80,21 @@ pub fn Nest.corners_touched(self, pose: Pose) -> Int {
   @own_corners.count(corner => @reaches(pose.apply(corner)))
 }
 
+// Where those corners are.
+pub fn Nest.touches(self, pose: Pose) -> List<Point> {
+  @own_corners.map(corner => pose.apply(corner)).filter(corner => @reaches(corner))
+}
+
+// The nest as it was when it had only `count` dragons.
+pub fn Nest.first(self, count: Int) -> Nest {
+  require 1 <= count <= @poses.size
+
+  var earlier = Nest(@dragon)
+  for pose in @poses[1..count] { _ = earlier.add_companion([pose]) }
+
+  earlier
+}
+
 // Finds the accepted pose that touches at the most corners. A tie goes to the one tried first.
 pub fn Nest.choose(self, tried: [Pose]) -> Choice? {
   claim (result is none) == every pose in tried { not @accepts(pose) }

@@ -1,5 +1,5 @@
 // Draws the print.
-import ./grid { Pose }
+import ./grid { Point, Pose }
 import ./plane { Bounds, Vector }
 import ./ribbon
 import ./sheet
@@ -17,11 +17,7 @@ pub view Print() {
     aria-label={sheet.caption(@nest)}
   >
     <rect width={sheet.width} height={sheet.height} fill={studio.look.theme.paper}/>
-    <Framed bounds={Bounds.around_copies(@nest.dragon.points, @nest.poses)}>
-      for i, pose in @nest.poses key i {
-        <Strip bands={@open_bands} pose={pose} ink={studio.inks[i]}/>
-      }
-    </Framed>
+    <Finished/>
     <text
       x={sheet.width / 2}
       y={sheet.caption_baseline}
@@ -34,6 +30,33 @@ pub view Print() {
       {sheet.caption(@nest)}
     </text>
   </svg>
+}
+
+view Finished() {
+  <Framed bounds={Bounds.around_copies(@nest.dragon.points, @nest.poses)}>
+    for i, pose in @nest.poses key i {
+      picked = studio.spotlight else i
+      <Strip
+        bands={@open_bands}
+        pose={pose}
+        ink={studio.inks[i]}
+        class.earlier={i < picked}
+        class.later={i > picked}
+      />
+    }
+    if studio.spotlight is some(picked) {
+      <Touches corners={@nest.first(picked).touches(@nest.poses[picked])}/>
+    }
+  </Framed>
+}
+
+view Touches(corners: [Point]) {
+  live dots = ribbon.dots(corners)
+
+  <g class="touches">
+    <path d={@dots} stroke="black" stroke-width={ribbon.stroke_width(70)}/>
+    <path d={@dots} stroke="white" stroke-width={ribbon.stroke_width(48)}/>
+  </g>
 }
 
 // Fits `bounds` to the sheet, and sets the pen for the strips inside it.
@@ -50,10 +73,10 @@ view Framed(bounds: Bounds, children: view()) {
   </g>
 }
 
-view Strip(bands: [Text], pose: Pose, ink: Int) {
+view Strip(bands: [Text], pose: Pose, ink: Int, ...g) {
   live shades = studio.look.band_colors(ink, bands.size)
 
-  <g class="dragon" transform={ribbon.transform(pose)}>
+  <g class="dragon" transform={ribbon.transform(pose)} ...>
     for i, band in bands key i { <path d={band} stroke="{@shades[i]}"/> }
   </g>
 }

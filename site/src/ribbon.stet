@@ -1,5 +1,5 @@
 // Turns a strip's points into SVG paths.
-import ./grid { Pose }
+import ./grid { Point, Pose }
 import ./plane { Vector }
 
 // A segment's length in a path's coordinates, which are whole numbers to keep the text short.
@@ -40,6 +40,9 @@ fn corner(before: Vector, at: Vector, after: Vector, rounding: F64) -> Text {
   reach = rounding / 2.0
   "L{pair(at.toward(before, reach))}Q{pair(at)} {pair(at.toward(after, reach))}"
 }
+
+// A path of lines that have no length, which a round pen draws as dots.
+pub fn dots(points: [Point]) -> Text { points.map(point => "M{pair(Vector.of(point))}h0").join("") }
 
 pub fn pair(point: Vector) -> Text { "{scaled(point.x)} {scaled(point.y)}" }
 

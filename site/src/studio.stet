@@ -3,7 +3,7 @@ import router
 import worker
 import extra/undo
 import ./link
-import ./plan { Plan }
+import ./plan { CompanionCount, Plan }
 import ./recipe { Recipe }
 import ./style { Style, assign_inks }
 
@@ -13,6 +13,12 @@ pub var history = undo.History<Plan>.new()
 
 // This lags behind `wanted` while a search is running.
 pub var arrangement = @wanted.arrange()
+
+// The companion whose corners are marked. The first companion is 1.
+pub var spotlight: Int? = none
+
+// Whether the latest change was a move of the companions' slider.
+var is_sliding = false
 
 pub live is_searching = @arrangement.plan != @wanted
 pub live inks = assign_inks(@arrangement.nest)
@@ -24,6 +30,7 @@ task search {
   if not @is_searching { return }
   asked = @wanted
   @arrangement = await worker.run(() => asked.arrange()) else asked.arrange()
+  @spotlight = none
 }
 
 // Browsers limit how often the address may change, so this waits for a slider to come to rest.
@@ -38,8 +45,20 @@ pub fn update_address() { router.replace(link.address(@wanted, @look)) }
 
 pub fn change_look(change: fn(edit Style)) { change(edit @look) }
 
-pub fn change_recipe(change: fn(edit Recipe)) {
-  @history.change(edit @wanted, it => change(edit it.recipe))
+pub fn set_spotlight(companion: Int?) { @spotlight = companion }
+
+pub fn change_plan(change: fn(edit Plan)) {
+  @history.change(edit @wanted, change)
+  @is_sliding = false
+}
+
+pub fn change_recipe(change: fn(edit Recipe)) { change_plan(it => change(edit it.recipe)) }
+
+// A slider passes through every number on its way, and one Undo takes back all of them.
+pub fn slide_companions(count: CompanionCount) {
+  if not @is_sliding { @history.record(@wanted) }
+  @wanted.companions = count
+  @is_sliding = true
 }
 
 pub fn shuffle() {
@@ -53,6 +72,12 @@ pub fn shuffle() {
   })
 }
 
-pub fn go_back() { @history.undo(edit @wanted) }
+pub fn go_back() {
+  @history.undo(edit @wanted)
+  @is_sliding = false
+}
 
-pub fn go_forward() { @history.redo(edit @wanted) }
+pub fn go_forward() {
+  @history.redo(edit @wanted)
+  @is_sliding = false
+}

@@ -1,0 +1,99 @@
+// The controls for companions, and the record of how each was chosen.
+import fields
+import extra/data_table
+import ./plan { max_companions }
+import ./search { Reach }
+import ./studio
+
+pub view NestPanel() {
+  live wanted = studio.wanted
+
+  <div class="setting">
+    <h2>"Companions" <output>"{@wanted.companions}"</output></h2>
+    <input
+      type="range"
+      aria-label="Companions"
+      min="0"
+      max={max_companions}
+      value={@wanted.companions}
+      on.input={studio.slide_companions(value)}
+    />
+    <p class="hint">
+      "Each is a turned and shifted copy. It's refused if it shares a grid edge with a dragon that's already there. Of the rest, the one that touches the most corners wins."
+    </p>
+  </div>
+  <div class="setting">
+    <h2 id="reach">"Places to try"</h2>
+    <div class="segmented" role="group" aria-labelledby="reach">
+      for reach in Reach.all {
+        <button
+          aria-pressed={@wanted.reach == reach}
+          on.click={studio.change_plan(it => it.reach = reach)}
+        >
+          {reach.label}
+        </button>
+      }
+    </div>
+    <p class="hint">{@wanted.reach.note}</p>
+  </div>
+  <Winners/>
+}
+
+data Winner { number: Int, degrees: Int, tried: Int, refused: Int, corners: Int }
+Winner is fields.Fields
+
+live winners = List.filled_by(studio.arrangement.choices.size, i => {
+  choice = studio.arrangement.choices[i]
+  Winner {
+    number: i + 1,
+    degrees: choice.pose.turn.degrees,
+    tried: choice.tried,
+    refused: choice.refused,
+    corners: choice.corners,
+  }
+})
+
+view Winners() {
+  live columns = [
+    data_table.column("number", "Copy", sortable: false),
+    data_table.column("degrees", "Turn", sortable: false, numeric: true),
+    data_table.column("tried", "Tried", sortable: false, numeric: true),
+    data_table.column("refused", "Refused", sortable: false, numeric: true),
+    data_table.column("corners", "Corners", sortable: false, numeric: true),
+  ]
+  live table = data_table.table(@winners, winner => "{winner.number}", @columns)
+
+  <div class="setting winners">
+    <h2>"Winners" <span>"Pick one to see where it touches"</span></h2>
+    <data_table.Table
+      table={@table}
+      label="Winners"
+      cards={false}
+      empty="The dragon is on its own."
+    >
+      view cell(winner, field) {
+        match field {
+          "number" => <Pick number={winner.number}/>
+          "degrees" => "{winner.degrees}°"
+          else => "{@table.cell_text(winner, field)}"
+        }
+      }
+    </data_table.Table>
+  </div>
+}
+
+view Pick(number: Int) {
+  live is_picked = studio.spotlight == number
+
+  <button
+    class="plain row-link"
+    aria-label="Copy {number}"
+    aria-pressed={@is_picked}
+    on.click={studio.set_spotlight(if @is_picked { none } else { number })}
+  >
+    if studio.inks.get(number) is some(ink) {
+      <i style.background-color="{studio.look.theme.main_color(ink)}"></i>
+    }
+    "{number}"
+  </button>
+}

@@ -1,0 +1,56 @@
+import test_tabs { css, open_tab, wait }
+
+with test_tabs
+
+// One fold makes a hook through (0, 0), (1, 0) and (1, -1). Turned about its start, each copy
+// touches the others only there, and each search is refused one more of the four turns.
+test "the table says how each companion won" {
+  tab = open_tab("/?folds=L&companions=0")
+  tab.click("Nest")
+  expect tab.is_visible("The dragon is on its own.")
+  tab.click("Tip to tip")
+  tab.type("Companions", "3")
+  wait(1s)
+
+  expect tab.texts(css("tbody td")).join(" ") == "1 90° 4 1 1 2 180° 4 2 1 3 270° 4 3 1"
+  expect tab.attribute(css(".dragon:nth-child(2)"), "transform") == "translate(0 0) rotate(90)"
+  expect tab.texts(css(".print text")) == ["L · 4 dragons of 2 segments"]
+}
+
+test "picking a winner marks the corners that it won with, and picking it again stops that" {
+  tab = open_tab("/?folds=LLRLRL&companions=4")
+  tab.click("Nest")
+  for i, corners in tab.texts(css("tbody td:last-child")) {
+    tab.click("Copy {i + 1}")
+    dots = tab.attribute(css(".touches path:last-child"), "d") else ""
+    expect "{dots.bytes.count(byte => byte == 'M')}" == corners
+    expect (tab.count(css(".dragon.earlier")), tab.count(css(".dragon.later"))) == (i + 1, 3 - i)
+  }
+
+  tab.click("Copy 4")
+  expect tab.count(css(".touches, .earlier")) == 0
+}
+
+test "the marks go when their companion does, or when another tab is opened" {
+  tab = open_tab("/?folds=L&companions=3&reach=tips")
+  tab.click("Nest")
+  tab.click("Copy 3")
+  expect tab.attribute(css(".touches path:last-child"), "d") == "M0 0h0"
+  tab.type("Companions", "1")
+  wait(1s)
+  expect tab.count(css(".touches")) == 0 and tab.count(css(".dragon")) == 2
+
+  tab.click("Copy 1")
+  tab.click("Color")
+  expect tab.count(css(".touches")) == 0
+}
+
+test "one undo takes back a whole slide" {
+  tab = open_tab("/?folds=LLL&companions=2")
+  tab.click("Nest")
+  for count in 3..=9 { tab.type("Companions", "{count}") }
+  tab.click("Undo")
+  expect tab.value("Companions") == "2" and tab.is_disabled("Undo")
+  tab.type("Companions", "5")
+  expect tab.is_disabled("Redo") and not tab.is_disabled("Undo")
+}
