@@ -1,0 +1,88 @@
+// The shape of a strip that's partly open, and when each dragon opens.
+import math { pi }
+import ./plane { Vector }
+import ./recipe { Recipe }
+
+pub table Motion | label: Str {
+  by_fold        | "Fold by fold"
+  all_at_once    | "All at once"
+}
+
+// The points of a strip, from folded flat at a `progress` of 0 to a dragon at 1.
+pub fn strip(recipe: Recipe, motion: Motion, progress: F64) -> List<Vector> {
+  folds = recipe.folds.size
+
+  // A closed crease turns the strip right back on itself, and an open one by a right angle.
+  turns = List.filled_by(folds, round => pi - openness(folds, round, motion, progress) * pi / 2.0)
+
+  var heading = 0.0
+  var points: List<Vector> = [Vector {}, Vector { x: 1.0 }]
+  for crease in recipe.creases() {
+    heading += if crease.side == :left { -turns[crease.round] } else { turns[crease.round] }
+    points.push(points[points.size - 1] + Vector { x: heading.cos(), y: heading.sin() })
+  }
+
+  points
+}
+
+// How far the creases of one round have opened, from 0 to 1. The last fold is the first to open.
+fn openness(folds: Int, round: Int, motion: Motion, progress: F64) -> F64 {
+  match motion {
+    :by_fold => ease(progress * F64(folds) - F64(folds - 1 - round))
+
+    // Nearly all the growth comes in the last few degrees, so those get most of the time.
+    :all_at_once => 1.0 - (1.0 - progress).powi(3)
+  }
+}
+
+fn ease(progress: F64) -> F64 {
+  part = progress.clamp(0.0, 1.0)
+  part * part * (3.0 - 2.0 * part)
+}
+
+// The first dragon opens slowly, by itself. Then the view pulls back, and each companion opens in
+// its place, starting when the one before is half done. A `position` runs from 0 to 1.
+pub data Timeline { folds: Int, companions: Int }
+
+const pull_back_seconds = 1.2
+
+fn Timeline.solo_seconds(self) -> F64 { 1.0 + 0.65 * F64(@folds) }
+
+// A crowd has to hurry, or the whole thing would drag.
+fn Timeline.companion_seconds(self) -> F64 {
+  min(@solo_seconds() / 2.0, 30.0 / F64(@companions + 1))
+}
+
+pub fn Timeline.seconds(self) -> F64 {
+  if @companions == 0 { return @solo_seconds() }
+
+  @solo_seconds() + F64(@companions + 1) * @companion_seconds() / 2.0
+}
+
+// How far one dragon has opened, from 0 to 1.
+pub fn Timeline.progress(self, dragon: Int, position: F64) -> F64 {
+  now = position * @seconds()
+  if dragon == 0 { return min(now / @solo_seconds(), 1.0) }
+
+  ((now - @solo_seconds()) / @companion_seconds() - F64(dragon - 1) / 2.0).clamp(0.0, 1.0)
+}
+
+// How far the view has moved from the first dragon to the whole nest, from 0 to 1.
+pub fn Timeline.pull_back(self, position: F64) -> F64 {
+  ease((position * @seconds() - @solo_seconds()) / min(pull_back_seconds, @companion_seconds()))
+}
+
+pub fn Timeline.caption(self, motion: Motion, position: F64) -> Text {
+  for companion in reverse 1..=@companions {
+    if @progress(companion, position) > 0.0 {
+      return "Companion {companion} of {@companions} joins in"
+    }
+  }
+
+  solo = @progress(0, position)
+  match motion {
+    :by_fold => "Opening fold {@folds - (solo * F64(@folds)).floor().to_int_clamped(0, @folds - 1)} of {@folds}"
+    :all_at_once =>
+      "Every crease is open to {(openness(@folds, 0, motion, solo) * 90.0).to_fixed(0)}°"
+  }
+}
