@@ -34,6 +34,8 @@
   border-top: 1px solid var(--border);
 }
 
+.keepsakes { display: flex; gap: 0.5rem }
+
 .searching {
   position: absolute;
   inset: 0.75rem auto auto 1rem;

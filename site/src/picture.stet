@@ -1,23 +1,28 @@
 // Draws the print.
 import ./grid { Point, Pose }
 import ./plane { Bounds, Vector }
+import ./player
 import ./ribbon
 import ./sheet
 import ./studio
+import ./unfolding
 
 live nest = studio.arrangement.nest
+live nest_bounds = Bounds.around_copies(@nest.dragon.points, @nest.poses)
 live rounding = studio.look.curve()
 live open_bands = ribbon.bands(@nest.dragon.points.map(Vector.of), @rounding)
+live is_finished = player.position == 1.0
+
+live caption = if @is_finished {
+  sheet.caption(@nest)
+} else {
+  player.timeline.caption(player.motion, player.position)
+}
 
 pub view Print() {
-  <svg
-    class="print"
-    viewBox="0 0 {sheet.width} {sheet.height}"
-    role="img"
-    aria-label={sheet.caption(@nest)}
-  >
+  <svg class="print" viewBox="0 0 {sheet.width} {sheet.height}" role="img" aria-label={@caption}>
     <rect width={sheet.width} height={sheet.height} fill={studio.look.theme.paper}/>
-    <Finished/>
+    if @is_finished { <Finished/> } else { <Unfolding/> }
     <text
       x={sheet.width / 2}
       y={sheet.caption_baseline}
@@ -27,13 +32,13 @@ pub view Print() {
       font-size={sheet.caption_size}
       fill={studio.look.theme.lettering}
     >
-      {sheet.caption(@nest)}
+      {@caption}
     </text>
   </svg>
 }
 
 view Finished() {
-  <Framed bounds={Bounds.around_copies(@nest.dragon.points, @nest.poses)}>
+  <Framed bounds={@nest_bounds}>
     for i, pose in @nest.poses key i {
       picked = studio.spotlight else i
       <Strip
@@ -50,6 +55,39 @@ view Finished() {
   </Framed>
 }
 
+view Unfolding() {
+  live first = Bounds.around(
+    unfolding.strip(
+      @nest.dragon.recipe,
+      player.motion,
+      player.timeline.progress(0, player.position),
+    )
+  )
+  live opened = Bounds.around(@nest.dragon.points.map(Vector.of))
+
+  // From close up, a strip at its full width would hide its own folds.
+  live thickness = min((@first.diagonal() / @opened.diagonal()).pow(0.4), 1.0)
+
+  <Framed
+    bounds={@first.toward(@nest_bounds, player.timeline.pull_back(player.position))}
+    thickness={@thickness}
+  >
+    for i, pose in @nest.poses key i {
+      progress = player.timeline.progress(i, player.position)
+      if i == 0 or progress > 0.0 {
+        <OpeningStrip progress={progress} pose={pose} ink={studio.inks[i]}/>
+      }
+    }
+  </Framed>
+}
+
+view OpeningStrip(progress: F64, pose: Pose, ink: Int) {
+  live bands =
+    ribbon.bands(unfolding.strip(@nest.dragon.recipe, player.motion, progress), @rounding)
+
+  <Strip bands={@bands} pose={pose} ink={ink}/>
+}
+
 view Touches(corners: [Point]) {
   live dots = ribbon.dots(corners)
 
@@ -60,12 +98,12 @@ view Touches(corners: [Point]) {
 }
 
 // Fits `bounds` to the sheet, and sets the pen for the strips inside it.
-view Framed(bounds: Bounds, children: view()) {
+view Framed(bounds: Bounds, children: view(), thickness: F64 = 1.0) {
   <g
     class="framed"
     transform={sheet.framing(bounds)}
     fill="none"
-    stroke-width={ribbon.stroke_width(studio.look.width)}
+    stroke-width={F64(ribbon.stroke_width(studio.look.width)) * thickness}
     stroke-linecap="round"
     stroke-miterlimit="1.5"
   >
@@ -74,7 +112,9 @@ view Framed(bounds: Bounds, children: view()) {
 }
 
 view Strip(bands: [Text], pose: Pose, ink: Int, ...g) {
-  live shades = studio.look.band_colors(ink, bands.size)
+  // The bands change at every frame, but their number doesn't, and so nor do their colors.
+  live count = bands.size
+  live shades = studio.look.band_colors(ink, @count)
 
   <g class="dragon" transform={ribbon.transform(pose)} ...>
     for i, band in bands key i { <path d={band} stroke="{@shades[i]}"/> }

@@ -27,6 +27,12 @@ pub fn Bounds.around_copies(points: [Point], poses: [Pose]) -> Bounds {
   Bounds.around(poses.flat_map(pose => points.map(point => Vector.of(pose.apply(point)))))
 }
 
+pub fn Bounds.toward(self, other: Bounds, share: F64) -> Bounds {
+  Bounds { low: @low.toward(other.low, share), high: @high.toward(other.high, share) }
+}
+
 pub fn Bounds.middle(self) -> Vector { @low.toward(@high, 0.5) }
+
+pub fn Bounds.diagonal(self) -> F64 { @extent().x.hypot(@extent().y) }
 
 pub fn Bounds.extent(self) -> Vector { @high - @low }

@@ -5,8 +5,8 @@ import ./ribbon
 
 pub const width = 1200
 pub const height = 1000
-pub const caption_baseline = 962
-pub const caption_size = 19
+pub const caption_baseline = 966
+pub const caption_size = 24
 pub const caption_font = "Georgia, serif"
 
 // The part of the sheet that's inside the margins and above the caption.

@@ -4,6 +4,7 @@ import icons { Icon }
 import extra/zoomable { Zoomable }
 import widgets/toasts
 import ./picture
+import ./player { Player }
 import ./studio
 import ./svg_file
 
@@ -39,10 +40,13 @@ pub view Stage() {
       if studio.is_searching { <p class="searching">"Finding companions…"</p> }
     </div>
     <div class="stage-bar">
-      <button on.click={copy_link()}><Icon name={icons.link}/>"Copy link"</button>
-      <button disabled={studio.is_searching} on.click={save_print()}>
-        <Icon name={icons.download}/>"Save SVG"
-      </button>
+      <Player/>
+      <div class="keepsakes">
+        <button on.click={copy_link()}><Icon name={icons.link}/>"Copy link"</button>
+        <button disabled={studio.is_searching} on.click={save_print()}>
+          <Icon name={icons.download}/>"Save SVG"
+        </button>
+      </div>
     </div>
   </section>
 }

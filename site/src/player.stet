@@ -1,0 +1,71 @@
+// Plays the unfolding, and has its controls.
+import icons { Icon }
+import ./studio
+import ./unfolding { Motion, Timeline }
+
+const slider_steps = 200
+
+// This runs from 0, where the strip is folded flat, to 1 for the finished print.
+pub var position = 1.0
+pub var motion = Motion.by_fold
+var is_playing = false
+
+pub live timeline = Timeline {
+  folds: studio.arrangement.plan.recipe.folds.size,
+  companions: studio.arrangement.choices.size,
+}
+
+task play {
+  run while @is_playing
+
+  var last_frame = await Window.next_frame()
+  while @position < 1.0 {
+    now = await Window.next_frame()
+
+    // A hidden tab gets no frames, so a long gap counts as a short one.
+    seconds = min(now - last_frame, 250.0) / 1000.0
+    @position = min(@position + seconds / @timeline.seconds(), 1.0)
+    last_frame = now
+  }
+
+  @is_playing = false
+}
+
+// Someone who changes the plan or picks a companion wants to see the result.
+task skip_to_the_print {
+  restart on studio.wanted, studio.spotlight
+
+  seek(slider_steps)
+}
+
+fn play_or_pause() {
+  if @position == 1.0 { @position = 0.0 }
+  @is_playing = not @is_playing
+}
+
+fn seek(step: Int) {
+  @position = F64(step) / F64(slider_steps)
+  @is_playing = false
+}
+
+pub view Player() {
+  live step = (@position * F64(slider_steps)).round().to_int_clamped(0, slider_steps)
+
+  <div class="player">
+    <button class="primary" on.click={play_or_pause()}>
+      <Icon name={if @is_playing { icons.pause } else { icons.play }}/>
+      if @is_playing { "Pause" } else { "Unfold" }
+    </button>
+    <input
+      type="range"
+      aria-label="How far unfolded"
+      min="0"
+      max={slider_steps}
+      value={@step}
+      on.input={seek(value)}
+    />
+  </div>
+  <select aria-label="How the creases open" value={edit @motion}>
+    for choice in Motion.all { <option value={choice.name}>{choice.label}</option> }
+  </select>
+}

@@ -1,0 +1,56 @@
+import test_tabs { css, open_tab, wait }
+
+with test_tabs
+
+test "the unfolding starts from one strip, and ends on the same print" {
+  tab = open_tab("/?folds=LRL&companions=2")
+  tab.set_frame_rate(10)
+  framing = tab.attribute(css(".framed"), "transform")
+
+  tab.click("Unfold")
+  expect tab.count(css(".dragon")) == 1 and tab.is_visible("Opening fold 3 of 3")
+  wait(1.5s)
+  expect tab.is_visible("Opening fold 2 of 3")
+  wait(2s)
+  expect tab.count(css(".dragon")) == 2 and tab.is_visible("Companion 1 of 2 joins in")
+  wait(2s)
+  expect tab.is_visible("LRL · 3 dragons of 8 segments") and tab.is_visible("Unfold")
+  expect tab.attribute(css(".framed"), "transform") == framing
+}
+
+test "a pause holds the picture, and playing goes on from there" {
+  tab = open_tab("/?folds=LRL&companions=0")
+  tab.set_frame_rate(10)
+  tab.click("Unfold")
+  wait(1.5s)
+  tab.click("Pause")
+  wait(10s)
+  expect tab.is_visible("Opening fold 2 of 3")
+  tab.click("Unfold")
+  wait(1s)
+  expect tab.is_visible("Opening fold 1 of 3")
+}
+
+test "the slider stops the playing, and holds a crease at its angle" {
+  tab = open_tab("/?folds=L&companions=0&round=0")
+  tab.click("Unfold")
+  tab.type("How far unfolded", "100")
+  wait(1s)
+  expect tab.attribute(css(".dragon path"), "d") == "M0 0L1000 0L293 -707"
+
+  tab.type("How the creases open", "All at once")
+  expect tab.is_visible("Every crease is open to 79°")
+  expect tab.attribute(css(".dragon path"), "d") == "M0 0L1000 0L805 -981"
+}
+
+test "a new ink lets the unfolding go on, but a new recipe shows its print" {
+  tab = open_tab("/?folds=LRL&companions=2")
+  tab.click("Unfold")
+  tab.click("Color")
+  tab.click("Sorbet")
+  expect tab.is_visible("Pause")
+  tab.click("Fold")
+  tab.click("One fold fewer")
+  wait(100ms)
+  expect tab.is_visible("LR · 3 dragons of 4 segments") and tab.is_visible("Unfold")
+}
