@@ -1,6 +1,7 @@
 // Keeps a whole print in the page's address, so that it survives a reload and can be shared.
 // A link may have been edited by hand, so each part that makes no sense gets its usual value.
-import ./plan { CompanionCount, Plan }
+import ./grid { Point, Pose, Turn }
+import ./plan { CompanionCount, Entry, Plan }
 import ./recipe { Recipe, Side }
 import ./search { Reach }
 import ./style { Coloring, Rounding, Style, Theme, Width }
@@ -15,7 +16,10 @@ const usual_style = Style {}
 pub fn address(wanted: Plan, look: Style) -> Href {
   (folds, count, reach) = (wanted.recipe.letters(), wanted.companions, wanted.reach.name)
   (theme, color, round, width) = (look.theme.name, look.coloring.name, look.rounding, look.width)
-  "?folds={folds}&companions={count}&reach={reach}&theme={theme}&color={color}&round={round}&width={width}"
+  hand = wanted.entries
+    .map((number, pose) => "{number}.{Int(pose.turn)}.{pose.shift.x}.{pose.shift.y}")
+    .join("_")
+  "?folds={folds}&companions={count}&reach={reach}&hand={hand}&theme={theme}&color={color}&round={round}&width={width}"
 }
 
 // `query` gives the text of the address's parameter that has a name.
@@ -24,6 +28,7 @@ pub fn read_plan(query: fn(Str) -> Text) -> Plan {
     recipe: Recipe.parse(query("folds")) else usual_plan.recipe,
     companions: read_count(query("companions")) else usual_plan.companions,
     reach: Reach.from_name(query("reach")) else usual_plan.reach,
+    entries: Map.of(query("hand").split('_').list().filter_map(read_entry), entry => entry),
   }
 }
 
@@ -34,6 +39,13 @@ pub fn read_style(query: fn(Str) -> Text) -> Style {
     rounding: read_rounding(query("round")) else usual_style.rounding,
     width: read_width(query("width")) else usual_style.width,
   }
+}
+
+fn read_entry(text: Str) -> (CompanionCount, Entry)? {
+  [number, turn, x, y] = text.split('.').list() else return none
+  shift = Point { x: try x.to_int(), y: try y.to_int() }
+  pose = Pose { turn: try Turn.all.get(try turn.to_int()), shift }
+  (try read_count(number), try Entry.of(pose))
 }
 
 fn read_count(text: Str) -> CompanionCount? { CompanionCount.of(try text.to_int()) }

@@ -1,3 +1,5 @@
+import ./helpers { pose_at }
+
 fn parameter(link: Str, name: Str) -> Text {
   link[1..].split('&').list().filter_map(part => part.strip_prefix("{name}=")).first() else ""
 }
@@ -12,4 +14,11 @@ test "the parts of a link that make no sense are ignored, and the rest are kept"
   link = "?folds=LLLLLLLLLLLLL&companions=16&reach=tips&theme=plaid&round=-1&width=55"
   expect read_plan(name => parameter(link, name)) == Plan { ..usual_plan, reach: :tips }
   expect read_style(name => parameter(link, name)) == Style { width: 55 }
+}
+
+test "entries that are broken, or out of all reach, are dropped" {
+  link =
+    "?hand=1.2.-3.4_2.4.0.0_3.0.1_x_16.0.0.0_4.0.9007199254740991.0_5.0.0.-99999999999999999999"
+  entries = read_plan(name => parameter(link, name)).entries
+  expect entries.keys() == [1] and entries.get(1) == pose_at(:half, -3, 4)
 }

@@ -1,14 +1,27 @@
 // A plan is what someone asks for, and an arrangement is the nest that comes of it.
 import ./dragon { Dragon }
+import ./grid { Pose }
 import ./nest { Choice, Nest }
-import ./recipe { Recipe }
+import ./recipe { Recipe, max_folds }
 import ./search { Reach }
 
 pub const max_companions = 15
 
 pub type CompanionCount = Int where 0 <= it <= max_companions
 
-pub data Plan { recipe: Recipe, companions: CompanionCount, reach: Reach = :nearby }
+// No nest is wider than all of its strips would be, end to end.
+const max_shift = (max_companions + 2) * (1 << max_folds)
+
+pub type Entry = Pose
+  where -max_shift <= it.shift.x <= max_shift and -max_shift <= it.shift.y <= max_shift
+
+// `entries` has the poses that were found by hand, by the number of the companion that they're for.
+pub data Plan {
+  recipe: Recipe,
+  companions: CompanionCount,
+  reach: Reach = :nearby,
+  entries: Map<CompanionCount, Entry> = Map(),
+}
 
 pub type Arrangement {
   pub readonly plan: Plan,
@@ -24,8 +37,12 @@ pub fn Plan.arrange(self) -> Arrangement {
 
   var nest = Nest(Dragon(@recipe))
   var choices = List<Choice>()
-  for _ in 0..@companions {
-    choice = nest.add_companion(search.candidates(nest, @reach)) else break
+  for number in 1..=@companions {
+    // An entry is only one more pose to try. It goes first, and so it wins a tie.
+    var tried = search.candidates(nest, @reach)
+    if @entries.get(number) is some(entry) { tried.insert(0, entry) }
+
+    choice = nest.add_companion(tried) else break
     choices.push(choice)
   }
 

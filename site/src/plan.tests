@@ -95,3 +95,16 @@ test "tip to tip, the first four dragons make a pinwheel about their start" {
   poses = Plan { recipe: recipe_of("LRRLLRL"), companions: 3, reach: :tips }.arrange().nest.poses
   expect poses.sorted_by(pose => pose.turn.degrees) == Turn.all.map(turn => Pose { turn })
 }
+
+test "an entry wins a tie, but not if it shares an edge or touches fewer corners" {
+  plain = Plan { recipe: recipe_of("L"), companions: 1, reach: :tips }
+  found = plain.arrange().choices[0].pose
+  tie = pose_at(:half, 0, 0)
+  expect found != tie
+
+  for (entry, winner) in [(tie, tie), (Pose {}, found), (pose_at(:half, 9, 9), found)] {
+    var entered = copy plain
+    entered.entries[1] = entry
+    expect entered.arrange().choices[0].pose == winner
+  }
+}

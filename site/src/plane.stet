@@ -6,6 +6,10 @@ pub Vector is vector
 
 pub fn Vector.of(point: Point) -> Vector { Vector { x: F64(point.x), y: F64(point.y) } }
 
+pub fn Vector.nearest_point(self) -> Point { Point { x: nearest(@x), y: nearest(@y) } }
+
+fn nearest(length: F64) -> Int { length.round().to_int() else panic("not a length") }
+
 pub fn Vector.toward(self, other: Vector, share: F64) -> Vector { self + (other - self) * share }
 
 pub data Bounds { low: Vector, high: Vector }

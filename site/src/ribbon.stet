@@ -44,10 +44,9 @@ fn corner(before: Vector, at: Vector, after: Vector, rounding: F64) -> Text {
 // A path of lines that have no length, which a round pen draws as dots.
 pub fn dots(points: [Point]) -> Text { points.map(point => "M{pair(Vector.of(point))}h0").join("") }
 
-pub fn pair(point: Vector) -> Text { "{scaled(point.x)} {scaled(point.y)}" }
-
-fn scaled(length: F64) -> Int {
-  (length * F64(unit)).round().to_int() else panic("not a length")
+pub fn pair(point: Vector) -> Text {
+  scaled = (point * F64(unit)).nearest_point()
+  "{scaled.x} {scaled.y}"
 }
 
 pub fn stroke_width(percent: Int) -> Int { percent * unit / 100 }

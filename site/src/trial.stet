@@ -1,0 +1,51 @@
+// A copy that someone is fitting by hand. It has to meet the same rules as any other companion.
+import ./grid { Point, Pose, Turn }
+import ./nest { Nest }
+import ./plane { Bounds, Vector }
+
+// A copy that's let go jumps to the best fit within this many squares.
+const snap_distance = 2
+
+// The copy is held by its middle, `grip`, which is over `at`. That stays inside `area`, so the copy
+// can't be lost off the sheet.
+pub type Trial {
+  pub readonly area: Bounds,
+  grip: Point,
+  pub readonly at: Point,
+  turn: Turn = :unturned,
+}
+
+pub fn Trial.new(nest: Nest) -> Trial {
+  own = Bounds.around(nest.dragon.points.map(Vector.of))
+  placed = Bounds.around_copies(nest.dragon.points, nest.poses)
+
+  // From any further out, a copy couldn't touch the nest.
+  radius = (max(own.extent().x, own.extent().y) / 2.0).ceil()
+  margin = Vector { x: radius, y: radius }
+  Trial {
+    area: Bounds { low: placed.low - margin, high: placed.high + margin },
+    grip: own.middle().nearest_point(),
+    at: placed.low.nearest_point(),
+  }
+}
+
+pub fn Trial.pose(self) -> Pose { Pose.pinning(@turn, @grip, @at) }
+
+pub fn Trial.move_to(edit self, place: Vector) {
+  (low, high) = (@area.low, @area.high)
+  @at = Vector { x: place.x.clamp(low.x, high.x), y: place.y.clamp(low.y, high.y) }.nearest_point()
+}
+
+pub fn Trial.rotate(edit self) { @turn = Turn.all[(Int(@turn) + 1) % Turn.all.size] }
+
+pub fn Trial.snap(edit self, nest: Nest) {
+  // Where it lies is tried first, so that it only moves for a better fit.
+  var poses: List<Pose> = [@pose()]
+  for dx in -snap_distance..=snap_distance {
+    for dy in -snap_distance..=snap_distance {
+      poses.push(Pose.pinning(@turn, @grip, Point { x: @at.x + dx, y: @at.y + dy }))
+    }
+  }
+
+  if nest.choose(poses) is some(best) { @move_to(Vector.of(best.pose.apply(@grip))) }
+}
