@@ -34,7 +34,7 @@
   border-top: 1px solid var(--border);
 }
 
-.keepsakes { display: flex; gap: 0.5rem }
+.stage-bar .buttons { display: flex; gap: 0.5rem }
 
 .searching {
   position: absolute;

@@ -85,6 +85,12 @@ pub fn Nest.touches(self, pose: Pose) -> List<Point> {
   @own_corners.map(corner => pose.apply(corner)).filter(corner => @reaches(corner))
 }
 
+// The edges for which a copy would be refused.
+pub fn Nest.shared_edges(self, pose: Pose) -> List<Edge> {
+  edges = List.filled_by(@dragon.segment_count(), i => @dragon.edge(pose, i))
+  edges.filter(edge => @taken_edges.has(edge))
+}
+
 // The nest as it was when it had only `count` dragons.
 pub fn Nest.first(self, count: Int) -> Nest {
   require 1 <= count <= @poses.size

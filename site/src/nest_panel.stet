@@ -1,6 +1,8 @@
 // The controls for companions, and the record of how each was chosen.
 import fields
+import icons { Icon }
 import extra/data_table
+import ./hand
 import ./plan { max_companions }
 import ./search { Reach }
 import ./studio
@@ -36,6 +38,9 @@ pub view NestPanel() {
     </div>
     <p class="hint">{@wanted.reach.note}</p>
   </div>
+  <button disabled={not hand.can_begin} on.click={hand.begin()}>
+    <Icon name={icons.hand}/>"Fit the next one by hand"
+  </button>
   <Winners/>
 }
 
@@ -95,5 +100,6 @@ view Pick(number: Int) {
       <i style.background-color="{studio.look.theme.main_color(ink)}"></i>
     }
     "{number}"
+    if studio.arrangement.is_by_hand(number) { <span class="badge">"yours"</span> }
   </button>
 }

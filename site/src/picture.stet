@@ -10,19 +10,25 @@ import ./unfolding
 live nest = studio.arrangement.nest
 live nest_bounds = Bounds.around_copies(@nest.dragon.points, @nest.poses)
 live rounding = studio.look.curve()
-live open_bands = ribbon.bands(@nest.dragon.points.map(Vector.of), @rounding)
+pub live open_bands = ribbon.bands(@nest.dragon.points.map(Vector.of), @rounding)
 live is_finished = player.position == 1.0
 
-live caption = if @is_finished {
+live words = if @is_finished {
   sheet.caption(@nest)
 } else {
   player.timeline.caption(player.motion, player.position)
 }
 
 pub view Print() {
-  <svg class="print" viewBox="0 0 {sheet.width} {sheet.height}" role="img" aria-label={@caption}>
-    <rect width={sheet.width} height={sheet.height} fill={studio.look.theme.paper}/>
+  <Sheet caption={@words}>
     if @is_finished { <Finished/> } else { <Unfolding/> }
+  </Sheet>
+}
+
+pub view Sheet(caption: Str, children: view()) {
+  <svg class="print" viewBox="0 0 {sheet.width} {sheet.height}" role="img" aria-label={caption}>
+    <rect width={sheet.width} height={sheet.height} fill={studio.look.theme.paper}/>
+    children()
     <text
       x={sheet.width / 2}
       y={sheet.caption_baseline}
@@ -32,7 +38,7 @@ pub view Print() {
       font-size={sheet.caption_size}
       fill={studio.look.theme.lettering}
     >
-      {@caption}
+      {caption}
     </text>
   </svg>
 }
@@ -88,7 +94,7 @@ view OpeningStrip(progress: F64, pose: Pose, ink: Int) {
   <Strip bands={@bands} pose={pose} ink={ink}/>
 }
 
-view Touches(corners: [Point]) {
+pub view Touches(corners: [Point]) {
   live dots = ribbon.dots(corners)
 
   <g class="touches">
@@ -98,7 +104,7 @@ view Touches(corners: [Point]) {
 }
 
 // Fits `bounds` to the sheet, and sets the pen for the strips inside it.
-view Framed(bounds: Bounds, children: view(), thickness: F64 = 1.0) {
+pub view Framed(bounds: Bounds, children: view(), thickness: F64 = 1.0) {
   <g
     class="framed"
     transform={sheet.framing(bounds)}
@@ -111,7 +117,7 @@ view Framed(bounds: Bounds, children: view(), thickness: F64 = 1.0) {
   </g>
 }
 
-view Strip(bands: [Text], pose: Pose, ink: Int, ...g) {
+pub view Strip(bands: [Text], pose: Pose, ink: Int, ...g) {
   // The bands change at every frame, but their number doesn't, and so nor do their colors.
   live count = bands.size
   live shades = studio.look.band_colors(ink, @count)

@@ -32,6 +32,10 @@ pub type Arrangement {
   claim @nest.poses.size == @choices.size + 1
   claim every i, choice in @choices { choice.pose == @nest.poses[i + 1] }
 
+pub fn Arrangement.is_by_hand(self, companion: Int) -> Bool {
+  @plan.entries.any((number, entry) => number == companion and @nest.poses.get(number) == entry)
+}
+
 pub fn Plan.arrange(self) -> Arrangement {
   claim result.nest.dragon.recipe == @recipe
 

@@ -1,5 +1,5 @@
 // Turns a strip's points into SVG paths.
-import ./grid { Point, Pose }
+import ./grid { Edge, Point, Pose }
 import ./plane { Vector }
 
 // A segment's length in a path's coordinates, which are whole numbers to keep the text short.
@@ -43,6 +43,10 @@ fn corner(before: Vector, at: Vector, after: Vector, rounding: F64) -> Text {
 
 // A path of lines that have no length, which a round pen draws as dots.
 pub fn dots(points: [Point]) -> Text { points.map(point => "M{pair(Vector.of(point))}h0").join("") }
+
+pub fn lines(edges: [Edge]) -> Text {
+  edges.map(edge => "M{pair(Vector.of(edge.from))}L{pair(Vector.of(edge.to))}").join("")
+}
 
 pub fn pair(point: Vector) -> Text {
   scaled = (point * F64(unit)).nearest_point()

@@ -18,12 +18,22 @@ const picture_area = Bounds {
 // The picture never shows fewer grid squares than this, or a short strip would fill the sheet.
 const least_span = 4.0
 
-// The SVG transform that fits `bounds` in the middle of the picture.
-pub fn framing(bounds: Bounds) -> Text {
+// The size of a grid square on a sheet that shows `bounds`.
+fn square_size(bounds: Bounds) -> F64 {
   // The widest strip reaches half a square beyond its points on each side.
   needed = bounds.extent() + Vector { x: 1.0, y: 1.0 }
   room = picture_area.extent()
-  square = min(room.x / max(needed.x, least_span), room.y / max(needed.y, least_span))
+  min(room.x / max(needed.x, least_span), room.y / max(needed.y, least_span))
+}
+
+// The same in pixels, when the sheet is fitted into a box on the screen.
+pub fn square_pixels(bounds: Bounds, box_width: F64, box_height: F64) -> F64 {
+  square_size(bounds) * min(box_width / F64(width), box_height / F64(height))
+}
+
+// The SVG transform that fits `bounds` in the middle of the picture.
+pub fn framing(bounds: Bounds) -> Text {
+  square = square_size(bounds)
   origin = picture_area.middle() - bounds.middle() * square
   "translate({origin.x.to_fixed(2)} {origin.y.to_fixed(2)}) scale({(square / F64(ribbon.unit)).to_fixed(7)})"
 }

@@ -3,10 +3,12 @@ import browser
 import icons { Icon }
 import extra/zoomable { Zoomable }
 import widgets/toasts
+import ./hand
 import ./picture
 import ./player { Player }
 import ./studio
 import ./svg_file
+import ./workbench { Workbench, WorkbenchBar }
 
 fn save_print() {
   nest = studio.arrangement.nest
@@ -36,17 +38,25 @@ pub view Stage() {
       style.background-color={studio.look.theme.paper}
       style.color={studio.look.theme.lettering}
     >
-      <Zoomable label="The print" fills={true} most={16.0}><picture.Print/></Zoomable>
+      if hand.held is some(held) {
+        <Workbench held={held}/>
+      } else {
+        <Zoomable label="The print" fills={true} most={16.0}><picture.Print/></Zoomable>
+      }
       if studio.is_searching { <p class="searching">"Finding companions…"</p> }
     </div>
-    <div class="stage-bar">
-      <Player/>
-      <div class="keepsakes">
-        <button on.click={copy_link()}><Icon name={icons.link}/>"Copy link"</button>
-        <button disabled={studio.is_searching} on.click={save_print()}>
-          <Icon name={icons.download}/>"Save SVG"
-        </button>
-      </div>
-    </div>
+    if hand.held is some(held) { <WorkbenchBar held={held}/> } else { <PrintBar/> }
   </section>
+}
+
+view PrintBar() {
+  <div class="stage-bar">
+    <Player/>
+    <div class="buttons">
+      <button on.click={copy_link()}><Icon name={icons.link}/>"Copy link"</button>
+      <button disabled={studio.is_searching} on.click={save_print()}>
+        <Icon name={icons.download}/>"Save SVG"
+      </button>
+    </div>
+  </div>
 }

@@ -52,7 +52,15 @@ pub fn change_plan(change: fn(edit Plan)) {
   @is_sliding = false
 }
 
-pub fn change_recipe(change: fn(edit Recipe)) { change_plan(it => change(edit it.recipe)) }
+pub fn change_recipe(change: fn(edit Recipe)) {
+  change_plan(it => {
+    before = it.recipe
+    change(edit it.recipe)
+
+    // Copies that were fitted by hand were shaped for the old dragon.
+    if it.recipe != before { it.entries.clear() }
+  })
+}
 
 // A slider passes through every number on its way, and one Undo takes back all of them.
 pub fn slide_companions(count: CompanionCount) {

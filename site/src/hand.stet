@@ -1,0 +1,46 @@
+// The state of the copy that's being fitted by hand, if there is one.
+import ./plan { CompanionCount, Entry, max_companions }
+import ./plane { Vector }
+import ./search
+import ./studio
+import ./trial { Trial }
+
+pub var held: Trial? = none
+
+pub live can_begin = not studio.is_searching and studio.arrangement.choices.size < max_companions
+
+// The corners that the search's own choice would touch.
+pub var corners_to_match = 0
+
+// A new plan changes the nest that the copy was being fitted to.
+task give_up_on_a_change {
+  restart on studio.wanted
+
+  give_up()
+}
+
+pub fn begin() {
+  nest = studio.arrangement.nest
+  @corners_to_match = nest.choose(search.candidates(nest, studio.wanted.reach))?.corners else 0
+  @held = Trial(nest)
+  studio.set_spotlight(none)
+}
+
+pub fn give_up() { @held = none }
+
+pub fn adjust(change: fn(edit Trial)) {
+  if edit @held is some(held) { change(edit held) }
+}
+
+pub fn nudge(x: F64, y: F64) { adjust(it => it.move_to(Vector.of(it.at) + Vector { x, y })) }
+
+// Asks for one more companion, with the held copy among the poses to try.
+pub fn enter() {
+  held_copy = @held.take() else return
+  number = CompanionCount.of(studio.arrangement.choices.size + 1) else panic("the nest is full")
+  entry = Entry.of(held_copy.pose()) else panic("the copy is off the sheet")
+  studio.change_plan(it => {
+    it.companions = number
+    it.entries[number] = entry
+  })
+}

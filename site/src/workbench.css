@@ -1,0 +1,12 @@
+.workbench {
+  position: absolute;
+  inset: 0;
+  outline-offset: -3px;
+  cursor: grab;
+  touch-action: none;
+  user-select: none;
+}
+.workbench:active { cursor: grabbing }
+.workbench :global(svg) { width: 100%; height: 100% }
+
+.verdict { display: grid; flex: 1 1 15rem; margin: 0 }

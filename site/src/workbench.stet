@@ -1,0 +1,124 @@
+// Takes the print's place while a copy is being fitted by hand.
+import icons { Icon }
+import ./hand
+import ./picture { Framed, Sheet, Strip, Touches }
+import ./plane { Vector }
+import ./ribbon
+import ./sheet
+import ./studio
+import ./trial { Trial }
+
+pub view Workbench(held: Trial) {
+  // The pointer that's dragging, and where it has taken the copy before that's rounded to the grid.
+  var drag: (Int, Vector)? = none
+
+  fn follow(event: PointerEvent) {
+    (pointer, from) = @drag else return
+    if pointer != event.id { return }
+
+    to = from
+      + Vector { x: event.dx, y: event.dy } / sheet.square_pixels(
+        held.area, event.width, event.height,
+      )
+    @drag = (pointer, to)
+    hand.adjust(it => it.move_to(to))
+  }
+
+  fn let_go(event: PointerEvent) {
+    (pointer, _) = @drag else return
+    if pointer != event.id { return }
+
+    @drag = none
+    nest = studio.arrangement.nest
+    hand.adjust(it => it.snap(nest))
+  }
+
+  <div
+    class="workbench"
+    role="application"
+    aria-label="Your copy. The arrow keys move it, and R turns it."
+    tabindex="0"
+    autofocus
+    on.keydown={press(event)}
+    on.pointerdown={if event.button == 0 { @drag = (event.id, Vector.of(held.at)) }}
+    on.pointermove={follow(event)}
+    on.pointerup={let_go(event)}
+    on.pointercancel={@drag = none}
+  >
+    <Sheet caption="Drag your copy, or use the arrow keys. R turns it."><Fit held={held}/></Sheet>
+  </div>
+}
+
+fn press(event: KeyEvent) {
+  if event.ctrl or event.meta or event.alt { return }
+
+  match event.key {
+    "ArrowLeft" => hand.nudge(-1.0, 0.0)
+    "ArrowRight" => hand.nudge(1.0, 0.0)
+    "ArrowUp" => hand.nudge(0.0, -1.0)
+    "ArrowDown" => hand.nudge(0.0, 1.0)
+    "r" | "R" => hand.adjust(it => it.rotate())
+    "Escape" => hand.give_up()
+    else => return
+  }
+
+  event.prevent_default()
+}
+
+view Fit(held: Trial) {
+  live nest = studio.arrangement.nest
+
+  <Framed bounds={held.area}>
+    <g opacity="0.6">
+      for i, pose in @nest.poses key i {
+        <Strip bands={picture.open_bands} pose={pose} ink={studio.inks[i]}/>
+      }
+    </g>
+    <path
+      class="held"
+      d={picture.open_bands.join("")}
+      transform={ribbon.transform(held.pose())}
+      stroke={studio.look.theme.lettering}
+    />
+    if @nest.accepts(held.pose()) {
+      <Touches corners={@nest.touches(held.pose())}/>
+    } else {
+      <path
+        class="clashes"
+        d={ribbon.lines(@nest.shared_edges(held.pose()))}
+        stroke="#ff1f3d"
+        stroke-width={ribbon.stroke_width(60)}
+      />
+    }
+  </Framed>
+}
+
+pub view WorkbenchBar(held: Trial) {
+  live shared = studio.arrangement.nest.shared_edges(held.pose()).size
+  live corners = studio.arrangement.nest.corners_touched(held.pose())
+  live wins = @shared == 0 and @corners >= hand.corners_to_match
+
+  <div class="stage-bar" on.keydown={press(event)}>
+    <p class="verdict" role="status">
+      if @shared > 0 {
+        <strong class="danger">"Refused: it shares {@shared.with_noun("edge", "edges")}"</strong>
+      } else if @wins {
+        <strong class="success">
+          "It wins, touching {@corners.with_noun("corner", "corners")}"
+        </strong>
+      } else {
+        <strong>"It fits, touching {@corners.with_noun("corner", "corners")}"</strong>
+      }
+      <small>
+        "Match the search's {hand.corners_to_match.with_noun("corner", "corners")} to win."
+      </small>
+    </p>
+    <div class="buttons">
+      <button on.click={hand.adjust(it => it.rotate())}>
+        <Icon name={icons.rotate_cw}/>"Turn it"
+      </button>
+      <button class="primary" disabled={not @wins} on.click={hand.enter()}>"Keep it"</button>
+      <button class="ghost" on.click={hand.give_up()}>"Give up"</button>
+    </div>
+  </div>
+}

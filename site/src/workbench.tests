@@ -1,0 +1,86 @@
+import test_tabs { BrowserTab, css, open_tab, wait }
+
+with test_tabs
+
+// The dragon is a hook through (0, 0), (1, 0) and (1, -1), and the copy starts one square to its
+// left. A copy that's turned halfway round can close the square, and so touch at two corners.
+fn open_workbench() -> BrowserTab {
+  tab = open_tab("/?folds=L&companions=0&reach=anywhere")
+  tab.click("Nest")
+  tab.click("Fit the next one by hand")
+  tab
+}
+
+fn held_pose(tab: BrowserTab) -> Text? { tab.attribute(css(".held"), "transform") }
+
+test "a copy can be kept only if it shares no edge and matches the search" {
+  tab = open_workbench()
+  expect tab.is_visible("Match the search's 2 corners to win.")
+  expect tab.is_visible("It fits, touching 1 corner") and tab.is_disabled("Keep it")
+
+  // Right on top of the dragon, it has more corners than it needs.
+  tab.press("right")
+  expect tab.is_visible("Refused: it shares 2 edges") and tab.is_disabled("Keep it")
+  expect tab.attribute(css(".clashes"), "d") == "M0 0L1000 0M1000 -1000L1000 0"
+
+  for key in ["r", "r", "left", "down"] { tab.press(key) }
+  expect tab.is_visible("It wins, touching 2 corners")
+  expect tab.attribute(css(".touches path:last-child"), "d") == "M1000 -1000h0M0 0h0"
+  tab.click("Keep it")
+  wait(1s)
+  expect tab.attribute(css(".dragon:nth-child(2)"), "transform")
+    == "translate(1000 -1000) rotate(180)"
+}
+
+test "a kept copy outlasts a reload, goes with a new recipe, and comes back with Undo" {
+  tab = open_workbench()
+  tab.click("Turn it")
+  for key in ["r", "down"] { tab.press(key) }
+  tab.click("Keep it")
+  wait(1s)
+  tab.reload()
+  tab.click("Fold 1: left")
+  tab.click("Fold 1: right")
+  tab.click("Nest")
+  wait(1s)
+  expect not tab.is_visible("yours")
+
+  tab.click("Undo")
+  tab.click("Undo")
+  wait(1s)
+  expect tab.is_visible("yours")
+}
+
+test "a dragged copy stays under the pointer, and snaps into place when it's let go" {
+  tab = open_workbench()
+  tab.press("r")
+  tab.press("r")
+
+  // The sheet shows four squares in 860 of its 1,200 by 1,000 units.
+  bench = tab.bounding_box(css(".workbench"))
+  square = 215.0 * min(bench.width / 1200.0, bench.height / 1000.0)
+  tab.point_at(css(".workbench"), 50.0, 50.0)
+  tab.pointer_down()
+  tab.point_at(css(".workbench"), 50.0 + 1.4 * square, 50.0)
+  expect held_pose(tab) == "translate(2000 -2000) rotate(180)"
+  tab.point_at(css(".workbench"), 50.0 + 1.6 * square, 50.0)
+  expect held_pose(tab) == "translate(3000 -2000) rotate(180)"
+
+  tab.pointer_up()
+  tab.point_at(css(".workbench"), 50.0, 300.0)
+  expect held_pose(tab) == "translate(1000 -1000) rotate(180)"
+}
+
+test "anything else that's done puts the copy down, and leaves the nest alone" {
+  tab = open_workbench()
+  expect tab.count(css(".held")) == 1
+  tab.click(each("Give up", "Tip to tip", "Color"))
+  wait(1s)
+  expect tab.count(css(".held")) == 0 and tab.is_visible("L · 1 dragon of 2 segments")
+}
+
+test "a full nest takes no more" {
+  tab = open_tab("/?folds=L&companions=15")
+  tab.click("Nest")
+  expect tab.is_disabled("Fit the next one by hand")
+}
