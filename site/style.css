@@ -4,37 +4,37 @@
 
 :root {
   --font-heading: "Iowan Old Style", Palatino, Georgia, serif;
-  --gutter: 1.5rem;
+  --gutter: 1rem;
 }
 
 /* On a phone, the print sits between the heading and the controls. */
 .studio {
-  display: grid;
-  grid-template-columns: minmax(0, 1fr);
-
   > header { padding: 1.25rem var(--gutter) 0.75rem }
   > header p { margin: 0.35rem 0 0; color: var(--muted-foreground) }
 
   h1 { margin: 0; font-size: 1.6rem; line-height: 1.15 }
 }
 
-.stage {
-  display: grid;
-  grid-template: minmax(0, 1fr) auto / minmax(0, 1fr);
-}
+.stage { display: contents }
 
-.paper { position: relative; aspect-ratio: 6 / 5; overflow: hidden }
+.paper { position: relative; width: 100%; max-height: 80dvh; aspect-ratio: 6 / 5; overflow: hidden }
+
+/* The zoom buttons stand in a column, clear of the caption, and only show when they're of use. */
+.paper div:has(> button) { display: flex; flex-direction: column-reverse }
+.paper button { border: 1px solid var(--border); background: var(--background) }
+.paper button:is(:disabled, [aria-disabled="true"]):not(:focus-visible) { opacity: 0 }
 
 .stage-bar {
   display: flex;
   flex-wrap: wrap;
   align-items: center;
-  gap: 0.5rem 0.75rem;
+  gap: 0.5rem;
   padding: 0.75rem var(--gutter);
   border-top: 1px solid var(--border);
 }
 
 .stage-bar .buttons { display: flex; gap: 0.5rem }
+.stage-bar .buttons button { padding-inline: 0.6rem }
 
 .searching {
   position: absolute;
@@ -85,9 +85,20 @@
 
 .hint { margin: 0.5rem 0 0; color: var(--muted-foreground); font-size: 0.8125rem }
 
+/* The print stays in view while the controls scroll under it. */
+@media (width < 32rem) and (height >= 38rem) {
+  .paper { position: sticky; top: 0; z-index: 5 }
+}
+
 /* On a wide screen, the print fills all that's to the right of the controls. */
 @media (width >= 56rem) {
-  .studio { height: 100dvh; grid-template: auto minmax(0, 1fr) / 26rem minmax(0, 1fr) }
-  .stage { grid-area: 1 / 2 / 3 / 3; border-left: 1px solid var(--border) }
-  .paper { aspect-ratio: auto }
+  :root { --gutter: 1.5rem }
+  .studio { display: grid; height: 100dvh; grid-template: auto minmax(0, 1fr) / 26rem minmax(0, 1fr) }
+  .stage {
+    display: grid;
+    grid-area: 1 / 2 / 3 / 3;
+    grid-template: minmax(0, 1fr) auto / minmax(0, 1fr);
+    border-left: 1px solid var(--border);
+  }
+  .paper { max-height: none; aspect-ratio: auto }
 }

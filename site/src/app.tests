@@ -16,3 +16,12 @@ test "a reload keeps the print" {
   expect tab.texts(css(".print text")) == ["LLR · 2 dragons of 8 segments"]
   expect tab.attribute(css(".print rect"), "fill") == "#f6eedc"
 }
+
+test "every tab fits a small phone" {
+  tab = open_tab("/?folds=LLRLL&companions=12")
+  tab.resize(340, 700)
+  for name in ["Fold", "Color", "Nest", "Fit the next one by hand"] {
+    tab.click(name)
+    expect not tab.overflows_horizontally(css("html"))
+  }
+}

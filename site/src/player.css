@@ -2,4 +2,4 @@
 .player button { flex: none; width: 6.5rem }
 .player input { flex: 1; min-width: 0 }
 
-select { flex: 1 1 auto; width: auto }
+select { flex: 1 1 7.5rem; width: 7.5rem }
