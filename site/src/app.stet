@@ -53,24 +53,8 @@ view Controls() {
       >
         view label(item) { {item.label} }
       </tabs.Tabs>
-      <button
-        class="ghost icon"
-        aria-label="Undo"
-        data-tip="Undo"
-        disabled={not studio.history.can_undo()}
-        on.click={studio.go_back()}
-      >
-        <Icon name={icons.undo_2}/>
-      </button>
-      <button
-        class="ghost icon"
-        aria-label="Redo"
-        data-tip="Redo"
-        disabled={not studio.history.can_redo()}
-        on.click={studio.go_forward()}
-      >
-        <Icon name={icons.redo_2}/>
-      </button>
+      // The history is of plans, so on the Color tab it would undo something else.
+      if @step != :color { <HistoryButtons/> }
     </div>
     <tabs.Panel id="steps" class="panel">
       match @step {
@@ -80,4 +64,25 @@ view Controls() {
       }
     </tabs.Panel>
   </section>
+}
+
+view HistoryButtons() {
+  <button
+    class="ghost icon"
+    aria-label="Undo"
+    data-tip="Undo"
+    disabled={not studio.history.can_undo()}
+    on.click={studio.go_back()}
+  >
+    <Icon name={icons.undo_2}/>
+  </button>
+  <button
+    class="ghost icon"
+    aria-label="Redo"
+    data-tip="Redo"
+    disabled={not studio.history.can_redo()}
+    on.click={studio.go_forward()}
+  >
+    <Icon name={icons.redo_2}/>
+  </button>
 }

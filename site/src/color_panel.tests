@@ -30,3 +30,14 @@ test "the color follows the distance along the strip, unless it's flat" {
   tab.click("Rainbow")
   expect tab.count(css(`.dragon :nth-child(2)[stroke="#a84577ff"]`)) == 2
 }
+
+test "nothing is offered that doesn't apply to the colors" {
+  tab = open_tab("/?folds=LL&companions=2")
+  tab.click("Nest")
+  expect tab.is_visible("Undo") and tab.count(css("tbody i")) == 2
+  tab.click("Color")
+  expect not tab.is_visible("Undo")
+  tab.click("Rainbow")
+  tab.click("Nest")
+  expect tab.count(css("tbody i")) == 0
+}

@@ -96,7 +96,8 @@ view Pick(number: Int) {
     aria-pressed={@is_picked}
     on.click={studio.set_spotlight(if @is_picked { none } else { number })}
   >
-    if studio.inks.get(number) is some(ink) {
+    // With the rainbow, no dragon has an ink of its own.
+    if studio.look.coloring != :rainbow and studio.inks.get(number) is some(ink) {
       <i style.background-color="{studio.look.theme.main_color(ink)}"></i>
     }
     "{number}"

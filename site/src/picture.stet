@@ -11,7 +11,7 @@ live nest = studio.arrangement.nest
 live nest_bounds = Bounds.around_copies(@nest.dragon.points, @nest.poses)
 live rounding = studio.look.curve()
 pub live open_bands = ribbon.bands(@nest.dragon.points.map(Vector.of), @rounding)
-live is_finished = player.position == 1.0
+pub live is_finished = player.position == 1.0
 
 live words = if @is_finished {
   sheet.caption(@nest)

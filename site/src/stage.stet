@@ -1,7 +1,7 @@
 // The part of the page that shows the print.
 import browser
 import icons { Icon }
-import extra/zoomable { Zoomable }
+import extra/zoomable { Zoom, Zoomable }
 import widgets/toasts
 import ./hand
 import ./picture
@@ -32,6 +32,16 @@ action copy_link() {
 }
 
 pub view Stage() {
+  var zoom = Zoom.new()
+
+  // A new dragon, or a strip that's folded up, could be nowhere near the part that was zoomed in
+  // on.
+  task show_everything {
+    restart on studio.wanted.recipe, picture.is_finished
+
+    @zoom = Zoom.new()
+  }
+
   <section class="stage" aria-label="The print">
     <div
       class="paper"
@@ -41,7 +51,9 @@ pub view Stage() {
       if hand.held is some(held) {
         <Workbench held={held}/>
       } else {
-        <Zoomable label="The print" fills={true} most={16.0}><picture.Print/></Zoomable>
+        <Zoomable label="The print" fills={true} most={16.0} zoom={edit @zoom}>
+          <picture.Print/>
+        </Zoomable>
       }
       if studio.is_searching { <p class="searching">"Finding companions…"</p> }
     </div>

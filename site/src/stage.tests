@@ -43,3 +43,14 @@ test "a link that's copied straight after a change has that change" {
   friend = open_tab("/?{link.cut('?').1 else ""}", browser: "friend")
   expect friend.texts(css(".print text")) == ["RLL · 1 dragon of 8 segments"]
 }
+
+test "unfolding, or flipping a fold, zooms back out" {
+  tab = open_tab("/?folds=LLL")
+  whole = tab.bounding_box(css(".print")).width
+  tab.click("Zoom in")
+  wait(1s)
+  expect tab.bounding_box(css(".print")).width > whole
+  tab.click(each("Unfold", "Fold 1: left"))
+  wait(1s)
+  expect tab.bounding_box(css(".print")).width == whole
+}
