@@ -1,5 +1,6 @@
 // Takes the print's place while a copy is being fitted by hand.
 import icons { Icon }
+import widgets/shortcuts { Command }
 import ./hand
 import ./picture { Framed, Sheet, Strip, Touches }
 import ./plane { Vector }
@@ -49,20 +50,29 @@ pub view Workbench(held: Trial) {
   </div>
 }
 
+type Move = left | right | up | down | turn | give_up
+
+const commands: List<Command<Move>> = [
+  Command { id: Move.left, label: "Move left", keys: "left" },
+  Command { id: Move.right, label: "Move right", keys: "right" },
+  Command { id: Move.up, label: "Move up", keys: "up" },
+  Command { id: Move.down, label: "Move down", keys: "down" },
+  Command { id: Move.turn, label: "Turn it", keys: "r" },
+  Command { id: Move.give_up, label: "Give up", keys: "escape" },
+]
+
+var listener = shortcuts.Listener()
+
 fn press(event: KeyEvent) {
-  if event.ctrl or event.meta or event.alt { return }
-
-  match event.key {
-    "ArrowLeft" => hand.nudge(-1.0, 0.0)
-    "ArrowRight" => hand.nudge(1.0, 0.0)
-    "ArrowUp" => hand.nudge(0.0, -1.0)
-    "ArrowDown" => hand.nudge(0.0, 1.0)
-    "r" | "R" => hand.adjust(it => it.rotate())
-    "Escape" => hand.give_up()
-    else => return
+  move = @listener.press(event, commands) else return
+  match move {
+    :left => hand.nudge(-1.0, 0.0)
+    :right => hand.nudge(1.0, 0.0)
+    :up => hand.nudge(0.0, -1.0)
+    :down => hand.nudge(0.0, 1.0)
+    :turn => hand.adjust(it => it.rotate())
+    :give_up => hand.give_up()
   }
-
-  event.prevent_default()
 }
 
 view Fit(held: Trial) {
