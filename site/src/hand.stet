@@ -1,4 +1,5 @@
 // The state of the copy that's being fitted by hand, if there is one.
+import ./nest { Choice }
 import ./plan { CompanionCount, Entry, max_companions }
 import ./plane { Vector }
 import ./search
@@ -9,8 +10,12 @@ pub var held: Trial? = none
 
 pub live can_begin = not studio.is_searching and studio.arrangement.choices.size < max_companions
 
-// The corners that the search's own choice would touch.
-pub var corners_to_match = 0
+// The companion that the search would choose.
+var rival: Choice? = none
+var shows_hint = false
+
+pub live corners_to_match = @rival?.corners else 0
+pub live hint = if @shows_hint { @rival?.pose } else { none }
 
 // A new plan changes the nest that the copy was being fitted to.
 task give_up_on_a_change {
@@ -21,10 +26,13 @@ task give_up_on_a_change {
 
 pub fn begin() {
   nest = studio.arrangement.nest
-  @corners_to_match = nest.choose(search.candidates(nest, studio.wanted.reach))?.corners else 0
+  @rival = nest.choose(search.candidates(nest, studio.wanted.reach))
+  @shows_hint = false
   @held = Trial(nest)
   studio.set_spotlight(none)
 }
+
+pub fn toggle_hint() { @shows_hint = not @shows_hint }
 
 pub fn give_up() { @held = none }
 

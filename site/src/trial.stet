@@ -3,9 +3,6 @@ import ./grid { Point, Pose, Turn }
 import ./nest { Nest }
 import ./plane { Bounds, Vector }
 
-// A copy that's let go jumps to the best fit within this many squares.
-const snap_distance = 2
-
 // The copy is held by its middle, `grip`, which is over `at`. That stays inside `area`, so the copy
 // can't be lost off the sheet.
 pub type Trial {
@@ -38,7 +35,11 @@ pub fn Trial.move_to(edit self, place: Vector) {
 
 pub fn Trial.rotate(edit self) { @turn = Turn.all[(Int(@turn) + 1) % Turn.all.size] }
 
+// Jumps to the best fit that's close by.
 pub fn Trial.snap(edit self, nest: Nest) {
+  // The more squares there are on the sheet, the more of them a hand will miss by.
+  snap_distance = (@area.diagonal() / 40.0).to_int_clamped(2, 6)
+
   // Where it lies is tried first, so that it only moves for a better fit.
   var poses: List<Pose> = [@pose()]
   for dx in -snap_distance..=snap_distance {

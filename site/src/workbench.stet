@@ -1,6 +1,7 @@
 // Takes the print's place while a copy is being fitted by hand.
 import icons { Icon }
 import widgets/shortcuts { Command }
+import ./grid { Pose }
 import ./hand
 import ./picture { Framed, Sheet, Strip, Touches }
 import ./plane { Vector }
@@ -79,17 +80,13 @@ view Fit(held: Trial) {
   live nest = studio.arrangement.nest
 
   <Framed bounds={held.area}>
-    <g opacity="0.6">
+    if hand.hint is some(pose) { <Outline class="rival" pose={pose} opacity="0.3"/> }
+    <g opacity="0.85">
       for i, pose in @nest.poses key i {
         <Strip bands={picture.open_bands} pose={pose} ink={studio.inks[i]}/>
       }
     </g>
-    <path
-      class="held"
-      d={picture.open_bands.join("")}
-      transform={ribbon.transform(held.pose())}
-      stroke={studio.look.theme.lettering}
-    />
+    <Outline class="held" pose={held.pose()}/>
     if @nest.accepts(held.pose()) {
       <Touches corners={@nest.touches(held.pose())}/>
     } else {
@@ -101,6 +98,13 @@ view Fit(held: Trial) {
       />
     }
   </Framed>
+}
+
+// A copy that has no ink yet.
+view Outline(pose: Pose, ...path) {
+  live shape = picture.open_bands.join("")
+
+  <path d={@shape} transform={ribbon.transform(pose)} stroke={studio.look.theme.lettering} .../>
 }
 
 pub view WorkbenchBar(held: Trial) {
@@ -127,6 +131,7 @@ pub view WorkbenchBar(held: Trial) {
       <button on.click={hand.adjust(it => it.rotate())}>
         <Icon name={icons.rotate_cw}/>"Turn it"
       </button>
+      <button aria-pressed={hand.hint is not none} on.click={hand.toggle_hint()}>"Hint"</button>
       <button class="primary" disabled={not @wins} on.click={hand.enter()}>"Keep it"</button>
       <button class="ghost" on.click={hand.give_up()}>"Give up"</button>
     </div>

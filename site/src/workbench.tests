@@ -79,6 +79,19 @@ test "anything else that's done puts the copy down, and leaves the nest alone" {
   expect tab.count(css(".held")) == 0 and tab.is_visible("L · 1 dragon of 2 segments")
 }
 
+test "the hint shows where the search would put the next companion" {
+  tab = open_workbench()
+  expect tab.count(css(".rival")) == 0
+  tab.click("Hint")
+  hinted = tab.attribute(css(".rival"), "transform")
+  tab.press("escape")
+  expect tab.count(css(".held, .rival")) == 0
+
+  tab.type("Companions", "1")
+  wait(1s)
+  expect tab.attribute(css(".dragon:nth-child(2)"), "transform") == hinted
+}
+
 test "a full nest takes no more" {
   tab = open_tab("/?folds=L&companions=15")
   tab.click("Nest")
