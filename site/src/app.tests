@@ -25,3 +25,11 @@ test "every tab fits a small phone" {
     expect not tab.overflows_horizontally(css("html"))
   }
 }
+
+test "no run of clicks, keys and reloads breaks the page" {
+  set_time_limit(120s)
+  tab = open_tab("/?folds=LRL&companions={each(0, 4, 15)}")
+  tab.set_frame_rate(4)
+  tab.click(each("Fold", "Nest"))
+  tab.run_random_steps(80)
+}

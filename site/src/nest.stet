@@ -82,11 +82,15 @@ pub fn Nest.corners_touched(self, pose: Pose) -> Int {
 
 // Where those corners are.
 pub fn Nest.touches(self, pose: Pose) -> List<Point> {
-  @own_corners.map(corner => pose.apply(corner)).filter(corner => @reaches(corner))
+  claim result.size == @corners_touched(pose)
+
+  @own_corners.filter(corner => @reaches(pose.apply(corner))).map(corner => pose.apply(corner))
 }
 
 // The edges for which a copy would be refused.
 pub fn Nest.shared_edges(self, pose: Pose) -> List<Edge> {
+  claim result.is_empty() == @accepts(pose)
+
   edges = List.filled_by(@dragon.segment_count(), i => @dragon.edge(pose, i))
   edges.filter(edge => @taken_edges.has(edge))
 }
