@@ -38,5 +38,8 @@ pub fn Dragon.segment_count(self) -> Int {
 
 // The edge that one segment of a copy lies on.
 pub fn Dragon.edge(self, pose: Pose, segment: Int) -> Edge {
+  spec ends = (pose.apply(@points[segment]), pose.apply(@points[segment + 1]))
+  claim (result.from, result.to) == ends or (result.to, result.from) == ends
+
   Edge(pose.apply(@points[segment]), pose.apply(@points[segment + 1]))
 }

@@ -5,6 +5,7 @@ pub data Point { x: Int = 0, y: Int = 0 }
 // A side of a square of the grid. Its ends are in a fixed order, so that it's the same edge
 // whichever way a strip runs along it.
 pub type Edge { pub readonly from: Point, pub readonly to: Point }
+  claim @from.x < @to.x or (@from.x == @to.x and @from.y <= @to.y)
 
 pub fn Edge.new(a: Point, b: Point) -> Edge {
   if a.x < b.x or (a.x == b.x and a.y < b.y) {
@@ -41,6 +42,17 @@ pub data Pose { turn: Turn = :unturned, shift: Point = Point {} }
 pub fn Pose.apply(self, point: Point) -> Point {
   turned = @turn.apply(point)
   Point { x: turned.x + @shift.x, y: turned.y + @shift.y }
+}
+
+// A copy is never stretched or mirrored: any two arms from a point keep their dot and cross
+// products.
+pub proof fn a_pose_keeps_shapes(pose: Pose, from: Point, a: Point, b: Point) {
+  claim products(pose.apply(from), pose.apply(a), pose.apply(b)) == products(from, a, b)
+}
+
+spec fn products(from: Point, a: Point, b: Point) -> (Int, Int) {
+  (ax, ay, bx, by) = (a.x - from.x, a.y - from.y, b.x - from.x, b.y - from.y)
+  (ax * bx + ay * by, ax * by - ay * bx)
 }
 
 // The pose with this turn that puts `point` on `target`.

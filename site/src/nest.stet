@@ -91,6 +91,8 @@ pub fn Nest.touches(self, pose: Pose) -> List<Point> {
 pub fn Nest.shared_edges(self, pose: Pose) -> List<Edge> {
   claim result.is_empty() == @accepts(pose)
 
+  if @accepts(pose) { return [] }
+
   edges = List.filled_by(@dragon.segment_count(), i => @dragon.edge(pose, i))
   edges.filter(edge => @taken_edges.has(edge))
 }
