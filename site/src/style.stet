@@ -13,11 +13,41 @@ pub table Theme | label: Str  | paper: Literal | lettering: Literal {
 // An ink is the colors that a strip passes through on the way from its start to its end.
 pub const inks_per_theme = 6
 
-table inks(theme: Theme) -> List<Text> {
-  :lantern   => ["#ffe680 #ff9d2e #ff4f38", "#a6fff0 #22c8e6 #2f74ff", "#ffc2e2 #ff5fae #c92bd1", "#f0ff9e #7ee05a #10ad7e", "#e6dcff #a68bff #6a4cf5", "#ffffff #ffe0c2 #d99a78"]
-  :woodblock => ["#f0903a #d9402a #861626", "#6aaed1 #2a66a3 #14264f", "#e0b02c #b97c14 #6e4410", "#8db85c #38875f #12473f", "#de85a0 #a84577 #552050", "#9c9184 #574f4a #1d1a1c"]
-  :lagoon    => ["#e0fff4 #58efc4 #0aa396", "#ffe2c4 #ff9f7d #f2546b", "#bfe9ff #55b0ff #3a62e0", "#fff9c4 #f2d95c #c9992b", "#f1e0ff #bfa0f5 #8468d6", "#dbf7a1 #94d158 #3d9144"]
-  :sorbet    => ["#ff9db8 #ff4785 #b3126b", "#ffc93d #ff9419 #e8541e", "#4fdcc0 #10b0b3 #08708f", "#c7a1ff #9160f2 #5430b8", "#b5dc46 #62ba3f #1f8547", "#7cc6ff #3f8cf5 #2748c2"]
+fn inks(theme: Theme) -> List<Text> {
+  match theme {
+    :lantern => [
+      "#ffe680 #ff9d2e #ff4f38",
+      "#a6fff0 #22c8e6 #2f74ff",
+      "#ffc2e2 #ff5fae #c92bd1",
+      "#f0ff9e #7ee05a #10ad7e",
+      "#e6dcff #a68bff #6a4cf5",
+      "#ffffff #ffe0c2 #d99a78",
+    ]
+    :woodblock => [
+      "#f0903a #d9402a #861626",
+      "#6aaed1 #2a66a3 #14264f",
+      "#e0b02c #b97c14 #6e4410",
+      "#8db85c #38875f #12473f",
+      "#de85a0 #a84577 #552050",
+      "#9c9184 #574f4a #1d1a1c",
+    ]
+    :lagoon => [
+      "#e0fff4 #58efc4 #0aa396",
+      "#ffe2c4 #ff9f7d #f2546b",
+      "#bfe9ff #55b0ff #3a62e0",
+      "#fff9c4 #f2d95c #c9992b",
+      "#f1e0ff #bfa0f5 #8468d6",
+      "#dbf7a1 #94d158 #3d9144",
+    ]
+    :sorbet => [
+      "#ff9db8 #ff4785 #b3126b",
+      "#ffc93d #ff9419 #e8541e",
+      "#4fdcc0 #10b0b3 #08708f",
+      "#c7a1ff #9160f2 #5430b8",
+      "#b5dc46 #62ba3f #1f8547",
+      "#7cc6ff #3f8cf5 #2748c2",
+    ]
+  }
 }
 
 pub table Coloring | label: Str | note: Str {

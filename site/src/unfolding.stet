@@ -80,9 +80,10 @@ pub fn Timeline.caption(self, motion: Motion, position: F64) -> Text {
   }
 
   solo = @progress(0, position)
+  folds_open = (solo * F64(@folds)).floor().to_int_clamped(0, @folds - 1)
+  degrees = openness(@folds, 0, motion, solo) * 90.0
   match motion {
-    :by_fold => "Opening fold {@folds - (solo * F64(@folds)).floor().to_int_clamped(0, @folds - 1)} of {@folds}"
-    :all_at_once =>
-      "Every crease is open to {(openness(@folds, 0, motion, solo) * 90.0).to_fixed(0)}°"
+    :by_fold => "Opening fold {@folds - folds_open} of {@folds}"
+    :all_at_once => "Every crease is open to {degrees.to_fixed(0)}°"
   }
 }
