@@ -42,7 +42,9 @@ pub view Workbench(held: Trial) {
     tabindex="0"
     autofocus
     on.keydown={press(event)}
-    on.pointerdown={if event.button == 0 { @drag = (event.id, Vector.of(held.at)) }}
+    on.pointerdown={
+      if event.button == 0 and @drag is none { @drag = (event.id, Vector.of(held.at)) }
+    }
     on.pointermove={follow(event)}
     on.pointerup={let_go(event)}
     on.pointercancel={@drag = none}

@@ -97,3 +97,18 @@ test "a full nest takes no more" {
   tab.click("Nest")
   expect tab.is_disabled("Fit the next one by hand")
 }
+
+test "a second finger doesn't take over a drag, and an interrupted one can be picked up again" {
+  tab = open_workbench()
+  bench = css(".workbench")
+  start = held_pose(tab)
+  tab.finger_down(bench, 20.0, 20.0)
+  tab.finger_down(bench, 40.0, 40.0, finger: 2)
+  tab.finger_move(bench, 400.0, 400.0, finger: 2)
+  expect held_pose(tab) == start
+
+  tab.cancel_touch()
+  tab.finger_down(bench, 20.0, 20.0, finger: 3)
+  tab.finger_move(bench, 400.0, 20.0, finger: 3)
+  expect held_pose(tab) != start
+}
