@@ -41,3 +41,11 @@ test "nothing is offered that doesn't apply to the colors" {
   tab.click("Nest")
   expect tab.count(css("tbody i")) == 0
 }
+
+test "the legend has the first dragon's ink, and the table has each companion's" {
+  tab = open_tab("/?folds=LL&companions=1&theme=woodblock&color=flat")
+  tab.click("Color")
+  expect (tab.attribute(css(".legend i:first-child"), "style") else "").contains("rgb(217, 64, 42)")
+  tab.click("Nest")
+  expect (tab.attribute(css("tbody i"), "style") else "").contains("rgb(42, 102, 163)")
+}

@@ -54,3 +54,12 @@ test "a new ink lets the unfolding go on, but a new recipe shows its print" {
   wait(100ms)
   expect tab.is_visible("LR · 3 dragons of 4 segments") and tab.is_visible("Unfold")
 }
+
+test "companions open in their own places, with the whole nest in view" {
+  tab = open_tab("/?folds=LRLL&companions=2")
+  parts = [css(".framed"), css(".dragon:nth-child(2)"), css(".dragon:nth-child(3)")]
+  finished = parts.map(part => tab.attribute(part, "transform"))
+  tab.type("How far unfolded", "190")
+  expect tab.is_visible("Companion 2 of 2 joins in")
+  expect parts.map(part => tab.attribute(part, "transform")) == finished
+}

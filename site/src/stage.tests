@@ -4,7 +4,7 @@ import test_tabs { css, open_tab, wait }
 with test_tabs
 
 test "the download is the print that's on the screen" {
-  tab = open_tab("/?folds=LLLLLLLLL&companions=7")
+  tab = open_tab("/?folds=LLLLLLLLL&companions=7&round=40&width=55&theme=sorbet")
   tab.click("Fold 3: left")
   wait(1s)
   tab.click("Save SVG")
