@@ -28,7 +28,7 @@ fn open_step(next: Step) {
 
 view Page() {
   <main class="studio">
-    <header>
+    <header id="top">
       <h1>"The Folded Strip Dragon"</h1>
       <p>
         "Fold a strip of paper in half, again and again. Open each crease to a right angle, and out comes a dragon."

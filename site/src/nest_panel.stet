@@ -7,6 +7,13 @@ import ./plan { max_companions }
 import ./search { Reach }
 import ./studio
 
+fn open_workbench() {
+  hand.begin()
+
+  // On a phone, the workbench's buttons may have scrolled out of sight under the print.
+  Window.scroll_into_view("top")
+}
+
 pub view NestPanel() {
   live wanted = studio.wanted
 
@@ -38,7 +45,7 @@ pub view NestPanel() {
     </div>
     <p class="hint">{@wanted.reach.note}</p>
   </div>
-  <button disabled={not hand.can_begin} on.click={hand.begin()}>
+  <button disabled={not hand.can_begin} on.click={open_workbench()}>
     <Icon name={icons.hand}/>"Fit the next one by hand"
   </button>
   <Winners/>

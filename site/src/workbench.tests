@@ -112,3 +112,14 @@ test "a second finger doesn't take over a drag, and an interrupted one can be pi
   tab.finger_move(bench, 400.0, 20.0, finger: 3)
   expect held_pose(tab) != start
 }
+
+test "on a phone, the verdict isn't left under the print" {
+  tab = open_tab("/?folds=LLL&companions=12")
+  tab.resize(390, 700)
+  tab.click("Nest")
+  tab.scroll_by(css(".toolbar"), 0.0, 300.0)
+  tab.click("Fit the next one by hand")
+  wait(1s)
+  paper = tab.bounding_box(css(".paper"))
+  expect tab.bounding_box(css(".verdict")).y >= paper.y + paper.height
+}
