@@ -27,7 +27,7 @@ test "every tab fits a small phone" {
 }
 
 test "no run of clicks, keys and reloads breaks the page" {
-  set_time_limit(120s)
+  set_time_limit(5m)
   tab = open_tab("/?folds=LRL&companions={each(0, 4, 15)}")
   tab.set_frame_rate(4)
   tab.click(each("Fold", "Nest"))

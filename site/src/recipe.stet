@@ -58,6 +58,7 @@ pub fn Recipe.creases(self) -> List<Crease> {
   // creases that were already showing, backward and from the other side.
   var creases = List<Crease>()
   for opened in 0..@folds.size {
+    // Each fold that is opened doubles the segments, which number one more than the creases.
     invariant creases.size + 1 == 2.pow(opened)
 
     round = @folds.size - 1 - opened
