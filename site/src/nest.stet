@@ -15,6 +15,12 @@ spec fn is_on_a_dragon(corner: Point, dragon: Dragon, poses: [Pose]) -> Bool {
   }
 }
 
+spec fn is_under_a_dragon(edge: Edge, dragon: Dragon, poses: [Pose]) -> Bool {
+  any pose in poses {
+    any i in 0..dragon.points.size - 1 { dragon.edge(pose, i) == edge }
+  }
+}
+
 pub type Nest {
   pub readonly dragon: Dragon,
   pub readonly poses: List<Pose>,
@@ -23,20 +29,22 @@ pub type Nest {
   taken_edges: Set<Edge>,
   taken_corners: Set<Point>,
 }
+  // The first dragon lies where it was unfolded.
+  claim @poses.size >= 1 and @poses[0] == Pose {}
   // No two dragons ever share a grid edge.
   claim every later in 0..@poses.size {
     every earlier in 0..later { not share_an_edge(@dragon, @poses[later], @poses[earlier]) }
   }
   // The sets are only there for speed, and hold just what the dragons cover.
   claim every edge: Edge {
-    @taken_edges.has(edge) == any pose in @poses {
-      any i in 0..@dragon.points.size - 1 { @dragon.edge(pose, i) == edge }
-    }
+    @taken_edges.has(edge) == is_under_a_dragon(edge, @dragon, @poses)
   }
   claim every corner: Point {
     @taken_corners.has(corner) == is_on_a_dragon(corner, @dragon, @poses)
   }
   claim @own_corners == Set.of(@dragon.points).keys()
+  claim @own_corners.all_distinct(corner => corner)
+  claim every corner: Point { @own_corners.has(corner) == @dragon.points.has(corner) }
 
 // How a companion was chosen. Of the poses that were `tried`, `refused` shared an edge.
 pub data Choice { pose: Pose, corners: Int, tried: Int, refused: Int }
@@ -45,10 +53,9 @@ pub data Choice { pose: Pose, corners: Int, tried: Int, refused: Int }
 pub fn Nest.new(dragon: Dragon) -> Nest {
   claim result.dragon == dragon and result.poses == [Pose {}]
 
-  own_corners = Set.of(dragon.points).keys()
-  var nest = Nest { dragon, poses: [], own_corners, taken_edges: Set(), taken_corners: Set() }
-  nest.place(Pose {})
-  nest
+  taken_edges = Set.of(List.filled_by(dragon.segment_count(), i => dragon.edge(Pose {}, i)))
+  taken_corners = Set.of(dragon.points)
+  Nest { dragon, poses: [Pose {}], own_corners: taken_corners.keys(), taken_edges, taken_corners }
 }
 
 pub fn Nest.accepts(self, pose: Pose) -> Bool {
@@ -83,26 +90,57 @@ pub fn Nest.corners_touched(self, pose: Pose) -> Int {
 // Where those corners are.
 pub fn Nest.touches(self, pose: Pose) -> List<Point> {
   claim result.size == @corners_touched(pose)
+  claim every corner: Point {
+    result.has(corner)
+      == (is_on_a_dragon(corner, @dragon, [pose]) and is_on_a_dragon(corner, @dragon, @poses))
+  }
 
-  @own_corners.filter(corner => @reaches(pose.apply(corner))).map(corner => pose.apply(corner))
+  claim result.all_distinct(corner => corner)
+
+  touching = @own_corners.filter(corner => @reaches(pose.apply(corner)))
+  prove touching.all_distinct(corner => corner)
+  prove every point in touching { @dragon.points.has(point) }
+  prove every point in @dragon.points { @own_corners.has(point) }
+  prove every point in @dragon.points {
+    if @reaches(pose.apply(point)) { touching.has(point) }
+  }
+
+  corners = touching.map(corner => pose.apply(corner))
+  prove every corner in corners { is_on_a_dragon(corner, @dragon, [pose]) }
+  prove every point in touching { corners.has(pose.apply(point)) }
+  corners
 }
 
 // The edges for which a copy would be refused.
 pub fn Nest.shared_edges(self, pose: Pose) -> List<Edge> {
   claim result.is_empty() == @accepts(pose)
+  claim every edge: Edge {
+    result.has(edge)
+      == (is_under_a_dragon(edge, @dragon, [pose]) and is_under_a_dragon(edge, @dragon, @poses))
+  }
 
-  if @accepts(pose) { return [] }
+  if @accepts(pose) {
+    prove every i in 0..@dragon.points.size - 1 { not @taken_edges.has(@dragon.edge(pose, i)) }
+    return []
+  }
 
   edges = List.filled_by(@dragon.segment_count(), i => @dragon.edge(pose, i))
+  prove every i in 0..@dragon.points.size - 1 { edges[i] == @dragon.edge(pose, i) }
+  prove every edge: Edge { edges.has(edge) == is_under_a_dragon(edge, @dragon, [pose]) }
   edges.filter(edge => @taken_edges.has(edge))
 }
 
 // The nest as it was when it had only `count` dragons.
 pub fn Nest.first(self, count: Int) -> Nest {
   require 1 <= count <= @poses.size
+  claim result.dragon == @dragon and result.poses == @poses[..count]
 
   var earlier = Nest(@dragon)
-  for pose in @poses[1..count] { _ = earlier.add_companion([pose]) }
+  for next in 1..count {
+    invariant earlier.dragon == @dragon and earlier.poses == @poses[..next]
+
+    earlier.place(@poses[next])
+  }
 
   earlier
 }
@@ -156,6 +194,7 @@ pub fn Nest.add_companion(edit self, tried: [Pose]) -> Choice? {
 
 fn Nest.place(edit self, pose: Pose) {
   proved require every placed in @poses { not share_an_edge(@dragon, pose, placed) }
+  claim @dragon == old @dragon and @poses == old @poses + [pose]
 
   @taken_edges.extend(List.filled_by(@dragon.segment_count(), i => @dragon.edge(pose, i)))
   @taken_corners.extend(@dragon.points.map(point => pose.apply(point)))

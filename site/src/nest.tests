@@ -34,3 +34,20 @@ test "a companion's edges and corners count for those that come after it" {
   expect nest.poses.size == 2
   expect nest.corners_touched(pose_at(:unturned, 2, 0)) == 2
 }
+
+test "the marks are where the copy meets the nest, and not where the rest of it lies" {
+  nest = nest_of("LL")
+  expect nest.touches(pose_at(:unturned, 1, 0)) == [Point { x: 1 }, Point { x: 1, y: -1 }]
+  expect nest.shared_edges(pose_at(:half, 2, -1)) == [Edge(Point { x: 1 }, Point { x: 1, y: -1 })]
+}
+
+test "an earlier nest has none of the later dragons' edges or corners" {
+  var nest = nest_of("LL")
+  (second, third) = (pose_at(:unturned, 1, 0), pose_at(:unturned, 2, 0))
+  for pose in [second, third] { expect nest.add_companion([pose]) is not none }
+
+  earlier = nest.first(2)
+  expect earlier.poses == [Pose {}, second]
+  expect earlier.accepts(third) and earlier.corners_touched(third) == 2
+  expect nest.first(1) == nest_of("LL") and nest.first(3) == nest
+}
