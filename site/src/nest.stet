@@ -145,6 +145,12 @@ pub fn Nest.first(self, count: Int) -> Nest {
   earlier
 }
 
+spec fn Nest.beats_all(self, pose: Pose, rivals: [Pose]) -> Bool {
+  every rival in rivals {
+    if @accepts(rival) { @corners_touched(rival) < @corners_touched(pose) }
+  }
+}
+
 // Finds the accepted pose that touches at the most corners. A tie goes to the one tried first.
 pub fn Nest.choose(self, tried: [Pose]) -> Choice? {
   claim (result is none) == every pose in tried { not @accepts(pose) }
@@ -158,6 +164,16 @@ pub fn Nest.choose(self, tried: [Pose]) -> Choice? {
     every pose in tried {
       if @accepts(pose) { @corners_touched(pose) <= choice.corners }
     }
+  }
+
+  claim if result is some(choice) {
+    any at in 0..tried.size {
+      tried[at] == choice.pose and @beats_all(choice.pose, tried[..at])
+    }
+  }
+
+  claim if result is some(choice) {
+    choice.tried == tried.size and choice.refused == tried.count(pose => not @accepts(pose))
   }
 
   var best: (Pose, Int)? = none
