@@ -145,36 +145,29 @@ pub fn Nest.first(self, count: Int) -> Nest {
   earlier
 }
 
-spec fn Nest.beats_all(self, pose: Pose, rivals: [Pose]) -> Bool {
-  every rival in rivals {
-    if @accepts(rival) { @corners_touched(rival) < @corners_touched(pose) }
+// Whether `choice` is what the rules make of `tried`.
+pub spec fn Nest.is_winner(self, choice: Choice, tried: [Pose]) -> Bool {
+  has_most_corners = every pose in tried {
+    if @accepts(pose) { @corners_touched(pose) <= choice.corners }
   }
+
+  is_first_of_its_ties = any at in 0..tried.size {
+    tried[at] == choice.pose and every pose in tried[..at] {
+      if @accepts(pose) { @corners_touched(pose) < choice.corners }
+    }
+  }
+
+  is_counted_right = choice.corners == @corners_touched(choice.pose)
+    and choice.tried == tried.size
+    and choice.refused == tried.count(pose => not @accepts(pose))
+
+  @accepts(choice.pose) and has_most_corners and is_first_of_its_ties and is_counted_right
 }
 
 // Finds the accepted pose that touches at the most corners. A tie goes to the one tried first.
 pub fn Nest.choose(self, tried: [Pose]) -> Choice? {
   claim (result is none) == every pose in tried { not @accepts(pose) }
-  claim if result is some(choice) {
-    tried.has(choice.pose)
-      and @accepts(choice.pose)
-      and choice.corners == @corners_touched(choice.pose)
-  }
-
-  claim if result is some(choice) {
-    every pose in tried {
-      if @accepts(pose) { @corners_touched(pose) <= choice.corners }
-    }
-  }
-
-  claim if result is some(choice) {
-    any at in 0..tried.size {
-      tried[at] == choice.pose and @beats_all(choice.pose, tried[..at])
-    }
-  }
-
-  claim if result is some(choice) {
-    choice.tried == tried.size and choice.refused == tried.count(pose => not @accepts(pose))
-  }
+  claim if result is some(choice) { @is_winner(choice, tried) }
 
   var best: (Pose, Int)? = none
   var refused = 0

@@ -23,14 +23,34 @@ pub data Plan {
   entries: Map<CompanionCount, Entry> = Map(),
 }
 
+// The poses that compete to be a nest's next companion: the hand's entry, and then the search's.
+spec fn Plan.contenders(self, nest: Nest) -> [Pose] {
+  found = search.candidates(nest, @reach)
+  number = CompanionCount.of(nest.poses.size) else return found
+  if @entries.get(number) is some(entry) { [entry] + found } else { found }
+}
+
 pub type Arrangement {
   pub readonly plan: Plan,
   pub readonly nest: Nest,
   pub readonly choices: List<Choice>,
+  nests_before: ProofOnly<List<Nest>>,
 }
   // Each choice describes the companion that's really there.
   claim @nest.poses.size == @choices.size + 1
   claim every i, choice in @choices { choice.pose == @nest.poses[i + 1] }
+  // The dragon is the plan's, and there are no more companions than it asks for.
+  claim @nest.dragon == Dragon(@plan.recipe) and @choices.size <= @plan.companions
+  // Each companion won against all its contenders, in the nest of the dragons before it.
+  claim @nests_before.size == @choices.size
+  claim every i, before in @nests_before {
+    before.dragon == @nest.dragon and before.poses == @nest.poses[..i + 1]
+  }
+  claim every i, before in @nests_before { before.is_winner(@choices[i], @plan.contenders(before)) }
+  // There are fewer only if every contender for the next place is refused.
+  claim if @choices.size < @plan.companions {
+    every pose in @plan.contenders(@nest) { not @nest.accepts(pose) }
+  }
 
 pub fn Arrangement.is_by_hand(self, companion: Int) -> Bool {
   @plan.entries.any((number, entry) => number == companion and @nest.poses.get(number) == entry)
@@ -38,17 +58,21 @@ pub fn Arrangement.is_by_hand(self, companion: Int) -> Bool {
 
 pub fn Plan.arrange(self) -> Arrangement {
   claim result.nest.dragon.recipe == @recipe
+  claim identical(result.plan, self)
 
   var nest = Nest(Dragon(@recipe))
   var choices = List<Choice>()
+  spec var nests_before: List<Nest> = []
   for number in 1..=@companions {
     // An entry is only one more pose to try. It goes first, and so it wins a tie.
     var tried = search.candidates(nest, @reach)
     if @entries.get(number) is some(entry) { tried.insert(0, entry) }
 
+    spec before = nest
     choice = nest.add_companion(tried) else break
     choices.push(choice)
+    spec nests_before += [before]
   }
 
-  Arrangement { plan: self, nest, choices }
+  Arrangement { plan: self, nest, choices, nests_before: proof_only(nests_before) }
 }
