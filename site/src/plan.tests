@@ -1,5 +1,5 @@
 import ./grid { Point, Pose, Turn }
-import ./helpers { pose_at, recipe_of }
+import ./helpers { pose_at, poses_within, recipe_of }
 import ./plane { Bounds }
 import ./recipe { Side }
 
@@ -36,15 +36,7 @@ test "for a small dragon, no pose at all beats the one that's found" {
     placed = nest.poses[..i + 1]
     expect slow_score(nest.dragon, placed, choice.pose) == choice.corners
 
-    var scores = List<Int>()
-    for x in -16..=16 {
-      for y in -16..=16 {
-        scores.append(
-          Turn.all.filter_map(turn => slow_score(nest.dragon, placed, pose_at(turn, x, y)))
-        )
-      }
-    }
-
+    scores = poses_within(16).filter_map(pose => slow_score(nest.dragon, placed, pose))
     expect scores.max() == choice.corners
   }
 }
@@ -107,4 +99,53 @@ test "an entry wins a tie, but not if it shares an edge or touches fewer corners
     entered.entries[1] = entry
     expect entered.arrange().choices[0].pose == winner
   }
+}
+
+// A pose that only just does as well as the search's choice of a companion, and its corners. It's a
+// different pose, unless no other is as good.
+fn match_for(found: Arrangement, number: Int) -> (Pose, Int) {
+  (placed, choice) = (found.nest.poses[..number], found.choices[number - 1])
+  matches = poses_within(8)
+    .filter_map(pose => (pose, try slow_score(found.nest.dragon, placed, pose)))
+    .filter(((pose, corners)) => pose != choice.pose and corners >= choice.corners)
+  matches.min_by(((_, corners)) => corners) else (choice.pose, choice.corners)
+}
+
+test "an entry competes for its own companion's place, and for no other" {
+  var wanted = Plan { recipe: recipe_of("LR"), companions: max_companions, reach: each(Reach.all) }
+  found = wanted.arrange()
+  number = each(1..=max_companions)
+  (pose, corners) = match_for(found, number)
+
+  wanted.entries[number] = pose
+  entered = wanted.arrange()
+  searched = found.choices[number - 1]
+  expect entered.choices[..number - 1] == found.choices[..number - 1]
+  expect entered.choices[number - 1]
+    == Choice { ..searched, pose, corners, tried: searched.tried + 1 }
+  for other in 1..=max_companions { expect entered.is_by_hand(other) == (other == number) }
+
+  // One that lies on the dragon before it, or touches nothing, changes only that row's counts.
+  for (loser, refused) in [(found.nest.poses[number - 1], 1), (pose_at(:half, 99, 99), 0)] {
+    wanted.entries[number] = loser
+    var expected = copy found.choices
+    expected[number - 1].tried += 1
+    expected[number - 1].refused += refused
+    lost = wanted.arrange()
+    expect lost.choices == expected and not lost.is_by_hand(number)
+  }
+}
+
+test "every companion can be fitted by hand, and an entry beyond the last one waits" {
+  var wanted = Plan { recipe: recipe_of("L"), companions: max_companions, reach: :tips }
+  var poses: List<Pose> = [Pose {}]
+  for number in 1..=max_companions {
+    poses.push(match_for(wanted.arrange(), number).0)
+    wanted.entries[number] = poses[number]
+  }
+
+  expect wanted.arrange().nest.poses == poses
+  expect Plan { ..wanted, entries: Map() }.arrange().nest.poses != poses
+  wanted.companions = 4
+  expect wanted.arrange().nest.poses == poses[..5]
 }

@@ -123,3 +123,27 @@ test "on a phone, the verdict isn't left under the print" {
   paper = tab.bounding_box(css(".paper"))
   expect tab.bounding_box(css(".verdict")).y >= paper.y + paper.height
 }
+
+// Tip to tip, the search asks for one corner. So each copy wins by carrying on a staircase, which
+// climbs to the right from the end of the first hook.
+test "copies can be fitted one after another, after those that the search found" {
+  tab = open_tab("/?folds=L&companions=1&reach=tips")
+  tab.click("Nest")
+  for keys in ["up right right", "up right right right"] {
+    tab.click("Fit the next one by hand")
+    for key in keys.words() { tab.press(key) }
+    expect tab.is_visible("It wins, touching 1 corner")
+    tab.click("Keep it")
+    wait(1s)
+  }
+
+  tab.reload()
+  tab.click("Nest")
+  expect [1, 2, 3].map(number => tab.has_text("Copy {number}", "yours")) == [false, true, true]
+  expect [2, 3, 4].map(nth => tab.attribute(css(".dragon:nth-child({nth})"), "transform") else "")
+    == [
+      "translate(0 0) rotate(90)",
+      "translate(1000 -1000) rotate(0)",
+      "translate(2000 -2000) rotate(0)",
+    ]
+}
