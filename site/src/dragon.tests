@@ -1,4 +1,6 @@
-import ./helpers { recipe_of }
+import ./helpers { numbered_recipe, recipe_of }
+import ./model
+import ./recipe { max_folds }
 
 fn points_of(letters: Str) -> List<(Int, Int)> {
   Dragon(recipe_of(letters)).points.map(point => (point.x, point.y))
@@ -20,4 +22,14 @@ test "a strip never runs along the same edge twice" (recipe: Recipe) {
   for segment in 0..dragon.segment_count() { edges.add(dragon.edge(Pose {}, segment)) }
 
   expect edges.size == 1 << recipe.folds.size
+}
+
+test "every recipe there is opens into the model's strip, which has no edge twice" {
+  folds = each(1..=max_folds)
+  for number in 0..(1 << folds) {
+    recipe = numbered_recipe(folds, number)
+    points = Dragon(recipe).points
+    expect points == model.strip(recipe)
+    expect Set.of(model.edges(points)).size == 1 << folds
+  }
 }

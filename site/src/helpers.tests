@@ -1,9 +1,14 @@
 import ./dragon { Dragon }
 import ./grid { Point, Pose, Turn }
 import ./nest { Nest }
-import ./recipe { Recipe }
+import ./recipe { Recipe, Side }
 
 pub fn recipe_of(letters: Str) -> Recipe { Recipe.parse(letters) else panic("not a recipe") }
+
+// The numbers below two to the power `folds` give every recipe of that length.
+pub fn numbered_recipe(folds: Int, number: Int) -> Recipe {
+  Recipe { folds: List.filled_by(folds, i => Side.all[(number >> i) & 1]) }
+}
 
 pub fn nest_of(letters: Str) -> Nest { Nest(Dragon(recipe_of(letters))) }
 

@@ -1,7 +1,6 @@
 import ./grid { Point, Pose, Turn }
-import ./helpers { pose_at, poses_within, recipe_of }
+import ./helpers { numbered_recipe, pose_at, poses_within, recipe_of }
 import ./plane { Bounds }
-import ./recipe { Side }
 
 // Counts the corners that a copy touches, or gives none if it shares an edge. It compares every
 // segment with every other, and so has none of the nest's sets.
@@ -21,10 +20,6 @@ fn slow_score(dragon: Dragon, placed: [Pose], pose: Pose) -> Int? {
   }
 
   touched.size
-}
-
-fn numbered_recipe(folds: Int, number: Int) -> Recipe {
-  Recipe { folds: List.filled_by(folds, i => Side.all[(number >> i) & 1]) }
 }
 
 test "for a small dragon, no pose at all beats the one that's found" {

@@ -1,0 +1,29 @@
+// A plain model of dragons for the tests to compare with. It calls none of the code that it checks.
+import ./grid { Point, Pose }
+import ./recipe { Recipe }
+
+// The closed form of a paperfolding sequence. Crease k, counting from 1, was made by the last fold
+// if k is odd, by the one before if k is twice an odd number, and so on. Each fold's creases turn
+// its way and the other way by turns.
+pub fn strip(recipe: Recipe) -> List<Point> {
+  var points: List<Point> = [Point {}, Point { x: 1 }]
+  for crease in 1..(1 << recipe.folds.size) {
+    later_folds = crease.trailing_zeros()
+    is_left = (recipe.folds[recipe.folds.size - 1 - later_folds] == :left)
+      == ((crease >> later_folds) % 4 == 1)
+
+    (from, at) = (points[crease - 1], points[crease])
+    sign = if is_left { 1 } else { -1 }
+    points.push(Point { x: at.x + sign * (at.y - from.y), y: at.y - sign * (at.x - from.x) })
+  }
+
+  points
+}
+
+// An edge is known by its middle, which is doubled here to keep it whole.
+pub fn edges(points: [Point]) -> List<Point> {
+  List.filled_by(points.size - 1, i => Point {
+    x: points[i].x + points[i + 1].x,
+    y: points[i].y + points[i + 1].y,
+  })
+}
