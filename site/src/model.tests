@@ -1,4 +1,5 @@
-// A plain model of dragons for the tests to compare with. It calls none of the code that it checks.
+// A plain model of dragons for the tests to compare with. Of the page's code, it calls only Pose.apply.
+import ./dragon { Dragon }
 import ./grid { Point, Pose }
 import ./recipe { Recipe }
 
@@ -26,4 +27,24 @@ pub fn edges(points: [Point]) -> List<Point> {
     x: points[i].x + points[i + 1].x,
     y: points[i].y + points[i + 1].y,
   })
+}
+
+// Counts the corners that a copy touches, or gives none if it shares an edge. It compares every
+// segment with every other, and so has none of the nest's sets.
+pub fn slow_score(dragon: Dragon, placed: [Pose], pose: Pose) -> Int? {
+  mine = dragon.points.map(point => pose.apply(point))
+  var touched = List<Point>()
+  for other in placed {
+    theirs = dragon.points.map(point => other.apply(point))
+    for i, point in mine {
+      for j in 0..theirs.size {
+        if theirs[j] != point { continue }
+        if not touched.has(point) { touched.push(point) }
+        next = mine.get(i + 1) else continue
+        if theirs.get(j + 1) == next or theirs.get(j - 1) == next { return none }
+      }
+    }
+  }
+
+  touched.size
 }

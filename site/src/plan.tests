@@ -1,26 +1,7 @@
 import ./grid { Point, Pose, Turn }
 import ./helpers { numbered_recipe, pose_at, poses_within, recipe_of }
+import ./model { slow_score }
 import ./plane { Bounds }
-
-// Counts the corners that a copy touches, or gives none if it shares an edge. It compares every
-// segment with every other, and so has none of the nest's sets.
-fn slow_score(dragon: Dragon, placed: [Pose], pose: Pose) -> Int? {
-  mine = dragon.points.map(point => pose.apply(point))
-  var touched = List<Point>()
-  for other in placed {
-    theirs = dragon.points.map(point => other.apply(point))
-    for i, point in mine {
-      for j in 0..theirs.size {
-        if theirs[j] != point { continue }
-        if not touched.has(point) { touched.push(point) }
-        next = mine.get(i + 1) else continue
-        if theirs.get(j + 1) == next or theirs.get(j - 1) == next { return none }
-      }
-    }
-  }
-
-  touched.size
-}
 
 test "for a small dragon, no pose at all beats the one that's found" {
   recipe = numbered_recipe(4, each(0..16))
