@@ -1,0 +1,113 @@
+// Reads dragons back from the screen and from a saved file, as an SVG viewer would see them. It
+// uses none of the code that draws them.
+import colors
+import math { pi }
+import test_tabs { BrowserTab, css }
+import ./grid { Point }
+
+// The side of a grid square, in a path's coordinates.
+const square = 1000
+
+pub data Band { path: Text, color: Text }
+pub data DrawnDragon { transform: Text, bands: List<Band> }
+
+pub fn on_screen(tab: BrowserTab) -> List<DrawnDragon> {
+  List.filled_by(tab.count(css(".print .dragon")), i => {
+    group = ".print .dragon:nth-child({i + 1})"
+    bands = List.filled_by(tab.count(css("{group} > *")), j => {
+      path = "{group} > :nth-child({j + 1})"
+      band(attribute(tab, path, "d"), attribute(tab, path, "stroke"))
+    })
+
+    DrawnDragon { transform: attribute(tab, group, "transform"), bands }
+  })
+}
+
+pub fn in_file(svg: Str) -> List<DrawnDragon> {
+  // The first group is the frame, and the others are inside it.
+  svg.split_text("<g").list()[2..].map(group => DrawnDragon {
+    transform: first_attribute(group, "transform"),
+    bands: group.split_text("<path").list()[1..].map(path => {
+      band(first_attribute(path, "d"), first_attribute(path, "stroke"))
+    }),
+  })
+}
+
+// The page spells a color with its opacity, and the file without.
+fn band(path: Str, stroke: Str) -> Band {
+  color = colors.parse(stroke) else panic("not a color")
+  Band { path, color: "{color}" }
+}
+
+pub fn attribute(tab: BrowserTab, selector: Str, name: Str) -> Text {
+  tab.attribute(css(selector), name) else panic("an attribute is missing")
+}
+
+pub fn first_attribute(svg: Str, name: Str) -> Text {
+  (svg.cut_text(" {name}=\"").1 else panic("an attribute is missing")).cut('"').0
+}
+
+pub fn DrawnDragon.corners(self) -> List<Point> {
+  corners_along(@bands.map(part => part.path).join(""), @transform)
+}
+
+// The grid points that a strip goes through, or curves round. It panics unless the strip is
+// unbroken and keeps to the edges between them.
+pub fn corners_along(path: Str, transform: Str) -> List<Point> {
+  var corners = List<Point>(), length = 0
+  var pen: Point? = none
+  for stroke in strokes(path) {
+    if pen is not none and pen != stroke[0] { panic("the strip has a gap") }
+    for point in stroke {
+      length += distance(pen else point, point)
+      pen = point
+      corner = grid_point(transformed(point, transform)) else continue
+      last = corners.last()
+      if last is some(before) and distance(before, corner) > 1 { panic("the strip skips a corner") }
+      if last != corner { corners.push(corner) }
+    }
+  }
+
+  if length != square * (corners.size - 1) { panic("the strip strays from its edges") }
+  corners
+}
+
+// The points in each run of a path from one `M` to the next, with its curves' control points.
+fn strokes(path: Str) -> List<List<Point>> {
+  path.split('M').list()[1..].map(stroke => {
+    values = numbers(stroke.replace("L", " ").replace("Q", " "))
+    List.filled_by(values.size / 2, i => Point { x: values[2 * i], y: values[2 * i + 1] })
+  })
+}
+
+fn transformed(point: Point, transform: Str) -> Point {
+  ["translate", shift, " rotate", degrees, ""] =
+    transform.replace(")", "(").split('(').list() else panic("not a shift and a turn")
+  [x, y] = numbers(shift) else panic("not a shift")
+  angle = F64(numbers(degrees)[0]) * pi / 180.0
+  (across, down) = (F64(point.x), F64(point.y))
+  Point {
+    x: x + rounded(across * angle.cos() - down * angle.sin()),
+    y: y + rounded(across * angle.sin() + down * angle.cos()),
+  }
+}
+
+fn grid_point(point: Point) -> Point? {
+  if point.x % square != 0 or point.y % square != 0 { return none }
+  Point { x: point.x / square, y: point.y / square }
+}
+
+fn distance(a: Point, b: Point) -> Int { (a.x - b.x).abs() + (a.y - b.y).abs() }
+
+fn rounded(number: F64) -> Int { number.round().to_int() else panic("not a number") }
+
+fn numbers(text: Str) -> List<Int> {
+  text.words().list().map(word => word.to_int() else panic("not a number"))
+}
+
+test "a path is turned clockwise, and then shifted" {
+  expect corners_along(
+    "M0 0L500 0M500 0Q1000 0 1000 -500L1000 -1000",
+    "translate(2000 3000) rotate(90)",
+  ) == [Point { x: 2, y: 3 }, Point { x: 2, y: 4 }, Point { x: 3, y: 4 }]
+}
