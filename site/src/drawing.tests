@@ -51,6 +51,22 @@ pub fn DrawnDragon.corners(self) -> List<Point> {
   corners_along(@bands.map(part => part.path).join(""), @transform)
 }
 
+// The corners that have a dot.
+pub fn touches(tab: BrowserTab) -> List<Point> {
+  marks(tab, ".touches path:last-child").map(dot => dot[0])
+}
+
+// The ends of each edge that's marked as shared.
+pub fn clashes(tab: BrowserTab) -> List<List<Point>> { marks(tab, ".clashes") }
+
+fn marks(tab: BrowserTab, selector: Str) -> List<List<Point>> {
+  if tab.count(css(selector)) == 0 { return [] }
+
+  strokes(attribute(tab, selector, "d").replace("h0", "")).map(stroke => {
+    stroke.map(point => grid_point(point) else panic("a mark is off the grid"))
+  })
+}
+
 // The grid points that a strip goes through, or curves round. It panics unless the strip is
 // unbroken and keeps to the edges between them.
 pub fn corners_along(path: Str, transform: Str) -> List<Point> {

@@ -1,4 +1,7 @@
 import test_tabs { css, open_tab, wait }
+import ./drawing
+import ./helpers { recipe_of }
+import ./plan { Plan }
 
 with test_tabs
 
@@ -53,4 +56,22 @@ test "one undo takes back a whole slide" {
   expect tab.value("Companions") == "2" and tab.is_disabled("Undo")
   tab.type("Companions", "5")
   expect tab.is_disabled("Redo") and not tab.is_disabled("Undo")
+}
+
+test "each row, and its marks, agree with the dragons that are drawn" {
+  set_time_limit(120s)
+  reach = each(Reach.all)
+  tab = open_tab("/?folds=LLRLR&companions=15&reach={reach.name}")
+  tab.click("Nest")
+  strips = drawing.on_screen(tab).map(dragon => dragon.corners())
+  for i, choice in Plan { recipe: recipe_of("LLRLR"), companions: 15, reach }.arrange().choices {
+    number = i + 1
+    met = Set.of(strips[number].filter(corner => strips[..number].any(strip => strip.has(corner))))
+    expect tab.texts(css("tbody tr:nth-child({number}) td")).join(" ")
+      == "{number} {90 * Int(choice.pose.turn)}° {choice.tried} {choice.refused} {met.size}"
+
+    tab.click("Copy {number}")
+    dots = drawing.touches(tab)
+    expect dots.size == met.size and Set.of(dots) == met
+  }
 }

@@ -1,4 +1,7 @@
 import test_tabs { BrowserTab, css, open_tab, wait }
+import ./drawing
+import ./grid { Point }
+import ./model
 
 with test_tabs
 
@@ -146,4 +149,53 @@ test "copies can be fitted one after another, after those that the search found"
       "translate(1000 -1000) rotate(0)",
       "translate(2000 -2000) rotate(0)",
     ]
+}
+
+fn outline(tab: BrowserTab, selector: Str) -> List<Point> {
+  drawing.corners_along(
+    drawing.attribute(tab, selector, "d"),
+    drawing.attribute(tab, selector, "transform"),
+  )
+}
+
+test "wherever the copy is moved, its marks and verdict agree with what's drawn" {
+  tab = open_tab("/?folds=LLRL&companions=3&reach=tips")
+  printed = drawing.on_screen(tab)
+  for control in ["Nest", "Fit the next one by hand", "Hint"] { tab.click(control) }
+  expect drawing.on_screen(tab) == printed
+
+  corners = Set.of(printed.flat_map(dragon => dragon.corners()))
+  edges = Set.of(printed.flat_map(dragon => model.edges(dragon.corners())))
+  hinted = outline(tab, ".rival")
+  to_match = Set.of(hinted).count(corner => corners.has(corner))
+  expect tab.is_visible("Match the search's {to_match.with_noun("corner", "corners")} to win.")
+
+  // The copy goes right through the nest, and then back round its side.
+  through = "right down right down r right down right down right right down down"
+  back = "r up up right up up left r left left up up"
+  var verdicts = Set<Text>()
+  for key in "{through} {back}".words() {
+    tab.press(key)
+    held = outline(tab, ".held")
+    shared = model.edges(held).filter(edge => edges.has(edge))
+    met = Set.of(held.filter(corner => shared.is_empty() and corners.has(corner)))
+    expect drawing.clashes(tab).flat_map(ends => model.edges(ends)) == shared
+    expect Set.of(drawing.touches(tab)) == met
+
+    (verdict, figure) = if shared.is_empty() {
+      verb = if met.size >= to_match { "wins" } else { "fits" }
+      ("It {verb}, touching", met.size.with_noun("corner", "corners"))
+    } else {
+      ("Refused: it shares", shared.size.with_noun("edge", "edges"))
+    }
+
+    expect tab.texts(css(".verdict strong")) == ["{verdict} {figure}"]
+    expect tab.is_enabled("Keep it") == verdict.contains("wins")
+    verdicts.add(verdict)
+  }
+
+  expect verdicts.size == 3
+  tab.type("Companions", "4")
+  wait(1s)
+  expect drawing.on_screen(tab)[4].corners() == hinted
 }
