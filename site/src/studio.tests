@@ -1,0 +1,87 @@
+import test_tabs { BrowserTab, css, open_tab, wait }
+import ./drawing
+import ./helpers { pose_at, recipe_of }
+import ./model
+import ./search { Reach }
+
+with test_tabs
+
+type Step = flip | slide(CompanionCount) | look_for(Reach) | undo | redo | pick | pause
+type Steps = List<Step> where it.size <= 12
+
+// Every plan that's been asked for, as Undo and Redo should find them.
+data Session { plans: List<Plan>, at: Int = 0, is_mid_slide: Bool = false }
+
+fn Session.ask(edit self, is_slide: Bool, change: fn(edit Plan)) {
+  var next = @plans[@at]
+  change(edit next)
+  if next != @plans[@at] {
+    if not (is_slide and @is_mid_slide) { @at += 1 }
+    @plans.truncate(@at)
+    @plans.push(next)
+  }
+
+  @is_mid_slide = is_slide
+}
+
+fn Session.travel(edit self, tab: BrowserTab, button: Str, distance: Int) {
+  can_go = 0 <= @at + distance < @plans.size
+  expect tab.is_enabled(button) == can_go
+  if not can_go { return }
+
+  tab.click(button)
+  @at += distance
+  @is_mid_slide = false
+}
+
+// Takes a step both on the page and in the session.
+fn Session.follow(edit self, tab: BrowserTab, step: Step) {
+  match step {
+    :flip => {
+      for control in ["Fold", css(".round:first-child"), "Nest"] { tab.click(control) }
+      @ask(false, it => {
+        it.recipe.flip(0)
+        it.entries.clear()
+      })
+    }
+    :slide(count) => if count != @plans[@at].companions {
+      tab.type("Companions", "{count}")
+      @ask(true, it => it.companions = count)
+    }
+    :look_for(reach) => {
+      tab.click(reach.label)
+      @ask(false, it => it.reach = reach)
+    }
+    :undo => @travel(tab, "Undo", -1)
+    :redo => @travel(tab, "Redo", 1)
+    :pick => if tab.count(css(".row-link")) > 0 { tab.click(css("tr:last-child .row-link")) }
+    :pause => wait(1s)
+  }
+}
+
+// Without a pause, each step comes while the search for the one before is still running.
+test "however the changes overlap the searches, the print is of the last plan" (steps: Steps) {
+  tab = open_tab("/?folds=L&companions=3&reach=tips&hand=2.0.1.-1")
+  tab.click("Nest")
+  var first = Plan { recipe: recipe_of("L"), companions: 3, reach: :tips }
+  first.entries[2] = pose_at(:unturned, 1, -1)
+
+  var session = Session { plans: [first] }
+  for step in steps { session.follow(tab, step) }
+  wait(1s)
+
+  last = session.plans[session.at]
+  shape = model.strip(last.recipe)
+  expect drawing.on_screen(tab).map(dragon => dragon.corners())
+    == last.arrange().nest.poses.map(pose => shape.map(point => pose.apply(point)))
+  expect tab.address() == "/{link.address(last, Style {}).text()}"
+}
+
+test "a print that's about to be replaced can't be saved, or have a copy fitted to it" {
+  tab = open_tab("/?folds=LLL&companions=2")
+  tab.click("Nest")
+  tab.click("Tip to tip")
+  expect tab.is_disabled("Save SVG") and tab.is_disabled("Fit the next one by hand")
+  wait(1s)
+  expect tab.is_enabled("Save SVG") and tab.is_enabled("Fit the next one by hand")
+}
