@@ -1,0 +1,100 @@
+# Mistakes for plant_mistakes.py, which the checks once missed or didn't rule out. Each has a title,
+# its file and the check that has to fail, the right code and the wrong code.
+
+Companion 3 is drawn on top of the first dragon
+picture.stet, caught by picture.tests
+-         pose={pose}
++         pose={if i == 3 { Pose {} } else { pose }}
+
+Companion 1 is saved on top of the first dragon
+svg_file.stet, caught by picture.tests
+- nest.poses[i]
++ nest.poses[if i == 1 { 0 } else { i }]
+
+Only the first four folds are lined up
+search.stet, caught by search.tests
+- main_parts = 32
++ main_parts = 16
+
+Nearby stops at five
+search.stet, caught by search.tests
+- nearby_fits = 8
++ nearby_fits = 5
+
+Every companion reads entry 1
+plan.stet, caught by plan.tests
+- @entries.get(number) is some(entry) { tried
++ @entries.get(min(number, 1)) is some(entry) { tried
+
+Every companion reads entry 1, for the prover
+plan.stet, caught by prove arrange
+- @entries.get(number) is some(entry) { tried
++ @entries.get(min(number, 1)) is some(entry) { tried
+
+No companion is placed
+plan.stet, caught by prove arrange
+- 1..=@companions
++ 1..=min(@companions, 0)
+
+Only the first four places compete
+plan.stet, caught by prove arrange
+- add_companion(tried)
++ add_companion(tried[..min(tried.size, 4)])
+
+The arrangement forgets its plan's entries
+plan.stet, caught by prove arrange
+- plan: self
++ plan: Plan { ..self, entries: Map() }
+
+The dots aren't moved to the copy's place
+nest.stet, caught by prove touches
+- .map(corner => pose.apply(corner))
++ .map(corner => pose.turn.apply(corner))
+
+All of a refused copy's edges are marked
+nest.stet, caught by prove shared_edges
+- edges.filter(edge => @taken_edges.has(edge))
++ edges
+
+An earlier nest lacks its last dragon
+nest.stet, caught by prove first
+- 1..count {
++ 1..max(count - 1, 1) {
+
+# The build's seven weren't written down. These are worked out from the tests that it added for them,
+# in commit 029ff28.
+
+The legend has another ink
+color_panel.stet, caught by color_panel.tests
+- studio.inks[0]
++ studio.inks[0] + 1
+
+A row's swatch has the ink of the dragon before
+nest_panel.stet, caught by color_panel.tests
+- studio.inks.get(number)
++ studio.inks.get(number - 1)
+
+Companions unfold unturned
+picture.stet, caught by player.tests
+- progress={progress} pose={pose}
++ progress={progress} pose={Pose { shift: pose.shift }}
+
+The view doesn't pull back
+picture.stet, caught by player.tests
+- player.timeline.pull_back(player.position)
++ 0.0
+
+The file ignores the rounding
+svg_file.stet, caught by stage.tests
+- look.curve()
++ 1.0
+
+The file ignores the width
+svg_file.stet, caught by stage.tests
+- look.width
++ 30
+
+The file ignores the paper
+svg_file.stet, caught by stage.tests
+- {look.theme.paper}
++ #14132b
