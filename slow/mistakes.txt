@@ -98,3 +98,35 @@ The file ignores the paper
 svg_file.stet, caught by stage.tests
 - {look.theme.paper}
 + #14132b
+
+# These got through when more were planted later.
+
+A tall nest runs off the sheet
+sheet.stet, caught by picture.tests
+- max(needed.y, least_span)
++ max(needed.y / 2.0, least_span)
+
+The file fills its strips
+svg_file.stet, caught by picture.tests
+- fill="none"
++ fill="black"
+
+The screen fills its strips
+picture.stet, caught by picture.tests
+- fill="none"
++ fill="black"
+
+The file's sheet is on its side
+svg_file.stet, caught by picture.tests
+- viewBox="0 0 {sheet.width} {sheet.height}"
++ viewBox="0 0 {sheet.height} {sheet.width}"
+
+The file's last tag isn't closed
+svg_file.stet, caught by picture.tests
+-     </svg>
++     <svg>
+
+The file's caption is the color of its paper
+svg_file.stet, caught by picture.tests
+- look.theme.lettering
++ look.theme.paper

@@ -4,7 +4,7 @@ import ./helpers { recipe_of }
 import ./link
 import ./model
 import ./plan { Plan }
-import ./style { Style, assign_inks }
+import ./style { Style, Theme, assign_inks }
 
 with test_tabs
 
@@ -80,4 +80,46 @@ test "while they unfold, the dragons keep their creases, places and inks" {
   }
 
   expect drawing.on_screen(tab).size == 16
+}
+
+test "whether it's tall or wide, a nest fills the sheet and stays inside the margins" {
+  var shapes = Set<Text>()
+  for (letters, companions) in [("LLLL", 2), ("LRLR", 5), ("RRL", 9), ("LLLLL", 0)] {
+    tab = open_print(Plan { recipe: recipe_of(letters), companions, reach: :anywhere }, Style {})
+    framing = drawing.attribute(tab, ".framed", "transform")
+    corners = drawing.on_screen(tab).flat_map(dragon => dragon.corners())
+    xs = corners.map(corner => drawing.on_sheet(corner, framing).0).sorted()
+    ys = corners.map(corner => drawing.on_sheet(corner, framing).1).sorted()
+    (left, right, top, bottom) = (xs[0], xs[xs.size - 1], ys[0], ys[ys.size - 1])
+    expect left > 50.0 and right < 1150.0 and top > 50.0 and bottom < 910.0
+
+    (across, down) = ((right - left) / 1100.0, (bottom - top) / 860.0)
+    expect max(across, down) > 0.8
+    shapes.add(if across > down { "wide" } else { "tall" })
+  }
+
+  expect shapes.size == 2
+}
+
+test "the file's sheet, pen and caption are the screen's, and its tags are closed" {
+  tab = open_print(Plan { recipe: recipe_of("L"), companions: 1 }, Style { theme: each(Theme.all) })
+  expect drawing.attribute(tab, ".print", "viewBox") == "0 0 1200 1000"
+  expect drawing.attribute(tab, ".framed", "fill") == "none"
+
+  tab.click("Save SVG")
+  tags = tab.downloads()[0].text().split('<').list()[1..].map(rest => Text(rest.cut('>').0))
+  expect tags.map(tag => "{tag.cut(' ').0}{if tag.ends_with("/") { "/" } else { "" }}").join(" ")
+    == "svg rect/ g g path/ /g g path/ /g /g text /text /svg"
+  expect drawing.first_attribute(tags[0], "xmlns") == "http://www.w3.org/2000/svg"
+
+  for (tag, selector, names) in [
+    (0, ".print", "viewBox"),
+    (1, ".print rect", "width height fill"),
+    (2, ".framed", "transform fill stroke-width stroke-linecap stroke-miterlimit"),
+    (10, ".print text", "x y text-anchor letter-spacing font-family font-size fill"),
+  ] {
+    for name in names.words() {
+      expect drawing.first_attribute(tags[tag], name) == drawing.attribute(tab, selector, name)
+    }
+  }
 }
