@@ -130,3 +130,23 @@ The file's caption is the color of its paper
 svg_file.stet, caught by picture.tests
 - look.theme.lettering
 + look.theme.paper
+
+A preset that changes nothing drops the hand's copies
+studio.stet, caught by studio.tests
+- if it.recipe != before {
++ if it.recipe != before or it.companions > 0 {
+
+Adding a fold keeps the hand's copies
+studio.stet, caught by studio.tests
+- if it.recipe != before {
++ if it.recipe != before and it.recipe.folds.size == before.folds.size {
+
+The last companion can't be fitted by hand
+hand.stet, caught by workbench.tests
+- < max_companions
++ < max_companions - 1
+
+A hand can only reach the first four dragons
+trial.stet, caught by trial.tests
+- nest.dragon.points, nest.poses)
++ nest.dragon.points, nest.poses[..min(nest.poses.size, 4)])

@@ -85,3 +85,18 @@ test "a print that's about to be replaced can't be saved, or have a copy fitted 
   wait(1s)
   expect tab.is_enabled("Save SVG") and tab.is_enabled("Fit the next one by hand")
 }
+
+test "copies that were fitted by hand are dropped just when the recipe changes" {
+  tab = open_tab("/?folds=LL&companions=1&reach=tips&hand=1.0.1.0")
+  (control, is_kept) = each(
+    ("Classic", true),
+    ("Triangle", false),
+    ("One fold more", false),
+    ("One fold fewer", false),
+    ("Shuffle", false),
+  )
+
+  tab.click(control)
+  wait(1s)
+  expect tab.address().contains(if is_kept { "&hand=1.0.1.0&" } else { "&hand=&" })
+}

@@ -1,4 +1,5 @@
-import ./helpers { nest_of }
+import ./helpers { nest_of, recipe_of }
+import ./plan { Entry, Plan }
 import ./search
 
 fn held_in(nest: Nest, pose: Pose) -> Trial {
@@ -30,4 +31,27 @@ test "a copy that's let go near a close fit snaps into it, and one that's far aw
   trial.move_to(trial.area.high)
   trial.snap(nest)
   expect Vector.of(trial.at) == trial.area.high
+}
+
+test "in a crowded nest, a hand can reach every pose that touches a dragon" {
+  recipe = recipe_of(each("L", "LLL", "LRRL"))
+  nest = Plan { recipe, companions: 14, reach: each(search.Reach.all) }.arrange().nest
+  points = nest.dragon.points
+  for target in Set.of(nest.poses.flat_map(placed => points.map(point => placed.apply(point)))) {
+    for pose in points.flat_map(point => Turn.all.map(turn => Pose.pinning(turn, point, target))) {
+      expect held_in(nest, pose).pose() == pose
+    }
+  }
+}
+
+test "a plan can hold a copy from the far corners of the largest workbench" {
+  nest = Plan { recipe: recipe_of("LLLLLLLLLLLL"), companions: 14, reach: :anywhere }.arrange().nest
+  var trial = Trial(nest)
+  for corner in [trial.area.low, trial.area.high] {
+    trial.move_to(corner)
+    for _ in Turn.all {
+      trial.rotate()
+      expect Entry.of(trial.pose()) is not none
+    }
+  }
 }

@@ -99,6 +99,9 @@ test "a full nest takes no more" {
   tab = open_tab("/?folds=L&companions=15")
   tab.click("Nest")
   expect tab.is_disabled("Fit the next one by hand")
+  tab.type("Companions", "14")
+  wait(1s)
+  expect tab.is_enabled("Fit the next one by hand")
 }
 
 test "a second finger doesn't take over a drag, and an interrupted one can be picked up again" {
