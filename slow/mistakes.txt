@@ -150,3 +150,18 @@ A hand can only reach the first four dragons
 trial.stet, caught by trial.tests
 - nest.dragon.points, nest.poses)
 + nest.dragon.points, nest.poses[..min(nest.poses.size, 4)])
+
+Each fold's picture shows the whole dragon
+fold_panel.stet, caught by fold_panel.tests
+- leveled(Dragon(so_far))
++ leveled(Dragon(studio.wanted.recipe))
+
+A shuffle only flips the first fold
+studio.stet, caught by fold_panel.tests
+- it.flip(round)
++ it.flip(0)
+
+The dots' rims are somewhere else
+picture.stet, caught by workbench.tests
+- <path d={@dots} stroke="black"
++ <path d="M0 0h0" stroke="black"

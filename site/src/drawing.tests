@@ -53,7 +53,9 @@ pub fn DrawnDragon.corners(self) -> List<Point> {
 
 // The corners that have a dot.
 pub fn touches(tab: BrowserTab) -> List<Point> {
-  marks(tab, ".touches path:last-child").map(dot => dot[0])
+  dots = marks(tab, ".touches path:last-child")
+  if marks(tab, ".touches path:first-child") != dots { panic("the dots and their rims differ") }
+  dots.map(dot => dot[0])
 }
 
 // The ends of each edge that's marked as shared.

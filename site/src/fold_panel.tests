@@ -52,3 +52,22 @@ test "a shuffle always changes the recipe, and can be undone and redone" {
   tab.click("Redo")
   expect tab.is_visible("Fold 1: right") and tab.is_disabled("Redo")
 }
+
+test "a shuffle can flip any of the folds" {
+  tab = open_tab("/?folds=LLLL&companions=0")
+  var flipped = Set<Int>()
+  for _ in 0..20 {
+    tab.click("Shuffle")
+    flipped.extend([1, 2, 3, 4].filter(number => tab.is_visible("Fold {number}: right")))
+  }
+
+  expect flipped.size == 4
+}
+
+test "the picture on fold n has 2ⁿ segments" {
+  tab = open_tab("/?folds=LRRLRLLLRLRR&companions=0")
+  for number in 1..=12 {
+    points = tab.attribute(css(".round:nth-child({number}) polyline"), "points") else ""
+    expect points.words().list().size == 2 * ((1 << number) + 1)
+  }
+}
