@@ -112,8 +112,8 @@ fn transformed(point: Point, transform: Str) -> Point {
 
 // Where a frame's transform puts a corner on the sheet.
 pub fn on_sheet(corner: Point, framing: Str) -> (F64, F64) {
-  ["translate", shift, " scale", scale, ""] = framing.replace(")", "(").split('(').list()
-    else panic("not a shift and a scale")
+  ["translate", shift, " scale", scale, ""] =
+    framing.replace(")", "(").split('(').list() else panic("not a shift and a scale")
   [x, y, size] = "{shift} {scale}".words().list().filter_map(word => word.to_float())
     else panic("not three numbers")
   (x + F64(corner.x * square) * size, y + F64(corner.y * square) * size)

@@ -1,4 +1,5 @@
-// A plain model of dragons for the tests to compare with. Of the page's code, it calls only Pose.apply.
+// A plain model of dragons for the tests to compare with. Of the page's code, it calls only
+// Pose.apply.
 import ./dragon { Dragon }
 import ./grid { Point, Pose }
 import ./recipe { Recipe }

@@ -87,7 +87,7 @@ pub fn Nest.corners_touched(self, pose: Pose) -> Int {
   @own_corners.count(corner => @reaches(pose.apply(corner)))
 }
 
-// Where those corners are.
+// Where those corners are: each one that's on both the copy and the nest, once.
 pub fn Nest.touches(self, pose: Pose) -> List<Point> {
   claim result.size == @corners_touched(pose)
   claim every corner: Point {
@@ -111,7 +111,7 @@ pub fn Nest.touches(self, pose: Pose) -> List<Point> {
   corners
 }
 
-// The edges for which a copy would be refused.
+// The edges for which a copy would be refused: those that are under both it and the nest.
 pub fn Nest.shared_edges(self, pose: Pose) -> List<Edge> {
   claim result.is_empty() == @accepts(pose)
   claim every edge: Edge {
@@ -119,13 +119,9 @@ pub fn Nest.shared_edges(self, pose: Pose) -> List<Edge> {
       == (is_under_a_dragon(edge, @dragon, [pose]) and is_under_a_dragon(edge, @dragon, @poses))
   }
 
-  if @accepts(pose) {
-    prove every i in 0..@dragon.points.size - 1 { not @taken_edges.has(@dragon.edge(pose, i)) }
-    return []
-  }
+  if @accepts(pose) { return [] }
 
   edges = List.filled_by(@dragon.segment_count(), i => @dragon.edge(pose, i))
-  prove every i in 0..@dragon.points.size - 1 { edges[i] == @dragon.edge(pose, i) }
   prove every edge: Edge { edges.has(edge) == is_under_a_dragon(edge, @dragon, [pose]) }
   edges.filter(edge => @taken_edges.has(edge))
 }

@@ -34,6 +34,7 @@ pub type Arrangement {
   pub readonly plan: Plan,
   pub readonly nest: Nest,
   pub readonly choices: List<Choice>,
+  // The nest that each companion joined. Only proofs have this, so it costs the page nothing.
   nests_before: ProofOnly<List<Nest>>,
 }
   // Each choice describes the companion that's really there.
