@@ -8,6 +8,7 @@ Chromium.
     stet run                            # serves the page
     stet prove --thorough               # proves its claims
     stet test --thorough --scripts      # runs its tests, some of them in Chromium
+    slow/plant_mistakes.py              # sees that the checks catch known mistakes, in ten minutes
     stet release                        # writes the site to site/dist
 
 ## Using it
@@ -29,28 +30,50 @@ These are proved for every recipe, in calls that return.
 2. **No two dragons share a grid edge,** in either direction. A copy is accepted exactly when it
    shares none with those already placed. It's never stretched or mirrored.
 3. **Of the accepted copies among those tried, the one placed touches at the most corners.** If any
-   is accepted, one is placed.
+   is accepted, one is placed. A tie goes to the one that was tried first.
+4. **A plan gets what it asks for.** Each companion won by those rules, against the dragons before
+   it. Those tried were the copy fitted by hand for that place, if there is one, and then all that
+   the search proposed. Its counts of corners, tried copies and refused copies are right. There are
+   never more companions than were asked for, and fewer only if all that were tried for the next
+   place were refused.
+5. **The marks are exact.** The corners given for a copy are just those that it has in common with
+   the dragons already placed, each once. The edges given for a refused copy are just those that it
+   shares. A nest that's cut back to its first few dragons has just those.
 
 The brief leaves a few things open, which are settled like this.
 
 - A corner is a grid point that a strip reaches, including its two ends. It counts once, however
   many times the copy or the other dragons come to it.
-- A tie goes to the copy that was tried first. One that's fitted by hand is tried first, and has to
-  meet the same rules. Changing the recipe drops those copies, and Undo brings them back.
+- Changing the recipe drops the copies that were fitted by hand, and Undo brings them back.
 - The search doesn't try every place. *All around* tries each turn and shift that lines up an end or
-  a crease of the first five folds with one on a placed dragon. *Nearby* goes through those from the
-  middle outward, until eight have been accepted. *Tip to tip* tries four turns about one tip.
+  a crease of the first five folds with one on a placed dragon, from the middle outward. *Nearby*
+  goes through those until eight have been accepted. *Tip to tip* tries four turns about the
+  earliest tip that has room.
 - If a search found no room, the print would have fewer dragons. No test has met that case.
 
 ## What's only tested
 
-- Which way each crease turns, against a model that folds the strip layer by layer, and that a strip
-  never runs along its own edge twice.
-- Which places are tried, the tie rule, and the counts of tried and refused copies. For all recipes
-  of four folds, the first three companions that *All around* finds are compared with a slow search
-  of every place.
-- All that's drawn: the paths, colors, animation, table and downloaded file.
-- The controls, dragging, links, undo, and the layout on a phone.
+The proofs start from a plan and the places that the search proposes, and stop at an arrangement and
+its marks, as points on the grid. What lies on either side of that is tested.
+
+- **Which way each crease turns,** and that a strip never runs along its own edge twice, for all
+  8,190 recipes.
+- **Which places are tried,** and in what order, against the description above. That a search finds
+  room for 15 companions is tested for all recipes of up to six folds, and two of twelve. For all
+  recipes of four folds, the first three companions that *All around* finds are compared with a slow
+  search of every place.
+- **That what's drawn keeps the rules.** For prints from the smallest to the largest, every dragon
+  is read back from the screen and from the saved file, to see that it has its 2ⁿ segments, lies
+  where it won and shares no edge. The marks, the table's corners and the workbench's verdict, with
+  its count of shared edges, are compared with the dragons that are drawn.
+- **That the print is of the plan that was asked for,** in generated sessions whose changes, undos
+  and searches overlap.
+- The colors, the framing and the animation. While dragons unfold they're off the grid, and may pass
+  over each other.
+- The controls, dragging, links, and the layout on a phone.
+
+It isn't proved that the page never panics. Arithmetic, indexes and limits such as 1 to 12 folds are
+checked at run time, wherever the compiler hasn't proved them.
 
 ## The code
 
@@ -63,6 +86,7 @@ It's all in site/src, and a file's tests and styles are beside it.
 | Geometry, color and formats | plane, ribbon, unfolding, style, sheet, svg_file, link |
 | State | studio, hand, player |
 | Views | app, stage, picture, workbench, fold_panel, nest_panel, color_panel |
+| Shared by the tests | helpers, model (plain versions of the rules), drawing (reads SVG back) |
 
 The page uses Stet's look, icons, tabs, toasts, tooltips, shortcuts, data_table, zoomable and undo.
 It leaves out extra/gestures for the copy that's dragged by hand, since that pans and zooms a whole
