@@ -75,3 +75,19 @@ test "each row, and its marks, agree with the dragons that are drawn" {
     expect dots.size == met.size and Set.of(dots) == met
   }
 }
+
+// Each of these three wins its place fairly, and together they leave no room at any tip.
+const blocked_tips = "/?folds=LLL&reach=tips&hand=1.1.-2.1_2.3.-1.-2_3.2.-3.-1"
+
+test "a print gets all its companions, even if copies fitted by hand block every tip" {
+  tab = open_tab("{blocked_tips}&companions=15")
+  tab.click("Nest")
+  expect [1, 2, 3].all(number => tab.has_text("Copy {number}", "yours"))
+  expect tab.texts(css(".print text")) == ["LLL · 16 dragons of 8 segments"]
+}
+
+test "a copy that touches nothing doesn't win, even if every tip is blocked" {
+  tab = open_tab("{blocked_tips}_4.0.{each("-5.-4", "-69632.-69632")}&companions=4")
+  tab.click("Nest")
+  expect [3, 4].map(number => tab.has_text("Copy {number}", "yours")) == [true, false]
+}
