@@ -40,18 +40,16 @@ pub type Arrangement {
   // Each choice describes the companion that's really there.
   claim @nest.poses.size == @choices.size + 1
   claim every i, choice in @choices { choice.pose == @nest.poses[i + 1] }
-  // The dragon is the plan's, and there are no more companions than it asks for.
-  claim @nest.dragon == Dragon(@plan.recipe) and @choices.size <= @plan.companions
+  // The dragon is the plan's, and there are just as many companions as it asks for.
+  claim @nest.dragon == Dragon(@plan.recipe) and @choices.size == @plan.companions
+  // No companion lies apart from the dragons before it.
+  claim every choice in @choices { choice.corners > 0 }
   // Each companion won against all its contenders, in the nest of the dragons before it.
   claim @nests_before.size == @choices.size
   claim every i, before in @nests_before {
     before.dragon == @nest.dragon and before.poses == @nest.poses[..i + 1]
   }
   claim every i, before in @nests_before { before.is_winner(@choices[i], @plan.contenders(before)) }
-  // There are fewer only if every contender for the next place is refused.
-  claim if @choices.size < @plan.companions {
-    every pose in @plan.contenders(@nest) { not @nest.accepts(pose) }
-  }
 
 pub fn Arrangement.is_by_hand(self, companion: Int) -> Bool {
   @plan.entries.any((number, entry) => number == companion and @nest.poses.get(number) == entry)
