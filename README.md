@@ -34,8 +34,8 @@ These are proved for every recipe, in calls that return.
 4. **A plan gets what it asks for.** Each companion won by those rules, against the dragons before
    it. Those tried were the copy fitted by hand for that place, if there is one, and then all that
    the search proposed. Its counts of corners, tried copies and refused copies are right. There are
-   never more companions than were asked for, and fewer only if all that were tried for the next
-   place were refused.
+   just as many companions as were asked for, and each touches a dragon before it. That rests on the
+   search proposing a place that has room, which is checked on every call, and isn't proved.
 5. **The marks are exact.** The corners given for a copy are just those that it has in common with
    the dragons already placed, each once. The edges given for a refused copy are just those that it
    shares. A nest that's cut back to its first few dragons has just those.
@@ -48,8 +48,9 @@ The brief leaves a few things open, which are settled like this.
 - The search doesn't try every place. *All around* tries each turn and shift that lines up an end or
   a crease of the first five folds with one on a placed dragon, from the middle outward. *Nearby*
   goes through those until eight have been accepted. *Tip to tip* tries four turns about the
-  earliest tip that has room.
-- If a search found no room, the print would have fewer dragons. No test has met that case.
+  earliest tip that has room, or the places nearby if copies fitted by hand have blocked every tip.
+- Should none of a search's places both fit and touch, it also tries a copy that just touches the
+  nest's right side. No nest is known to need that.
 
 ## What's only tested
 
@@ -61,7 +62,7 @@ its marks, as points on the grid. What lies on either side of that is tested.
 - **Which places are tried,** and in what order, against the description above. That a search finds
   room for 15 companions is tested for all recipes of up to six folds, and two of twelve. For all
   recipes of four folds, the first three companions that *All around* finds are compared with a slow
-  search of every place.
+  search of every place. That the right side has room is tested on nests of copies strewn at random.
 - **That what's drawn keeps the rules.** For prints from the smallest to the largest, every dragon
   is read back from the screen and from the saved file, to see that it has its 2ⁿ segments, lies
   where it won and shares no edge. The marks, the table's corners and the workbench's verdict, with

@@ -68,7 +68,7 @@ pub fn Plan.arrange(self) -> Arrangement {
     if @entries.get(number) is some(entry) { tried.insert(0, entry) }
 
     spec before = nest
-    choice = nest.add_companion(tried) else break
+    choice = nest.add_companion(tried) else panic("a search always finds room")
     choices.push(choice)
     spec nests_before += [before]
   }

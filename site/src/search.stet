@@ -1,5 +1,5 @@
-// Proposes turned and shifted copies for a nest to choose from. Nothing here has to be trusted,
-// since the nest judges every proposal.
+// Proposes turned and shifted copies for a nest to choose from. The nest judges every proposal, so
+// all that it needs from here is one that fits and touches.
 import ./dragon { Dragon }
 import ./grid { Point, Pose, Turn }
 import ./nest { Nest }
@@ -18,11 +18,34 @@ pub table Reach | label: Str   | note: Str {
 }
 
 pub fn candidates(nest: Nest, reach: Reach) -> List<Pose> {
-  match reach {
+  claim has_room(nest, result)
+
+  var poses = match reach {
     :nearby => nearest(nest)
     :anywhere => crease_to_crease(nest)
-    :tips => tip_to_tip(nest)
+    :tips => tip_to_tip(nest) else nearest(nest)
   }
+
+  // Copies that were fitted by hand can lie anywhere, and so might block every place that's tried.
+  if has_room(nest, poses) { return poses }
+
+  poses.push(alongside(nest))
+  if not has_room(nest, poses) { panic("there's always room alongside a nest") }
+  poses
+}
+
+fn has_room(nest: Nest, poses: [Pose]) -> Bool {
+  poses.any(pose => nest.accepts(pose) and nest.corners_touched(pose) > 0)
+}
+
+// Reading the grid column by column, this copy begins where the nest ends. So they meet at just
+// that corner, and can't share an edge.
+fn alongside(nest: Nest) -> Pose {
+  points = nest.dragon.points
+  placed = nest.poses.flat_map(pose => points.map(point => pose.apply(point)))
+  first = points.min_by(point => (point.x, point.y)) else panic("a dragon has points")
+  last = placed.max_by(point => (point.x, point.y)) else panic("a nest has a dragon")
+  Pose.pinning(:unturned, first, last)
 }
 
 fn nearest(nest: Nest) -> List<Pose> {
@@ -36,8 +59,8 @@ fn nearest(nest: Nest) -> List<Pose> {
   poses
 }
 
-// The four turns about the earliest tip that still has room for a copy.
-fn tip_to_tip(nest: Nest) -> List<Pose> {
+// The four turns about the earliest tip that still has room for a copy, if any has.
+fn tip_to_tip(nest: Nest) -> List<Pose>? {
   points = nest.dragon.points
   for placed in nest.poses {
     for tip in [points[0], points[points.size - 1]] {
@@ -46,7 +69,7 @@ fn tip_to_tip(nest: Nest) -> List<Pose> {
     }
   }
 
-  []
+  none
 }
 
 // Every pose that puts a main crease of the copy on a main crease of a placed dragon.

@@ -1,4 +1,4 @@
-import ./helpers { pose_at, recipe_of }
+import ./helpers { nest_of, numbered_recipe, pose_at, recipe_of }
 import ./model { slow_score }
 import ./plan { Plan }
 
@@ -64,6 +64,24 @@ test "tip to tip tries the four turns about the earliest tip that has room" {
 
   expect pinwheels.first_where(turns => turns.any(pose => fits(nest, pose)))
     == candidates(nest, :tips)
+}
+
+test "if no tip has room, tip to tip tries the places nearby" {
+  var nest = nest_of("LLL")
+  for pose in [pose_at(:quarter, -2, 1), pose_at(:three_quarters, -1, -2), pose_at(:half, -3, -1)] {
+    expect nest.add_companion([pose]) is not none
+  }
+
+  expect candidates(nest, :tips) == candidates(nest, :nearby)
+}
+
+type Strewn = List<(Turn, i8, i8)> where it.size <= 15
+
+test "however the copies are strewn, there's room alongside them" (number: u8, copies: Strewn) {
+  var nest = Nest(Dragon(numbered_recipe(each(1, 3, 6), number)))
+  for (turn, x, y) in copies { _ = nest.add_companion([pose_at(turn, x % 12, y % 12)]) }
+
+  expect slow_score(nest.dragon, nest.poses, alongside(nest)) == 1
 }
 
 // A link has only the plan, so a change in the order of equally distant places would break ties
