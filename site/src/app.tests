@@ -33,3 +33,12 @@ test "no run of clicks, keys and reloads breaks the page" {
   tab.click(each("Fold", "Nest"))
   tab.run_random_steps(80)
 }
+
+test "a reload straight after a change keeps that change" {
+  tab = open_tab("/?folds=LLL&companions=1")
+  wait(1s)
+  tab.click("Fold 3: left")
+  wait(100ms)
+  tab.reload()
+  expect tab.texts(css(".print text")) == ["LLR · 2 dragons of 8 segments"]
+}
