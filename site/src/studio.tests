@@ -100,3 +100,30 @@ test "copies that were fitted by hand are dropped just when the recipe changes" 
   wait(1s)
   expect tab.address().contains(if is_kept { "&hand=1.0.1.0&" } else { "&hand=&" })
 }
+
+fn saved_width(tab: BrowserTab) -> Int {
+  (tab.address().cut_text("width=").1 else "").to_int() else panic("no width")
+}
+
+// In each tenth of a second, the strip is widened or it's left alone.
+type Ticks = List<Bool> where it.size <= 40
+
+test "at any pace, the address keeps up, without changing too often for a browser" (ticks: Ticks) {
+  tab = open_tab("/?folds=L&companions=0&width=10")
+  tab.click("Color")
+  wait(1s)
+
+  var asked = List.filled(8, 10), saved = List.filled(8, 10)
+  for is_widened in ticks {
+    now = asked.size
+    asked.push(asked[now - 1] + if is_widened { 1 } else { 0 })
+    if is_widened { tab.type("Strip width", "{asked[now]}") }
+    wait(100ms)
+    saved.push(saved_width(tab))
+
+    // It's never half a second behind, and the first change after a rest doesn't wait at all.
+    expect saved[now] >= asked[now - 3]
+    if asked[now - 1] == asked[now - 8] { expect saved[now] == asked[now] }
+    expect Set.of(saved[now - 3..]).size <= 2
+  }
+}
