@@ -33,12 +33,16 @@ task search {
   @spotlight = none
 }
 
-// Browsers limit how often the address may change, so this waits for a slider to come to rest.
+// Browsers limit how often the address may change, so it rests after each time.
+const address_rest = 350ms
+var address_rests_until = Clock.monotonic()
+
 task keep_address {
   restart on @wanted, @look
 
-  await sleep(300ms)
+  await sleep(max(@address_rests_until - Clock.monotonic(), 0s))
   update_address()
+  @address_rests_until = Clock.monotonic() + address_rest
 }
 
 pub fn update_address() { router.replace(link.address(@wanted, @look)) }
