@@ -91,3 +91,27 @@ test "a copy that touches nothing doesn't win, even if every tip is blocked" {
   tab.click("Nest")
   expect [3, 4].map(number => tab.has_text("Copy {number}", "yours")) == [true, false]
 }
+
+test "a slide that ends where it began leaves nothing to undo, and keeps what there is to redo" {
+  tab = open_tab("/?folds=LLL&companions=2")
+  for control in ["Nest", "Tip to tip", "Undo"] { tab.click(control) }
+  for count in [3, 2] { tab.type("Companions", "{count}") }
+  expect tab.is_disabled("Undo") and tab.is_enabled("Redo")
+}
+
+test "two drags of the slider are two steps to undo" {
+  tab = open_tab("/?folds=L&companions=2")
+  tab.click("Nest")
+  slider = tab.bounding_box("Companions")
+  for end in [slider.width - 2.0, 2.0] {
+    tab.point_at("Companions", slider.width / 2.0, slider.height / 2.0)
+    tab.pointer_down()
+    tab.point_at("Companions", end, slider.height / 2.0)
+    tab.pointer_up()
+  }
+
+  for count in ["15", "2"] {
+    tab.click("Undo")
+    expect tab.value("Companions") == count
+  }
+}
