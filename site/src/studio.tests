@@ -6,22 +6,24 @@ import ./search { Reach }
 
 with test_tabs
 
-type Step = flip | slide(CompanionCount) | look_for(Reach) | undo | redo | pick | pause
+// A slide passes through some numbers, and may come back to where it began. It's a drag, or else
+// it's made with the keys, coming from another control.
+data Slide { counts: List<CompanionCount>, comes_back: Bool, is_drag: Bool } where counts.size <= 3
+
+type Step = flip | slide(Slide) | look_for(Reach) | undo | redo | pick | pause
 type Steps = List<Step> where it.size <= 12
 
 // Every plan that's been asked for, as Undo and Redo should find them.
-data Session { plans: List<Plan>, at: Int = 0, is_mid_slide: Bool = false }
+data Session { plans: List<Plan>, at: Int = 0 }
 
-fn Session.ask(edit self, is_slide: Bool, change: fn(edit Plan)) {
+fn Session.ask(edit self, change: fn(edit Plan)) {
   var next = @plans[@at]
   change(edit next)
   if next != @plans[@at] {
-    if not (is_slide and @is_mid_slide) { @at += 1 }
+    @at += 1
     @plans.truncate(@at)
     @plans.push(next)
   }
-
-  @is_mid_slide = is_slide
 }
 
 fn Session.travel(edit self, tab: BrowserTab, button: Str, distance: Int) {
@@ -31,7 +33,6 @@ fn Session.travel(edit self, tab: BrowserTab, button: Str, distance: Int) {
 
   tab.click(button)
   @at += distance
-  @is_mid_slide = false
 }
 
 // Takes a step both on the page and in the session.
@@ -39,18 +40,21 @@ fn Session.follow(edit self, tab: BrowserTab, step: Step) {
   match step {
     :flip => {
       for control in ["Fold", css(".round:first-child"), "Nest"] { tab.click(control) }
-      @ask(false, it => {
+      @ask(it => {
         it.recipe.flip(0)
         it.entries.clear()
       })
     }
-    :slide(count) => if count != @plans[@at].companions {
-      tab.type("Companions", "{count}")
-      @ask(true, it => it.companions = count)
+    :slide(slide) => {
+      var counts = copy slide.counts
+      if slide.comes_back { counts.push(@plans[@at].companions) }
+      if slide.is_drag { tab.fire_event("Companions", "pointerdown") } else { tab.focus("Nest") }
+      for count in counts { tab.type("Companions", "{count}") }
+      @ask(it => it.companions = counts.last() else it.companions)
     }
     :look_for(reach) => {
       tab.click(reach.label)
-      @ask(false, it => it.reach = reach)
+      @ask(it => it.reach = reach)
     }
     :undo => @travel(tab, "Undo", -1)
     :redo => @travel(tab, "Redo", 1)
