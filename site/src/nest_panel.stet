@@ -26,6 +26,8 @@ pub view NestPanel() {
       max={max_companions}
       value={@wanted.companions}
       on.input={studio.slide_companions(value)}
+      on.pointerdown={studio.end_slide()}
+      on.blur={studio.end_slide()}
     />
     <p class="hint">
       "Each is a turned and shifted copy. It's refused if it shares a grid edge with a dragon that's already there. Of the rest, the one that touches the most corners wins."

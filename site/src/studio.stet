@@ -17,8 +17,8 @@ pub var arrangement = @wanted.arrange()
 // The companion whose corners are marked. The first companion is 1.
 pub var spotlight: Int? = none
 
-// Whether the latest change was a move of the companions' slider.
-var is_sliding = false
+// How things stood before the slide of the companions' slider that's going on, if there is one.
+var before_slide: (Plan, undo.History<Plan>)? = none
 
 pub live is_searching = @arrangement.plan != @wanted
 pub live inks = assign_inks(@arrangement.nest)
@@ -53,7 +53,7 @@ pub fn set_spotlight(companion: Int?) { @spotlight = companion }
 
 pub fn change_plan(change: fn(edit Plan)) {
   @history.change(edit @wanted, change)
-  @is_sliding = false
+  end_slide()
 }
 
 pub fn change_recipe(change: fn(edit Recipe)) {
@@ -66,12 +66,15 @@ pub fn change_recipe(change: fn(edit Recipe)) {
   })
 }
 
-// A slider passes through every number on its way, and one Undo takes back all of them.
+// A slider passes through every number on its way, so each replaces the one before it.
 pub fn slide_companions(count: CompanionCount) {
-  if not @is_sliding { @history.record(@wanted) }
-  @wanted.companions = count
-  @is_sliding = true
+  before = @before_slide else (@wanted, @history)
+  (@wanted, @history) = before
+  @history.change(edit @wanted, it => it.companions = count)
+  @before_slide = before
 }
+
+pub fn end_slide() { @before_slide = none }
 
 pub fn shuffle() {
   // At least one bit is set, so the recipe always changes.
@@ -86,10 +89,10 @@ pub fn shuffle() {
 
 pub fn go_back() {
   @history.undo(edit @wanted)
-  @is_sliding = false
+  end_slide()
 }
 
 pub fn go_forward() {
   @history.redo(edit @wanted)
-  @is_sliding = false
+  end_slide()
 }
