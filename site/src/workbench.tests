@@ -202,3 +202,11 @@ test "wherever the copy is moved, its marks and verdict agree with what's drawn"
   wait(1s)
   expect drawing.on_screen(tab)[4].corners() == hinted
 }
+
+test "asking again to fit one by hand goes back to the copy that's held" {
+  tab = open_workbench()
+  for key in ["r", "r"] { tab.press(key) }
+  tab.click("Fit the next one by hand")
+  tab.press("down")
+  expect tab.texts(css(".verdict strong")) == ["It wins, touching 2 corners"]
+}
