@@ -210,3 +210,28 @@ test "asking again to fit one by hand goes back to the copy that's held" {
   tab.press("down")
   expect tab.texts(css(".verdict strong")) == ["It wins, touching 2 corners"]
 }
+
+// Moves and turns a copy in a nest of three, and then gives the focus to a control beside it.
+// They're reached with Tab, so that one that's added later is tried too.
+fn at_each_control() -> BrowserTab {
+  tab = open_tab("/?folds=LLR&companions=2")
+  for control in ["Nest", "Fit the next one by hand"] { tab.click(control) }
+  for key in ["r", "down", "right"] { tab.press(key) }
+  wait(1s)
+
+  tab.focus("Nest")
+  for _ in 0..each(0..20) {
+    tab.press("tab")
+    if tab.count(css(".controls :focus")) == 0 { tab.focus("Nest") }
+  }
+
+  tab
+}
+
+test "a control that leaves the plan as it is leaves the held copy where it is" {
+  tab = at_each_control()
+  (address, pose) = (tab.address(), held_pose(tab))
+  tab.press("enter")
+  wait(1s)
+  if tab.address() == address { expect held_pose(tab) == pose }
+}
