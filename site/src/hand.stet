@@ -25,6 +25,8 @@ task give_up_on_a_change {
 }
 
 pub fn begin() {
+  if @held is not none { return }
+
   nest = studio.arrangement.nest
   @rival = nest.choose(search.candidates(nest, studio.wanted.reach))
   @shows_hint = false

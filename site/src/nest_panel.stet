@@ -9,6 +9,7 @@ import ./studio
 
 fn open_workbench() {
   hand.begin()
+  Window.focus("workbench")
 
   // On a phone, the workbench's buttons may have scrolled out of sight under the print.
   Window.scroll_into_view("top")

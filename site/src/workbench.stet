@@ -36,11 +36,11 @@ pub view Workbench(held: Trial) {
   }
 
   <div
+    id="workbench"
     class="workbench"
     role="application"
     aria-label="Your copy. The arrow keys move it, and R turns it."
     tabindex="0"
-    autofocus
     on.keydown={press(event)}
     on.pointerdown={
       if event.button == 0 and @drag is none { @drag = (event.id, Vector.of(held.at)) }
