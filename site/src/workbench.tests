@@ -235,3 +235,11 @@ test "a control that leaves the plan as it is leaves the held copy where it is" 
   wait(1s)
   if tab.address() == address { expect held_pose(tab) == pose }
 }
+
+test "a winner can't be picked while the workbench hides its marks" {
+  tab = open_tab("/?folds=LLR&companions=2")
+  for control in ["Nest", "Fit the next one by hand"] { tab.click(control) }
+  expect tab.is_disabled("Copy 1") and not tab.has_text(css(".winners h2"), "Pick one")
+  tab.click("Give up")
+  expect tab.is_enabled("Copy 1") and tab.has_text(css(".winners h2"), "Pick one")
+}
