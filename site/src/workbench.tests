@@ -243,3 +243,14 @@ test "a winner can't be picked while the workbench hides its marks" {
   tab.click("Give up")
   expect tab.is_enabled("Copy 1") and tab.has_text(css(".winners h2"), "Pick one")
 }
+
+test "whichever control is pressed, a row that looks picked has its own corners marked" {
+  tab = at_each_control()
+  tab.press("enter")
+  wait(1s)
+  if tab.is_enabled("Copy 1") { tab.click("Copy 1") }
+
+  for corners in tab.texts(css(`tr:has([aria-pressed="true"]) td:last-child`)) {
+    expect "{drawing.touches(tab).size}" == corners and tab.count(css(".earlier")) > 0
+  }
+}
