@@ -68,6 +68,9 @@ live winners = List.filled_by(studio.arrangement.choices.size, i => {
   }
 })
 
+// A winner's marks go on the print, which the workbench hides.
+live can_pick = hand.held is none
+
 view Winners() {
   live columns = [
     data_table.column("number", "Copy", sortable: false),
@@ -79,7 +82,7 @@ view Winners() {
   live table = data_table.table(@winners, winner => "{winner.number}", @columns)
 
   <div class="setting winners">
-    <h2>"Winners" <span>"Pick one to see where it touches"</span></h2>
+    <h2>"Winners" if @can_pick { <span>"Pick one to see where it touches"</span> }</h2>
     <data_table.Table
       table={@table}
       label="Winners"
@@ -104,6 +107,7 @@ view Pick(number: Int) {
     class="plain row-link"
     aria-label="Copy {number}"
     aria-pressed={@is_picked}
+    disabled={not @can_pick}
     on.click={studio.set_spotlight(if @is_picked { none } else { number })}
   >
     // With the rainbow, no dragon has an ink of its own.
