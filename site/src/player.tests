@@ -63,3 +63,9 @@ test "companions open in their own places, with the whole nest in view" {
   expect tab.is_visible("Companion 2 of 2 joins in")
   expect parts.map(part => tab.attribute(part, "transform")) == finished
 }
+
+test "the unfolding goes on when opening another tab drops a winner's marks" {
+  tab = open_tab("/?folds=LRL&companions=2")
+  for control in ["Nest", "Copy 1", "Unfold", "Color"] { tab.click(control) }
+  expect tab.is_visible("Pause")
+}
