@@ -69,3 +69,32 @@ test "the unfolding goes on when opening another tab drops a winner's marks" {
   for control in ["Nest", "Copy 1", "Unfold", "Color"] { tab.click(control) }
   expect tab.is_visible("Pause")
 }
+
+type Step = scrub | recolor | pick | unpick | replan | rest
+type Steps = List<Step> where it.size <= 8
+
+test "only a new plan or a pick takes the unfolding from where it was left" (steps: Steps) {
+  tab = open_tab("/?folds=L&companions=2")
+  tab.click("Nest")
+
+  var left_at = "200"
+  for step in steps {
+    picked = css(`.row-link[aria-pressed="true"]`)
+    match step {
+      :scrub => {
+        left_at = "50"
+        tab.type("How far unfolded", left_at)
+      }
+      :recolor => for control in ["Color", "Sorbet", "Nest"] { tab.click(control) }
+      :unpick => if tab.count(picked) > 0 { tab.click(picked) }
+      :rest => wait(1s)
+      :pick => tab.click(
+        if tab.attribute("Copy 1", "aria-pressed") == "true" { "Copy 2" } else { "Copy 1" }
+      )
+      :replan => tab.type("Companions", if tab.value("Companions") == "2" { "3" } else { "2" })
+    }
+
+    if step is :pick | :replan { left_at = "200" }
+    expect tab.value("How far unfolded") == left_at
+  }
+}
