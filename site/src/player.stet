@@ -33,9 +33,15 @@ task play {
 
 // Someone who changes the plan or picks a companion wants to see the result.
 task skip_to_the_print {
-  restart on studio.wanted, studio.spotlight
+  restart on studio.wanted
 
   seek(slider_steps)
+}
+
+task skip_to_the_marks {
+  restart on studio.spotlight
+
+  if studio.spotlight is not none { seek(slider_steps) }
 }
 
 fn play_or_pause() {
