@@ -42,3 +42,14 @@ test "a reload straight after a change keeps that change" {
   tab.reload()
   expect tab.texts(css(".print text")) == ["LLR · 2 dragons of 8 segments"]
 }
+
+test "in a narrow window, a row that's reached with Shift+Tab isn't left under the print" {
+  tab = open_tab("/?folds=LLL&companions=15")
+  tab.resize(390, 700)
+  tab.click("Nest")
+  tab.focus("Copy 15")
+  for _ in 0..10 { tab.press("shift+tab") }
+  wait(1s)
+  expect tab.is_focused("Copy 5")
+  expect not tab.bounding_box("Copy 5").overlaps(tab.bounding_box(css(".paper")))
+}
