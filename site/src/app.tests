@@ -53,3 +53,20 @@ test "in a narrow window, a row that's reached with Shift+Tab isn't left under t
   expect tab.is_focused("Copy 5")
   expect not tab.bounding_box("Copy 5").overlaps(tab.bounding_box(css(".paper")))
 }
+
+test "whichever way Tab goes, the print never covers the control that it reaches" {
+  set_time_limit(2m)
+  tab = open_tab("/?folds=LLRLRLLRL&companions=6")
+  (width, height) = each((340, 610), (500, 610))
+  tab.resize(width, height)
+  tab.click(each("Fold", "Nest", "Color"))
+
+  control = css(":is(.controls, .stage-bar) :is(button, input, select):focus")
+  for key in ["tab", "shift+tab"] {
+    for _ in 0..25 {
+      tab.press(key)
+      if tab.count(control) == 0 { continue }
+      expect not tab.bounding_box(control).overlaps(tab.bounding_box(css(".paper")))
+    }
+  }
+}
