@@ -88,6 +88,9 @@
 /* The print stays in view while the controls scroll under it. */
 @media (width < 32rem) and (height >= 38rem) {
   .paper { position: sticky; top: 0; z-index: 5 }
+
+  /* Or the browser would take a focused control that's under the print to be in view. */
+  :is(.controls, .stage-bar) * { scroll-margin-top: calc(100vw * 5 / 6 + 0.5rem) }
 }
 
 /* On a wide screen, the print fills all that's to the right of the controls. */

@@ -66,7 +66,8 @@ test "whichever way Tab goes, the print never covers the control that it reaches
     for _ in 0..25 {
       tab.press(key)
       if tab.count(control) == 0 { continue }
-      expect not tab.bounding_box(control).overlaps(tab.bounding_box(css(".paper")))
+      box = tab.bounding_box(control)
+      expect not box.overlaps(tab.bounding_box(css(".paper"))) and 0.0 < box.y < F64(height)
     }
   }
 }
