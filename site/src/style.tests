@@ -1,3 +1,4 @@
+import ./grid { Point }
 import ./helpers { recipe_of }
 import ./plan { Plan }
 
@@ -30,4 +31,15 @@ test "dragons that lie side by side get different inks" {
       }
     }
   }
+}
+
+test "two dragons that meet end to end in a pinwheel don't look like one strip" {
+  nest = Plan { recipe: recipe_of("LLL"), companions: 15, reach: :tips }.arrange().nest
+  tips = [nest.dragon.points[0], nest.dragon.points[8]]
+  var inked_tips = Set<(Point, Int)>()
+  for i, ink in assign_inks(nest) {
+    inked_tips.extend(tips.map(tip => (nest.poses[i].apply(tip), ink)))
+  }
+
+  expect inked_tips.size == 32
 }
