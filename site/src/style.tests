@@ -1,6 +1,7 @@
 import ./grid { Point }
-import ./helpers { recipe_of }
+import ./helpers { numbered_recipe, recipe_of }
 import ./plan { Plan }
+import ./search { Reach }
 
 test "every ink gets darker with distance along the strip" {
   shades = Style { theme: each(Theme.all) }.band_colors(each(0..inks_per_theme), 16)
@@ -42,4 +43,19 @@ test "two dragons that meet end to end in a pinwheel don't look like one strip" 
   }
 
   expect inked_tips.size == 32
+}
+
+test "no other ink would touch a dragon at fewer corners than its own" (number: u8, reach: Reach) {
+  recipe = numbered_recipe(each(1, 3, 5), number)
+  nest = Plan { recipe, companions: 15, reach }.arrange().nest
+  assigned = assign_inks(nest)
+  strips = nest.poses.map(pose => Set.of(nest.dragon.points.map(point => pose.apply(point))))
+  for later, strip in strips {
+    earlier = List.filled_by(later, i => i)
+    touches = List.filled_by(inks_per_theme, ink => {
+      strip.count(corner => earlier.any(i => assigned[i] == ink and strips[i].has(corner)))
+    })
+
+    expect touches[assigned[later]] == touches.min()
+  }
 }
