@@ -113,19 +113,25 @@ fn mix(from: F64, to: F64, part: F64) -> F64 { from + (to - from) * part }
 // Gives each dragon the ink that it touches least, so that neighbors can be told apart. Among
 // those, it gets the one that's been used least.
 pub fn assign_inks(nest: Nest) -> List<Int> {
-  var ink_at = Map<Point, Int>()
+  own_corners = Set.of(nest.dragon.points).keys()
+  var inks_at = Map<Point, List<Int>>()
   var assigned = List<Int>()
   for pose in nest.poses {
-    corners = nest.dragon.points.map(point => pose.apply(point))
+    corners = own_corners.map(corner => pose.apply(corner))
     var touches = List.filled(inks_per_theme, 0)
     for corner in corners {
-      if ink_at.get(corner) is some(ink) { touches[ink] += 1 }
+      met = inks_at.get(corner) else continue
+      for ink in met { touches[ink] += 1 }
     }
 
     ranked = List
       .filled_by(inks_per_theme, ink => ink)
       .sorted_by(ink => (touches[ink], assigned.count(used => used == ink)))
-    for corner in corners { ink_at[corner] = ranked[0] }
+    for corner in corners {
+      edit here = inks_at.get_or_insert(corner, [])
+      if not here.has(ranked[0]) { here.push(ranked[0]) }
+    }
+
     assigned.push(ranked[0])
   }
 
