@@ -165,3 +165,30 @@ The dots' rims are somewhere else
 picture.stet, caught by workbench.tests
 - <path d={@dots} stroke="black"
 + <path d="M0 0h0" stroke="black"
+
+# The claims permit these, so only tests can catch them.
+
+Left folds turn right
+dragon.stet, caught by dragon.tests
+- crease.side == :left
++ crease.side == :right
+
+The last resort lies inside the nest
+search.stet, caught by search.tests
+- placed.max_by
++ placed.min_by
+
+An entry that lost is called yours
+plan.stet, caught by plan.tests
+- @nest.poses.get(number) == entry
++ (@nest.poses.get(number) == entry or number > 0)
+
+The workbench lets a copy win with one corner too few
+workbench.stet, caught by workbench.tests
+- @corners >= hand.corners_to_match
++ @corners + 1 >= hand.corners_to_match
+
+The address is written at every move of a slider
+studio.stet, caught by studio.tests
+- address_rest = 350ms
++ address_rest = 35ms
