@@ -8,8 +8,24 @@ Chromium.
     stet run                            # serves the page
     stet prove --thorough               # proves its claims
     stet test --thorough --scripts      # runs its tests, some of them in Chromium
-    slow/plant_mistakes.py              # sees that the checks catch known mistakes, in ten minutes
+    slow/plant_mistakes.py              # sees that the checks catch known mistakes, in 20 minutes
     stet release                        # writes the site to site/dist
+
+## Questions for the owner
+
+The brief doesn't settle these, and each is a way to lose something that was made in the page.
+
+1. **Should a weaker copy fitted by hand replace a better one?** Keep a copy, slide back before it,
+   and fit another. The new one only has to match the search, and replaces the old one without a
+   word. They could both compete, but then nobody could swap a copy for one that they like more.
+2. **Should a new recipe warn that it drops the copies fitted by hand?** Undo brings them back until
+   a reload, but flipping the fold back doesn't. They could be kept for each recipe instead.
+3. **Should the page say when a kept copy has lost its place?** Another search, or a new earlier
+   companion, can beat or block it. It stays in the link, and comes back if that change is reversed.
+4. **Should a copy that's still being fitted outlast a look at another tab?** It's put down then, or
+   at a reload or a new plan, with no Undo. It could be held until the plan changes.
+5. **Must a link give the same print forever?** It holds the plan and the style, so a change to the
+   search or the choice of inks changes prints that were shared. A longer link could hold those too.
 
 ## Using it
 
@@ -19,7 +35,10 @@ Chromium.
   does as well as the search.
 - **Color.** Choose the inks and how they run along the strip, round the corners, and set the width.
 - **Unfold** plays the animation, and its slider stops it anywhere. **Save SVG** downloads the
-  finished print. The address holds the whole design, and **Copy link** shares it.
+  finished print. The address holds the whole design, and **Copy link** shares it. In a run of quick
+  changes the address may be 350 ms behind, but a copied link never is.
+- **Undo** takes back a change to the recipe or the nest. A drag of the companions' slider is one
+  step, and so is a run of keys on it.
 
 ## The rules
 
@@ -44,7 +63,7 @@ The brief leaves a few things open, which are settled like this.
 
 - A corner is a grid point that a strip reaches, including its two ends. It counts once, however
   many times the copy or the other dragons come to it.
-- Changing the recipe drops the copies that were fitted by hand, and Undo brings them back.
+- A copy fitted by hand is one more that's tried, even if the search tries the same place.
 - The search doesn't try every place. *All around* tries each turn and shift that lines up an end or
   a crease of the first five folds with one on a placed dragon, from the middle outward. *Nearby*
   goes through those until eight have been accepted. *Tip to tip* tries four turns about the
@@ -68,10 +87,10 @@ its marks, as points on the grid. What lies on either side of that is tested.
   where it won and shares no edge. The marks, the table's corners and the workbench's verdict, with
   its count of shared edges, are compared with the dragons that are drawn.
 - **That the print is of the plan that was asked for,** in generated sessions whose changes, undos
-  and searches overlap.
+  and searches overlap. Others test that the address keeps up, and what may stop the unfolding.
 - The colors, the framing and the animation. While dragons unfold they're off the grid, and may pass
   over each other.
-- The controls, dragging, links, and the layout on a phone.
+- The controls, dragging, links, which rows say "yours", and the layout and the focus on a phone.
 
 It isn't proved that the page never panics. Arithmetic, indexes and limits such as 1 to 12 folds are
 checked at run time, wherever the compiler hasn't proved them.
