@@ -82,7 +82,9 @@ view Winners() {
   live table = data_table.table(@winners, winner => "{winner.number}", @columns)
 
   <div class="setting winners">
-    <h2>"Winners" if @can_pick { <span>"Pick one to see where it touches"</span> }</h2>
+    <h2>
+      "Winners" if @can_pick { <span>"Pick one to see where it touches"</span> }
+    </h2>
     <data_table.Table
       table={@table}
       label="Winners"
