@@ -11,22 +11,6 @@ Chromium.
     slow/plant_mistakes.py              # sees that the checks catch known mistakes, in 20 minutes
     stet release                        # writes the site to site/dist
 
-## Questions for the owner
-
-The brief doesn't settle these, and each is a way to lose something that was made in the page.
-
-1. **Should a weaker copy fitted by hand replace a better one?** Keep a copy, slide back before it,
-   and fit another. The new one only has to match the search, and replaces the old one without a
-   word. They could both compete, but then nobody could swap a copy for one that they like more.
-2. **Should a new recipe warn that it drops the copies fitted by hand?** Undo brings them back until
-   a reload, but flipping the fold back doesn't. They could be kept for each recipe instead.
-3. **Should the page say when a kept copy has lost its place?** Another search, or a new earlier
-   companion, can beat or block it. It stays in the link, and comes back if that change is reversed.
-4. **Should a copy that's still being fitted outlast a look at another tab?** It's put down then, or
-   at a reload or a new plan, with no Undo. It could be held until the plan changes.
-5. **Must a link give the same print forever?** It holds the plan and the style, so a change to the
-   search or the choice of inks changes prints that were shared. A longer link could hold those too.
-
 ## Using it
 
 - **Fold.** Press a fold to flip it, add or remove folds (1 to 12), or try a preset.
@@ -39,6 +23,27 @@ The brief doesn't settle these, and each is a way to lose something that was mad
   changes the address may be 350 ms behind, but a copied link never is.
 - **Undo** takes back a change to the recipe or the nest. A drag of the companions' slider is one
   step, and so is a run of keys on it.
+
+## Copies fitted by hand
+
+1. **The latest kept copy replaces the earlier one** for its place, even if it's weaker. Whenever
+   there is an earlier one, the workbench says so beforehand.
+2. **A new recipe drops the kept copies, and says how many,** counting those that aren't in the
+   print. Undo brings them back. Nothing is said if none was dropped, or on Undo or Redo.
+3. **The page says when a kept copy has lost its place.** Within the number of companions, either
+   its row says "yours", or a line on the Nest tab says why not: it shares an edge with an earlier
+   dragon, or else it touches fewer corners than the winner. The lines are in order of number, are
+   about the print that's shown, and are no part of it.
+4. **A held copy outlasts a look at another tab,** with its hint, and follows changes of color. Keep
+   it and Give up work from any tab. A change to the recipe or the nest puts the copy down, and so
+   does a reload.
+
+## Links
+
+**A link gives the same print for good:** the same dragons in the same places, with the same colors,
+rounding, width and framing, on the screen and in the saved file. That includes a link that leaves
+parts out. So the searches, the inks, the sheet and the usual values can't be changed. A new one
+needs a new name in the link.
 
 ## The rules
 
