@@ -192,3 +192,15 @@ The address is written at every move of a slider
 studio.stet, caught by studio.tests
 - address_rest = 350ms
 + address_rest = 35ms
+
+# Each of these changes the print of a link that may have been shared.
+
+One of Lagoon's inks is pinker
+style.stet, caught by shared_prints.tests
+- #ff9f7d
++ #e07fb0
+
+The usual strip is wider
+style.stet, caught by shared_prints.tests
+- width: Width = 30
++ width: Width = 45
