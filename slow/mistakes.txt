@@ -204,3 +204,63 @@ The usual strip is wider
 style.stet, caught by shared_prints.tests
 - width: Width = 30
 + width: Width = 45
+
+The end of Sorbet's last ink is a shade bluer
+style.stet, caught by shared_prints.tests
+- #2748c2
++ #2748c3
+
+Woodblock's rainbow is in another order
+style.stet, caught by shared_prints.tests
+- [2, 0, 4, 1, 3]
++ [2, 0, 4, 3, 1]
+
+Lantern's paper is a shade lighter
+style.stet, caught by shared_prints.tests
+- #14132b
++ #14132c
+
+The usual corner is less round
+style.stet, caught by shared_prints.tests
+- rounding: Rounding = 100
++ rounding: Rounding = 99
+
+A link can ask for a thinner strip
+style.stet, caught by shared_prints.tests
+- 10 <= it <= 100
++ 5 <= it <= 100
+
+A tie between inks goes to the last
+style.stet, caught by shared_prints.tests
+- ink => ink)
++ ink => inks_per_theme - 1 - ink)
+
+The usual search is All around
+plan.stet, caught by shared_prints.tests
+- reach: Reach = :nearby
++ reach: Reach = :anywhere
+
+The usual recipe is another
+link.stet, caught by shared_prints.tests
+- [Side.left]
++ [Side.right]
+
+Places that are as far from the middle are tried in another order
+search.stet, caught by shared_prints.tests
+- for turn in Turn.all {
++ for turn in Turn.all.reversed() {
+
+A strip has fewer bands of color
+ribbon.stet, caught by shared_prints.tests
+- max_bands = 64
++ max_bands = 60
+
+The smallest dragon is framed more loosely
+sheet.stet, caught by shared_prints.tests
+- least_span = 4.0
++ least_span = 4.5
+
+The screen alone has a narrower strip
+picture.stet, caught by shared_prints.tests
+- thickness: F64 = 1.0
++ thickness: F64 = 0.9
