@@ -1,4 +1,4 @@
-import test_tabs { BrowserTab, open_tab }
+import test_tabs { BrowserTab, css, open_tab }
 import ./drawing { DrawnDragon }
 import ./helpers { recipe_of }
 import ./link
@@ -120,6 +120,26 @@ test "the file's sheet, pen and caption are the screen's, and its tags are close
   ] {
     for name in names.words() {
       expect drawing.first_attribute(tags[tag], name) == drawing.attribute(tab, selector, name)
+    }
+  }
+}
+
+test "at each of the slider's positions, the browser draws every strip on the sheet" {
+  set_time_limit(120s)
+  tab = open_tab(
+    each(
+      "/?folds=RLRRLL&companions=1&reach=anywhere",
+      "/?folds=LRLRLRRLLR&companions=3&reach=nearby",
+    )
+  )
+
+  tab.type("How the creases open", each("Fold by fold", "All at once"))
+  paper = tab.bounding_box(css(".print rect"))
+  for step in 0..=200 {
+    tab.type("How far unfolded", "{step}")
+    for box in tab.bounding_boxes(css(".dragon")) {
+      expect box.x > paper.x and box.x + box.width < paper.x + paper.width
+      expect box.y > paper.y and box.y + box.height < paper.y + paper.height
     }
   }
 }
