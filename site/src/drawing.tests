@@ -4,6 +4,7 @@ import colors
 import math { pi }
 import test_tabs { BrowserTab, css }
 import ./grid { Point }
+import ./plane { Vector }
 
 // The side of a grid square, in a path's coordinates.
 const square = 1000
@@ -112,11 +113,42 @@ fn transformed(point: Point, transform: Str) -> Point {
 
 // Where a frame's transform puts a corner on the sheet.
 pub fn on_sheet(corner: Point, framing: Str) -> (F64, F64) {
+  (origin, side) = read_framing(framing)
+  (origin.x + F64(corner.x) * side, origin.y + F64(corner.y) * side)
+}
+
+// Where the grid's origin is on the sheet, and how long a square's side is there.
+pub fn read_framing(framing: Str) -> (Vector, F64) {
   ["translate", shift, " scale", scale, ""] =
     framing.replace(")", "(").split('(').list() else panic("not a shift and a scale")
   [x, y, size] = "{shift} {scale}".words().list().filter_map(word => word.to_float())
     else panic("not three numbers")
-  (x + F64(corner.x * square) * size, y + F64(corner.y * square) * size)
+  (Vector { x, y }, size * F64(square))
+}
+
+// Whether a strip through `points` is wholly on the sheet, even at full width with sharp corners.
+pub fn fits_sheet(points: [Vector], framing: Str) -> Bool {
+  (origin, side) = read_framing(framing)
+  inked(points).all(point => {
+    at = origin + point * side
+    0.0 <= at.x <= 1200.0 and 0.0 <= at.y <= 1000.0
+  })
+}
+
+// The points that such a strip's ink reaches furthest to.
+fn inked(points: [Vector]) -> List<Vector> {
+  half_width = Vector { x: 0.5, y: 0.5 }
+  var furthest = points.flat_map(point => [point - half_width, point + half_width])
+  for i in 1..points.size - 1 {
+    outward = points[i] * 2.0 - points[i - 1] - points[i + 1]
+    length = outward.x.hypot(outward.y)
+
+    // A corner that would be sharper than the pen's miter limit is cut short.
+    sine = (1.0 - length * length / 4.0).sqrt()
+    if sine >= 1.0 / 1.5 { furthest.push(points[i] + outward * (0.5 / sine / length)) }
+  }
+
+  furthest
 }
 
 fn grid_point(point: Point) -> Point? {

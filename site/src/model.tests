@@ -1,7 +1,9 @@
 // A plain model of dragons for the tests to compare with. Of the page's code, it calls only
 // Pose.apply.
+import math { pi }
 import ./dragon { Dragon }
 import ./grid { Point, Pose }
+import ./plane { Vector }
 import ./recipe { Recipe }
 
 // The closed form of a paperfolding sequence. Crease k, counting from 1, was made by the last fold
@@ -48,4 +50,14 @@ pub fn slow_score(dragon: Dragon, placed: [Pose], pose: Pose) -> Int? {
   }
 
   touched.size
+}
+
+// Turns and shifts points that may be off the grid.
+pub fn placed(points: [Vector], pose: Pose) -> List<Vector> {
+  angle = F64(pose.turn.degrees) * pi / 180.0
+  (cos, sin) = (angle.cos(), angle.sin())
+  points.map(point => Vector {
+    x: F64(pose.shift.x) + point.x * cos - point.y * sin,
+    y: F64(pose.shift.y) + point.x * sin + point.y * cos,
+  })
 }

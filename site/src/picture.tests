@@ -1,10 +1,12 @@
 import test_tabs { BrowserTab, css, open_tab }
 import ./drawing { DrawnDragon }
-import ./helpers { recipe_of }
+import ./helpers { numbered_recipe, recipe_of }
 import ./link
 import ./model
-import ./plan { Plan }
+import ./plan { CompanionCount, Plan }
+import ./search { Reach }
 import ./style { Style, Theme, assign_inks }
+import ./unfolding { Motion, Timeline }
 
 with test_tabs
 
@@ -140,6 +142,30 @@ test "at each of the slider's positions, the browser draws every strip on the sh
     for box in tab.bounding_boxes(css(".dragon")) {
       expect box.x > paper.x and box.x + box.width < paper.x + paper.width
       expect box.y > paper.y and box.y + box.height < paper.y + paper.height
+    }
+  }
+}
+
+type Folds = Int where 1 <= it <= 8
+
+test "whatever the plan, each dragon that's unfolding is wholly on the sheet" (
+  folds: Folds,
+  number: u8,
+  companions: CompanionCount,
+  reach: Reach,
+  motion: Motion,
+) {
+  wanted = Plan { recipe: numbered_recipe(folds, number), companions, reach }
+  poses = wanted.arrange().nest.poses
+  tab = open_print(wanted, Style {})
+  tab.type("How the creases open", motion.label)
+  for step in Int(number) % 5..200 by 5 {
+    tab.type("How far unfolded", "{step}")
+    framing = drawing.attribute(tab, ".framed", "transform")
+    for i in 0..tab.count(css(".dragon")) {
+      progress = Timeline { folds, companions }.progress(i, F64(step) / 200.0)
+      strip = unfolding.strip(wanted.recipe, motion, progress)
+      expect drawing.fits_sheet(model.placed(strip, poses[i]), framing)
     }
   }
 }
