@@ -21,6 +21,8 @@ Chromium.
 - **Unfold** plays the animation, and its slider stops it anywhere. **Save SVG** downloads the
   finished print. The address holds the whole design, and **Copy link** shares it. In a run of quick
   changes the address may be 350 ms behind, but a copied link never is.
+- **No dragon is cut off by the sheet's edge,** unless you've zoomed in. The view makes room for a
+  companion before it appears, draws back while one swings wide, and never jumps.
 - **Undo** takes back a change to the recipe or the nest. A drag of the companions' slider is one
   step, and so is a run of keys on it.
 
@@ -108,7 +110,7 @@ It's all in site/src, and a file's tests and styles are beside it.
 |-|-|
 | The rules, and their claims | recipe, grid, dragon, nest, plan |
 | Proposing copies | search, trial |
-| Geometry, color and formats | plane, ribbon, unfolding, style, sheet, svg_file, link |
+| Geometry, color and formats | plane, ribbon, unfolding, camera, style, sheet, svg_file, link |
 | State | studio, hand, player |
 | Views | app, stage, picture, workbench, fold_panel, nest_panel, color_panel |
 | Shared by the tests | helpers, model (plain versions of the rules), drawing (reads SVG back) |

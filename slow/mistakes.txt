@@ -80,8 +80,8 @@ picture.stet, caught by player.tests
 + progress={progress} pose={Pose { shift: pose.shift }}
 
 The view doesn't pull back
-picture.stet, caught by player.tests
-- player.timeline.pull_back(player.position)
+camera.stet, caught by player.tests
+- timeline.pull_back(position)
 + 0.0
 
 The file ignores the rounding

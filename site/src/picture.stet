@@ -1,4 +1,5 @@
 // Draws the print.
+import ./camera
 import ./grid { Point, Pose }
 import ./plane { Bounds, Vector }
 import ./player
@@ -74,10 +75,7 @@ view Unfolding() {
   // From close up, a strip at its full width would hide its own folds.
   live thickness = min((@first.diagonal() / @opened.diagonal()).pow(0.4), 1.0)
 
-  <Framed
-    bounds={@first.toward(@nest_bounds, player.timeline.pull_back(player.position))}
-    thickness={@thickness}
-  >
+  <Framed bounds={camera.shot(@nest, player.motion, player.position)} thickness={@thickness}>
     for i, pose in @nest.poses key i {
       progress = player.timeline.progress(i, player.position)
       if i == 0 or progress > 0.0 {

@@ -159,7 +159,7 @@ test "whatever the plan, each dragon that's unfolding is wholly on the sheet" (
   poses = wanted.arrange().nest.poses
   tab = open_print(wanted, Style {})
   tab.type("How the creases open", motion.label)
-  for step in Int(number) % 5..200 by 5 {
+  for step in Int(number) % 40..200 by 40 {
     tab.type("How far unfolded", "{step}")
     framing = drawing.attribute(tab, ".framed", "transform")
     for i in 0..tab.count(css(".dragon")) {

@@ -31,6 +31,16 @@ pub fn Bounds.around_copies(points: [Point], poses: [Pose]) -> Bounds {
   Bounds.around(poses.flat_map(pose => points.map(point => Vector.of(pose.apply(point)))))
 }
 
+pub fn Bounds.joined(self, other: Bounds) -> Bounds {
+  Bounds.around([@low, @high, other.low, other.high])
+}
+
+pub fn Bounds.in_pose(self, pose: Pose) -> Bounds {
+  across = Vector.of(pose.turn.apply(Point { x: 1 }))
+  down = Vector.of(pose.turn.apply(Point { y: 1 }))
+  Bounds.around([@low, @high].map(at => Vector.of(pose.shift) + across * at.x + down * at.y))
+}
+
 pub fn Bounds.toward(self, other: Bounds, share: F64) -> Bounds {
   Bounds { low: @low.toward(other.low, share), high: @high.toward(other.high, share) }
 }

@@ -31,6 +31,33 @@ pub fn square_pixels(bounds: Bounds, box_width: F64, box_height: F64) -> F64 {
   square_size(bounds) * min(box_width / F64(width), box_height / F64(height))
 }
 
+// How many squares the widest strip reaches beyond a square corner that points at an edge.
+const corner_reach = 0.71
+
+// Ink stays this far from the sheet's edge. Together with `corner_reach` it's less than a finished
+// print has to spare, so that one is never widened.
+const clearance = 4.0
+
+// `bounds`, widened about its middle if that's what it takes to get all of `drawn` on the sheet.
+// The margins are used up first, so that the view seldom has to move.
+pub fn widened(bounds: Bounds, drawn: Bounds) -> Bounds {
+  (middle, center) = (bounds.middle(), picture_area.middle())
+  var square = square_size(bounds)
+  for (squares, room) in [
+    (middle.x - drawn.low.x, center.x),
+    (middle.y - drawn.low.y, center.y),
+    (drawn.high.x - middle.x, F64(width) - center.x),
+    (drawn.high.y - middle.y, F64(height) - center.y),
+  ] {
+    if squares > 0.0 { square = min(square, (room - clearance) / (squares + corner_reach)) }
+  }
+
+  if square == square_size(bounds) { return bounds }
+
+  half = (picture_area.extent() / square - Vector { x: 1.0, y: 1.0 }) / 2.0
+  Bounds { low: middle - half, high: middle + half }
+}
+
 // The SVG transform that fits `bounds` in the middle of the picture.
 pub fn framing(bounds: Bounds) -> Text {
   square = square_size(bounds)

@@ -67,6 +67,12 @@ pub fn Timeline.progress(self, dragon: Int, position: F64) -> F64 {
   ((now - @solo_seconds()) / @companion_seconds() - F64(dragon - 1) / 2.0).clamp(0.0, 1.0)
 }
 
+// This rises from 0 to 1 in the moments before a companion appears, and then stays there.
+pub fn Timeline.approach(self, companion: Int, position: F64) -> F64 {
+  appears = @solo_seconds() + F64(companion - 1) * @companion_seconds() / 2.0
+  ease(1.0 + (position * @seconds() - appears) / pull_back_seconds)
+}
+
 // How far the view has moved from the first dragon to the whole nest, from 0 to 1.
 pub fn Timeline.pull_back(self, position: F64) -> F64 {
   ease((position * @seconds() - @solo_seconds()) / min(pull_back_seconds, @companion_seconds()))
