@@ -254,3 +254,15 @@ test "whichever control is pressed, a row that looks picked has its own corners 
     expect "{drawing.touches(tab).size}" == corners and tab.count(css(".earlier")) > 0
   }
 }
+
+fn is_on_the_sheet(tab: BrowserTab, selector: Str) -> Bool {
+  framing = drawing.attribute(tab, ".framed", "transform")
+  drawing.fits_sheet(outline(tab, selector).map(Vector.of), framing)
+}
+
+test "the hint, and a copy that's pushed to the top, aren't cut off by the sheet's edge" {
+  tab = open_tab("/?folds=LLRLRL&companions=0")
+  for control in ["Nest", "Fit the next one by hand", "Hint"] { tab.click(control) }
+  for _ in 0..10 { tab.press("up") }
+  expect is_on_the_sheet(tab, each(".rival", ".held"))
+}
