@@ -1,7 +1,9 @@
 import test_tabs { BrowserTab, css, open_tab, wait }
 import ./drawing
 import ./grid { Point }
+import ./helpers { numbered_recipe }
 import ./model
+import ./search { Reach }
 
 with test_tabs
 
@@ -265,4 +267,36 @@ test "the hint, and a copy that's pushed to the top, aren't cut off by the sheet
   for control in ["Nest", "Fit the next one by hand", "Hint"] { tab.click(control) }
   for _ in 0..10 { tab.press("up") }
   expect is_on_the_sheet(tab, each(".rival", ".held"))
+}
+
+type Folds = Int where 1 <= it <= 4
+type FewCompanions = Int where 0 <= it <= 3
+
+test "however a copy is pushed and turned, all of it is on a sheet that stays put" (
+  folds: Folds,
+  number: u8,
+  companions: FewCompanions,
+  reach: Reach,
+  is_upward: Bool,
+) {
+  letters = numbered_recipe(folds, number).letters()
+  tab = open_tab("/?folds={letters}&companions={companions}&reach={reach.name}")
+  for control in ["Nest", "Fit the next one by hand", "Hint"] { tab.click(control) }
+  framing = drawing.attribute(tab, ".framed", "transform")
+  expect is_on_the_sheet(tab, ".rival")
+
+  for key in if is_upward { ["up", "left"] } else { ["down", "right"] } {
+    loop {
+      before = held_pose(tab)
+      tab.press(key)
+      if held_pose(tab) == before { break }
+    }
+  }
+
+  for _ in 0..4 {
+    tab.press("r")
+    expect is_on_the_sheet(tab, ".held")
+  }
+
+  expect drawing.attribute(tab, ".framed", "transform") == framing
 }
