@@ -22,7 +22,8 @@ Chromium.
   finished print. The address holds the whole design, and **Copy link** shares it. In a run of quick
   changes the address may be 350 ms behind, but a copied link never is.
 - **No dragon is cut off by the sheet's edge,** unless you've zoomed in. The view makes room for a
-  companion before it appears, draws back while one swings wide, and never jumps.
+  companion before it appears, draws back while one swings wide, and never jumps. The workbench
+  shows all of every place that a copy can be moved to.
 - **Undo** takes back a change to the recipe or the nest. A drag of the companions' slider is one
   step, and so is a run of keys on it.
 

@@ -31,6 +31,11 @@ pub fn Bounds.around_copies(points: [Point], poses: [Pose]) -> Bounds {
   Bounds.around(poses.flat_map(pose => points.map(point => Vector.of(pose.apply(point)))))
 }
 
+pub fn Bounds.grown(self, margin: F64) -> Bounds {
+  each_way = Vector { x: margin, y: margin }
+  Bounds { low: @low - each_way, high: @high + each_way }
+}
+
 pub fn Bounds.joined(self, other: Bounds) -> Bounds {
   Bounds.around([@low, @high, other.low, other.high])
 }

@@ -2,11 +2,13 @@
 import ./grid { Point, Pose, Turn }
 import ./nest { Nest }
 import ./plane { Bounds, Vector }
+import ./sheet
 
-// The copy is held by its middle, `grip`, which is over `at`. That stays inside `area`, so the copy
-// can't be lost off the sheet.
+// The copy is held by its middle, `grip`, which is over `at`. That stays inside `area`, and so the
+// whole copy stays on a sheet that's framed round `scene`.
 pub type Trial {
-  pub readonly area: Bounds,
+  area: Bounds,
+  pub readonly scene: Bounds,
   grip: Point,
   pub readonly at: Point,
   turn: Turn = :unturned,
@@ -18,9 +20,10 @@ pub fn Trial.new(nest: Nest) -> Trial {
 
   // From any further out, a copy couldn't touch the nest.
   radius = (max(own.extent().x, own.extent().y) / 2.0).ceil()
-  margin = Vector { x: radius, y: radius }
+  area = placed.grown(radius)
   Trial {
-    area: Bounds { low: placed.low - margin, high: placed.high + margin },
+    area,
+    scene: sheet.widened(area, area.grown(radius)),
     grip: own.middle().nearest_point(),
     at: placed.low.nearest_point(),
   }
@@ -38,7 +41,7 @@ pub fn Trial.rotate(edit self) { @turn = Turn.all[(Int(@turn) + 1) % Turn.all.si
 // Jumps to the best fit that's close by.
 pub fn Trial.snap(edit self, nest: Nest) {
   // The more squares there are on the sheet, the more of them a hand will miss by.
-  snap_distance = (@area.diagonal() / 40.0).to_int_clamped(2, 6)
+  snap_distance = (@scene.diagonal() / 40.0).to_int_clamped(2, 6)
 
   // Where it lies is tried first, so that it only moves for a better fit.
   var poses: List<Pose> = [@pose()]

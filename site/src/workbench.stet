@@ -20,7 +20,7 @@ pub view Workbench(held: Trial) {
 
     to = from
       + Vector { x: event.dx, y: event.dy } / sheet.square_pixels(
-        held.area, event.width, event.height,
+        held.scene, event.width, event.height,
       )
     @drag = (pointer, to)
     hand.adjust(it => it.move_to(to))
@@ -81,7 +81,7 @@ fn press(event: KeyEvent) {
 view Fit(held: Trial) {
   live nest = studio.arrangement.nest
 
-  <Framed bounds={held.area}>
+  <Framed bounds={held.scene}>
     if hand.hint is some(pose) { <Outline class="rival" pose={pose} opacity="0.3"/> }
     <g opacity="0.85">
       for i, pose in @nest.poses key i {

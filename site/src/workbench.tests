@@ -61,9 +61,10 @@ test "a dragged copy stays under the pointer, and snaps into place when it's let
   tab.press("r")
   tab.press("r")
 
-  // The sheet shows four squares in 860 of its 1,200 by 1,000 units.
+  // The sheet is 1,200 by 1,000 units.
   bench = tab.bounding_box(css(".workbench"))
-  square = 215.0 * min(bench.width / 1200.0, bench.height / 1000.0)
+  (_, side) = drawing.read_framing(drawing.attribute(tab, ".framed", "transform"))
+  square = side * min(bench.width / 1200.0, bench.height / 1000.0)
   tab.point_at(css(".workbench"), 50.0, 50.0)
   tab.pointer_down()
   tab.point_at(css(".workbench"), 50.0 + 1.4 * square, 50.0)
