@@ -98,3 +98,19 @@ test "only a new plan or a pick takes the unfolding from where it was left" (ste
     expect tab.value("How far unfolded") == left_at
   }
 }
+
+test "a reload keeps All at once" {
+  tab = open_tab("/?folds=L&companions=0")
+  tab.type("How the creases open", "All at once")
+  wait(1s)
+  tab.reload()
+  expect tab.value("How the creases open") == "all_at_once"
+  expect tab.address().contains("&motion=all_at_once")
+}
+
+test "a link with no motion, or an unknown one, unfolds fold by fold" {
+  tab = open_tab("/?folds=L&companions=0{each("", "&motion=", "&motion=sideways")}")
+  wait(1s)
+  expect tab.value("How the creases open") == "by_fold"
+  expect tab.address().contains("&motion=by_fold")
+}
