@@ -1,5 +1,9 @@
 import colors
-import test_tabs { css, open_tab, wait }
+import test_tabs { BrowserTab, css, open_tab, wait }
+import ./drawing
+import ./search { Reach }
+import ./style { Style }
+import ./unfolding { Motion }
 
 with test_tabs
 
@@ -53,4 +57,38 @@ test "unfolding, or flipping a fold, zooms back out" {
   tab.click(each("Unfold", "Fold 1: left"))
   wait(1s)
   expect tab.bounding_box(css(".print")).width == whole
+}
+
+// Everything that's drawn and said, partway through the unfolding and at its end.
+fn showing(tab: BrowserTab) -> List<Text> {
+  ["60", "200"].map(step => {
+    tab.type("How far unfolded", step)
+    strips = drawing.on_screen(tab).flat_map(dragon => {
+      dragon.bands.map(band => "{dragon.transform} {band.path} {band.color}")
+    })
+
+    pen = drawing.attribute(tab, ".framed", "stroke-width")
+    (strips + [pen] + tab.texts(css(".print text"))).join("\n")
+  })
+}
+
+test "whatever is chosen, the link shows a friend the same unfolding and the same print" (
+  look: Style,
+  reach: Reach,
+  motion: Motion,
+  is_copied: Bool,
+) {
+  tab = open_tab("/?folds=L&companions=0")
+  for control in ["Fold 1: left", "Nest", reach.label] { tab.click(control) }
+  tab.type("Companions", "1")
+  for control in ["Color", look.theme.label, look.coloring.label] { tab.click(control) }
+  tab.type("Rounded corners", "{look.rounding}")
+  tab.type("Strip width", "{look.width}")
+  wait(1s)
+  tab.type("How the creases open", motion.label)
+
+  if is_copied { tab.click("Copy link") } else { wait(1s) }
+  link = tab.copied() else tab.address()
+  friend = open_tab("/?{link.cut('?').1 else ""}", browser: "friend")
+  expect showing(friend) == showing(tab)
 }
