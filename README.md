@@ -19,8 +19,8 @@ Chromium.
   does as well as the search.
 - **Color.** Choose the inks and how they run along the strip, round the corners, and set the width.
 - **Unfold** plays the animation, and its slider stops it anywhere. **Save SVG** downloads the
-  finished print. The address holds the whole design, and **Copy link** shares it. In a run of quick
-  changes the address may be 350 ms behind, but a copied link never is.
+  finished print. The address holds the whole design, with the motion, and **Copy link** shares it.
+  In a run of quick changes the address may be 350 ms behind, but a copied link never is.
 - **No dragon is cut off by the sheet's edge,** unless you've zoomed in. The view makes room for a
   companion before it appears, draws back while one swings wide, and never jumps. The workbench
   shows all of every place that a copy can be moved to.

@@ -1,10 +1,12 @@
-// Keeps a whole print in the page's address, so that it survives a reload and can be shared.
+// Keeps a whole design in the page's address, so that it survives a reload and can be shared.
 // A link may have been edited by hand, so each part that makes no sense gets its usual value.
+// So does one that's left out, which is why changing a usual value would change shared prints.
 import ./grid { Point, Pose, Turn }
 import ./plan { CompanionCount, Entry, Plan }
 import ./recipe { Recipe, Side }
 import ./search { Reach }
 import ./style { Coloring, Rounding, Style, Theme, Width }
+import ./unfolding { Motion }
 
 const usual_plan = Plan {
   recipe: Recipe { folds: [Side.left] + List.filled(9, Side.right) },
@@ -13,13 +15,13 @@ const usual_plan = Plan {
 
 const usual_style = Style {}
 
-pub fn address(wanted: Plan, look: Style) -> Href {
+pub fn address(wanted: Plan, look: Style, motion: Motion) -> Href {
   (folds, count, reach) = (wanted.recipe.letters(), wanted.companions, wanted.reach.name)
   (theme, color, round, width) = (look.theme.name, look.coloring.name, look.rounding, look.width)
   hand = wanted.entries
     .map((number, pose) => "{number}.{Int(pose.turn)}.{pose.shift.x}.{pose.shift.y}")
     .join("_")
-  "?folds={folds}&companions={count}&reach={reach}&hand={hand}&theme={theme}&color={color}&round={round}&width={width}"
+  "?folds={folds}&companions={count}&reach={reach}&hand={hand}&theme={theme}&color={color}&round={round}&width={width}&motion={motion.name}"
 }
 
 // `query` gives the text of the address's parameter that has a name.
@@ -39,6 +41,10 @@ pub fn read_style(query: fn(Str) -> Text) -> Style {
     rounding: read_rounding(query("round")) else usual_style.rounding,
     width: read_width(query("width")) else usual_style.width,
   }
+}
+
+pub fn read_motion(query: fn(Str) -> Text) -> Motion {
+  Motion.from_name(query("motion")) else :by_fold
 }
 
 fn read_entry(text: Str) -> (CompanionCount, Entry)? {

@@ -4,10 +4,11 @@ fn parameter(link: Str, name: Str) -> Text {
   link[1..].split('&').list().filter_map(part => part.strip_prefix("{name}=")).first() else ""
 }
 
-test "any print reads back from its link" (wanted: Plan, look: Style) {
-  link = address(wanted, look).text()
+test "any design reads back from its link" (wanted: Plan, look: Style, motion: Motion) {
+  link = address(wanted, look, motion).text()
   expect read_plan(name => parameter(link, name)) == wanted
   expect read_style(name => parameter(link, name)) == look
+  expect read_motion(name => parameter(link, name)) == motion
 }
 
 test "the parts of a link that make no sense are ignored, and the rest are kept" {

@@ -17,7 +17,7 @@ pub live is_finished = player.position == 1.0
 live words = if @is_finished {
   sheet.caption(@nest)
 } else {
-  player.timeline.caption(player.motion, player.position)
+  player.timeline.caption(studio.motion, player.position)
 }
 
 pub view Print() {
@@ -66,7 +66,7 @@ view Unfolding() {
   live first = Bounds.around(
     unfolding.strip(
       @nest.dragon.recipe,
-      player.motion,
+      studio.motion,
       player.timeline.progress(0, player.position),
     )
   )
@@ -75,7 +75,7 @@ view Unfolding() {
   // From close up, a strip at its full width would hide its own folds.
   live thickness = min((@first.diagonal() / @opened.diagonal()).pow(0.4), 1.0)
 
-  <Framed bounds={camera.shot(@nest, player.motion, player.position)} thickness={@thickness}>
+  <Framed bounds={camera.shot(@nest, studio.motion, player.position)} thickness={@thickness}>
     for i, pose in @nest.poses key i {
       progress = player.timeline.progress(i, player.position)
       if i == 0 or progress > 0.0 {
@@ -87,7 +87,7 @@ view Unfolding() {
 
 view OpeningStrip(progress: F64, pose: Pose, ink: Int) {
   live bands =
-    ribbon.bands(unfolding.strip(@nest.dragon.recipe, player.motion, progress), @rounding)
+    ribbon.bands(unfolding.strip(@nest.dragon.recipe, studio.motion, progress), @rounding)
 
   <Strip bands={@bands} pose={pose} ink={ink}/>
 }

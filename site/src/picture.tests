@@ -30,7 +30,7 @@ fn each_print() -> (Plan, Style) {
 }
 
 fn open_print(wanted: Plan, look: Style) -> BrowserTab {
-  open_tab("/{link.address(wanted, look).text()}")
+  open_tab("/{link.address(wanted, look, :by_fold).text()}")
 }
 
 fn expect_the_rules(dragons: [DrawnDragon], wanted: Plan) {

@@ -7,7 +7,6 @@ const slider_steps = 200
 
 // This runs from 0, where the strip is folded flat, to 1 for the finished print.
 pub var position = 1.0
-pub var motion = Motion.by_fold
 var is_playing = false
 
 pub live timeline = Timeline {
@@ -71,7 +70,11 @@ pub view Player() {
       on.input={seek(value)}
     />
   </div>
-  <select aria-label="How the creases open" value={edit @motion}>
+  <select
+    aria-label="How the creases open"
+    value={studio.motion}
+    on.change={studio.set_motion(value)}
+  >
     for choice in Motion.all { <option value={choice.name}>{choice.label}</option> }
   </select>
 }

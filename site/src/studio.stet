@@ -1,4 +1,4 @@
-// What's being made: the plan, the arrangement that was found for it, and the style.
+// What's being made: the plan, the arrangement that was found for it, the style and the motion.
 import router
 import worker
 import extra/undo
@@ -6,9 +6,11 @@ import ./link
 import ./plan { CompanionCount, Plan }
 import ./recipe { Recipe }
 import ./style { Style, assign_inks }
+import ./unfolding { Motion }
 
 pub var wanted = link.read_plan(name => router.query(name) else "")
 pub var look = link.read_style(name => router.query(name) else "")
+pub var motion = link.read_motion(name => router.query(name) else "")
 pub var history = undo.History<Plan>.new()
 
 // This lags behind `wanted` while a search is running.
@@ -38,16 +40,18 @@ const address_rest = 350ms
 var address_rests_until = Clock.monotonic()
 
 task keep_address {
-  restart on @wanted, @look
+  restart on @wanted, @look, @motion
 
   await sleep(max(@address_rests_until - Clock.monotonic(), 0s))
   update_address()
   @address_rests_until = Clock.monotonic() + address_rest
 }
 
-pub fn update_address() { router.replace(link.address(@wanted, @look)) }
+pub fn update_address() { router.replace(link.address(@wanted, @look, @motion)) }
 
 pub fn change_look(change: fn(edit Style)) { change(edit @look) }
+
+pub fn set_motion(chosen: Motion) { @motion = chosen }
 
 pub fn set_spotlight(companion: Int?) { @spotlight = companion }
 

@@ -78,7 +78,7 @@ test "however the changes overlap the searches, the print is of the last plan" (
   shape = model.strip(last.recipe)
   expect drawing.on_screen(tab).map(dragon => dragon.corners())
     == last.arrange().nest.poses.map(pose => shape.map(point => pose.apply(point)))
-  expect tab.address() == "/{link.address(last, Style {}).text()}"
+  expect tab.address() == "/{link.address(last, Style {}, :by_fold).text()}"
 }
 
 test "a print that's about to be replaced can't be saved, or have a copy fitted to it" {
@@ -106,7 +106,7 @@ test "copies that were fitted by hand are dropped just when the recipe changes" 
 }
 
 fn saved_width(tab: BrowserTab) -> Int {
-  (tab.address().cut_text("width=").1 else "").to_int() else panic("no width")
+  (tab.address().cut_text("width=").1 else "").cut('&').0.to_int() else panic("no width")
 }
 
 // In each tenth of a second, the strip is widened or it's left alone.
