@@ -92,3 +92,9 @@ test "whatever is chosen, the link shows a friend the same unfolding and the sam
   friend = open_tab("/?{link.cut('?').1 else ""}", browser: "friend")
   expect showing(friend) == showing(tab)
 }
+
+test "a link's entry for companion 0 is dropped" {
+  tab = open_tab("/?folds=L&companions=1&hand=0.2.1.-1")
+  tab.click("Copy link")
+  expect (tab.copied() else "").contains("&hand=&")
+}
