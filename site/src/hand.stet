@@ -1,6 +1,6 @@
 // The state of the copy that's being fitted by hand, if there is one.
 import ./nest { Choice }
-import ./plan { CompanionCount, Entry, max_companions }
+import ./plan { CompanionNumber, Entry, max_companions }
 import ./plane { Vector }
 import ./search
 import ./studio
@@ -47,7 +47,7 @@ pub fn nudge(x: F64, y: F64) { adjust(it => it.move_to(Vector.of(it.at) + Vector
 // Asks for one more companion, with the held copy among the poses to try.
 pub fn enter() {
   held_copy = @held.take() else return
-  number = CompanionCount.of(studio.arrangement.choices.size + 1) else panic("the nest is full")
+  number = CompanionNumber.of(studio.arrangement.choices.size + 1) else panic("the nest is full")
   entry = Entry.of(held_copy.pose()) else panic("the copy is off the sheet")
   studio.change_plan(it => {
     it.companions = number

@@ -9,6 +9,9 @@ pub const max_companions = 15
 
 pub type CompanionCount = Int where 0 <= it <= max_companions
 
+// The first companion is 1, since the dragon that they join isn't one.
+pub type CompanionNumber = Int where 1 <= it <= max_companions
+
 // No nest is wider than all of its strips would be, end to end.
 const max_shift = (max_companions + 2) * (1 << max_folds)
 
@@ -20,13 +23,13 @@ pub data Plan {
   recipe: Recipe,
   companions: CompanionCount,
   reach: Reach = :nearby,
-  entries: Map<CompanionCount, Entry> = Map(),
+  entries: Map<CompanionNumber, Entry> = Map(),
 }
 
 // The poses that compete to be a nest's next companion: the hand's entry, and then the search's.
 spec fn Plan.contenders(self, nest: Nest) -> [Pose] {
   found = search.candidates(nest, @reach)
-  number = CompanionCount.of(nest.poses.size) else return found
+  number = CompanionNumber.of(nest.poses.size) else return found
   if @entries.get(number) is some(entry) { [entry] + found } else { found }
 }
 
