@@ -2,7 +2,7 @@
 // A link may have been edited by hand, so each part that makes no sense gets its usual value.
 // So does one that's left out, which is why changing a usual value would change shared prints.
 import ./grid { Point, Pose, Turn }
-import ./plan { CompanionCount, Entry, Plan }
+import ./plan { CompanionCount, CompanionNumber, Entry, Plan }
 import ./recipe { Recipe, Side }
 import ./search { Reach }
 import ./style { Coloring, Rounding, Style, Theme, Width }
@@ -47,11 +47,11 @@ pub fn read_motion(query: fn(Str) -> Text) -> Motion {
   Motion.from_name(query("motion")) else :by_fold
 }
 
-fn read_entry(text: Str) -> (CompanionCount, Entry)? {
+fn read_entry(text: Str) -> (CompanionNumber, Entry)? {
   [number, turn, x, y] = text.split('.').list() else return none
   shift = Point { x: try x.to_int(), y: try y.to_int() }
   pose = Pose { turn: try Turn.all.get(try turn.to_int()), shift }
-  (try read_count(number), try Entry.of(pose))
+  (try CompanionNumber.of(try number.to_int()), try Entry.of(pose))
 }
 
 fn read_count(text: Str) -> CompanionCount? { CompanionCount.of(try text.to_int()) }

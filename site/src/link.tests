@@ -18,8 +18,7 @@ test "the parts of a link that make no sense are ignored, and the rest are kept"
 }
 
 test "entries that are broken, or out of all reach, are dropped" {
-  link =
-    "?hand=1.2.-3.4_2.4.0.0_3.0.1_x_16.0.0.0_4.0.9007199254740991.0_5.0.0.-99999999999999999999"
+  link = "?hand=1.2.-3.4_2.4.0.0_3.0.1_x_0.0.0.0_16.0.0.0_4.0.9007199254740991.0_5.0.0.-99999999999999999999"
   entries = read_plan(name => parameter(link, name)).entries
   expect entries.keys() == [1] and entries.get(1) == pose_at(:half, -3, 4)
 }
