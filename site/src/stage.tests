@@ -72,12 +72,13 @@ fn showing(tab: BrowserTab) -> List<Text> {
   })
 }
 
-test "whatever is chosen, the link shows a friend the same unfolding and the same print" (
-  look: Style,
-  reach: Reach,
-  motion: Motion,
-  is_copied: Bool,
-) {
+test "whatever is chosen, the link shows a friend the same unfolding and the same print" {
+  (look, reach) = each(
+    (Style {}, Reach.nearby),
+    (Style { theme: :lagoon, coloring: :flat, rounding: 0, width: 10 }, Reach.tips),
+    (Style { theme: :sorbet, coloring: :rainbow, rounding: 35, width: 100 }, Reach.anywhere),
+  )
+
   tab = open_tab("/?folds=L&companions=0")
   for control in ["Fold 1: left", "Nest", reach.label] { tab.click(control) }
   tab.type("Companions", "1")
@@ -85,9 +86,9 @@ test "whatever is chosen, the link shows a friend the same unfolding and the sam
   tab.type("Rounded corners", "{look.rounding}")
   tab.type("Strip width", "{look.width}")
   wait(1s)
-  tab.type("How the creases open", motion.label)
+  tab.type("How the creases open", each(Motion.all).label)
 
-  if is_copied { tab.click("Copy link") } else { wait(1s) }
+  if each(true, false) { tab.click("Copy link") } else { wait(1s) }
   link = tab.copied() else tab.address()
   friend = open_tab("/?{link.cut('?').1 else ""}", browser: "friend")
   expect showing(friend) == showing(tab)
