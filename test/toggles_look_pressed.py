@@ -1,5 +1,8 @@
 #!/usr/bin/env python3
-"""Sees in Chromium that Hint looks plainly pressed while it's on. A page test can't read colors."""
+"""Sees in Chromium that each button that's turned on and off looks plainly different while it's on.
+
+It's a script because a page test can't read colors.
+"""
 import functools
 import http.server
 import json
@@ -25,6 +28,11 @@ const press = async label => {
   (await button(label)).click()
   await new Promise(resume => requestAnimationFrame(() => requestAnimationFrame(resume)))
 }
+// One in a group or a table stands out from its neighbors, but these have none to be compared with.
+const toggles = () => [...document.querySelectorAll("[aria-pressed]:not([role=group] *, table *)")].map(it => {
+  const box = it.getBoundingClientRect()
+  return [it.innerText.trim(), box.x + box.width / 2, box.y + box.height / 2]
+})
 // The button's color as it's seen, over all that's behind it.
 const fill = element => {
   document.getAnimations().forEach(animation => animation.finish())
@@ -47,6 +55,8 @@ class Browser:
     def __init__(self, profile):
         program = os.environ.get("CHROME_PATH") or shutil.which("chromium")
         flags = ["--headless", "--no-sandbox", "--remote-debugging-pipe", f"--user-data-dir={profile}"]
+        # Without a mouse, styles for hovering may not apply.
+        flags += ["--window-size=1280,900", "--blink-settings=primaryHoverType=2,availableHoverTypes=2"]
         self.process = subprocess.Popen(
             ["sh", "-c", 'exec "$@" 3<&0 4>&1 </dev/null >/dev/null 2>&1', "sh", program, *flags],
             stdin=subprocess.PIPE, stdout=subprocess.PIPE)
@@ -96,14 +106,20 @@ def contrast(one, other):
     return (lighter + 0.05) / (darker + 0.05)
 
 
-def check(browser, site):
-    browser.visit(f"{site}/?folds=L&companions=0")
-    off, on = browser.run("""
-        await press("Nest"); await press("Fit the next one by hand")
-        const off = fill(await button("Hint"))
-        await press("Hint")
-        return [off, fill(await button("Hint"))]""")
-    assert contrast(off, on) >= LEAST_CONTRAST, f"Hint is {off} while it's off, and {on} while it's on."
+def check(browser, site, scheme):
+    browser.call("Emulation.setEmulatedMedia", features=[{"name": "prefers-color-scheme", "value": scheme}])
+    browser.visit(f"{site}/?folds=L&companions=1")
+    seen = set()
+    for screen in ["Fold", "Color", "Nest", "Fit the next one by hand"]:
+        for label, x, y in browser.run(f'await press("{screen}"); return toggles()'):
+            seen.add(label)
+            # After a click the pointer is still over the button, but after a key it may not be.
+            for pointer in [{"x": x, "y": y}, {"x": 0, "y": 0}]:
+                browser.call("Input.dispatchMouseEvent", type="mouseMoved", **pointer)
+                fills = [browser.run(f'await press("{label}"); return fill(await button("{label}"))') for _ in range(2)]
+                assert contrast(*fills) >= LEAST_CONTRAST, f"In {scheme} mode, {label} only goes between {fills}."
+
+    assert "Hint" in seen
 
 
 def main():
@@ -113,7 +129,8 @@ def main():
     with tempfile.TemporaryDirectory(ignore_cleanup_errors=True) as profile:
         browser = Browser(profile)
         try:
-            check(browser, f"http://127.0.0.1:{server.server_port}")
+            for scheme in ["light", "dark"]:
+                check(browser, f"http://127.0.0.1:{server.server_port}", scheme)
         finally:
             browser.close()
 
