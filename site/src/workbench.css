@@ -10,3 +10,6 @@
 .workbench :global(svg) { width: 100%; height: 100% }
 
 .verdict { display: grid; flex: 1 1 15rem; margin: 0 }
+
+/* The usual look of a pressed button is too like that of one under the pointer. */
+button[aria-pressed="true"] { background: var(--foreground); color: var(--background) }
