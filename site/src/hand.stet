@@ -10,6 +10,12 @@ pub var held: Trial? = none
 
 pub live can_begin = not studio.is_searching and studio.arrangement.choices.size < max_companions
 
+// The place that the copy is being fitted for. There's none after the last companion.
+live place = CompanionNumber.of(studio.arrangement.choices.size + 1)
+
+// The number of the kept copy that this one would replace, if there is one.
+pub live replaces = if @place is some(place) and studio.wanted.entries.has(place) { place } else { none }
+
 // The companion that the search would choose.
 var rival: Choice? = none
 var shows_hint = false
@@ -47,7 +53,7 @@ pub fn nudge(x: F64, y: F64) { adjust(it => it.move_to(Vector.of(it.at) + Vector
 // Asks for one more companion, with the held copy among the poses to try.
 pub fn enter() {
   held_copy = @held.take() else return
-  number = CompanionNumber.of(studio.arrangement.choices.size + 1) else panic("the nest is full")
+  number = @place else panic("the nest is full")
   entry = Entry.of(held_copy.pose()) else panic("the copy is off the sheet")
   studio.change_plan(it => {
     it.companions = number

@@ -128,6 +128,9 @@ pub view WorkbenchBar(held: Trial) {
       <small>
         "Match the search's {hand.corners_to_match.with_noun("corner", "corners")} to win."
       </small>
+      if hand.replaces is some(number) {
+        <small class="warning">"Keeping it replaces your earlier copy {number}."</small>
+      }
     </p>
     <div class="buttons">
       <button on.click={hand.adjust(it => it.rotate())}>

@@ -301,3 +301,35 @@ test "however a copy is pushed and turned, all of it is on a sheet that stays pu
 
   expect drawing.attribute(tab, ".framed", "transform") == framing
 }
+
+test "a weaker copy replaces the earlier one, after a warning, and Undo brings that back" {
+  tab = open_tab("/?folds=L&companions=1&reach=tips&hand=1.2.1.-1")
+  tab.click("Nest")
+  corners = css("tbody td:last-child")
+  expect tab.has_text("Copy 1", "yours") and tab.texts(corners) == ["2"]
+
+  tab.type("Companions", "0")
+  wait(1s)
+  tab.click("Fit the next one by hand")
+  expect tab.is_visible("It wins, touching 1 corner")
+  expect tab.is_visible("Keeping it replaces your earlier copy 1.")
+
+  tab.click("Keep it")
+  wait(1s)
+  expect tab.texts(corners) == ["1"] and tab.address().contains("&hand=1.0.-1.0&")
+  tab.click("Undo")
+  wait(1s)
+  expect tab.address().contains("&hand=1.2.1.-1&")
+}
+
+// Copy 2 would lose its place, and the held copy is both accepted and refused on its way.
+test "the warning is there just when this place has a kept copy, whatever the verdict" {
+  (companions, replaced) = each((0, "1"), (1, "2"), (2, ""), (13, ""), (14, "15"))
+  tab = open_tab("/?folds=L&companions={companions}&reach=tips&hand=1.2.1.-1_2.0.0.0_15.0.9.9")
+  for control in ["Nest", "Fit the next one by hand"] { tab.click(control) }
+  for key in ["right", "down", "right"] {
+    tab.press(key)
+    expect tab.texts(css(".verdict small"))[1..].join("")
+      == if replaced == "" { "" } else { "Keeping it replaces your earlier copy {replaced}." }
+  }
+}
