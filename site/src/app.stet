@@ -5,7 +5,6 @@ import widgets/toasts
 import widgets/tooltips
 import ./color_panel { ColorPanel }
 import ./fold_panel { FoldPanel }
-import ./hand
 import ./nest_panel { NestPanel }
 import ./stage { Stage }
 import ./studio
@@ -23,7 +22,6 @@ var step = Step.fold
 fn open_step(next: Step) {
   @step = next
   studio.set_spotlight(none)
-  hand.give_up()
 }
 
 view Page() {

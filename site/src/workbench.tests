@@ -77,12 +77,55 @@ test "a dragged copy stays under the pointer, and snaps into place when it's let
   expect held_pose(tab) == "translate(1000 -1000) rotate(180)"
 }
 
-test "anything else that's done puts the copy down, and leaves the nest alone" {
+test "giving up, from any tab, or a new search puts the copy down, and leaves the nest alone" {
   tab = open_workbench()
+  (step, control) =
+    each(("Fold", "Give up"), ("Nest", "Give up"), ("Color", "Give up"), ("Nest", "Tip to tip"))
+  tab.click(step)
   expect tab.count(css(".held")) == 1
-  tab.click(each("Give up", "Tip to tip", "Color"))
+  tab.click(control)
   wait(1s)
   expect tab.count(css(".held")) == 0 and tab.is_visible("L · 1 dragon of 2 segments")
+}
+
+test "a new recipe or a reload puts the copy down, but a preset that changes nothing doesn't" {
+  tab = open_workbench()
+  for control in ["Fold", "Classic"] { tab.click(control) }
+  wait(1s)
+  expect tab.count(css(".held")) == 1
+  if each(true, false) { tab.click("Fold 1: left") } else { tab.reload() }
+  wait(1s)
+  expect tab.count(css(".held")) == 0 and tab.address().contains("&hand=&")
+}
+
+test "a held copy and its hint outlast a look at another tab, and can be kept from there" {
+  tab = open_workbench()
+  for key in ["r", "r", "down"] { tab.press(key) }
+  expect tab.is_visible("It wins, touching 2 corners")
+  expect not tab.has_text(css(".verdict"), "replaces")
+  tab.click("Hint")
+  places = (outline(tab, ".held"), outline(tab, ".rival"))
+
+  for control in ["Color", "Sorbet", "Flat", each("Color", "Fold", "Nest")] { tab.click(control) }
+  wait(1s)
+  expect (outline(tab, ".held"), outline(tab, ".rival")) == places
+  expect tab.attribute("Hint", "aria-pressed") == "true"
+  expect tab.attribute(css(".print rect"), "fill") == "#fffaf7"
+  expect tab.attribute(css(".held"), "stroke") == "#6d5263"
+  expect tab.attribute(css(".dragon path"), "stroke") == "#ff4785ff"
+
+  tab.click("Keep it")
+  wait(1s)
+  expect tab.address().contains("&companions=1&") and tab.address().contains("&hand=1.2.1.-1&")
+}
+
+test "the held copy follows the rounding and the width" {
+  tab = open_workbench()
+  tab.click("Color")
+  tab.type("Rounded corners", "0")
+  tab.type("Strip width", "65")
+  expect tab.attribute(css(".held"), "d") == "M0 0L1000 0L1000 -1000"
+  expect tab.attribute(css(".framed"), "stroke-width") == "650"
 }
 
 test "the hint shows where the search would put the next companion" {
