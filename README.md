@@ -32,7 +32,8 @@ Chromium.
 1. **The latest kept copy replaces the earlier one** for its place, even if it's weaker. Whenever
    there is an earlier one, the workbench says so beforehand.
 2. **A new recipe drops the kept copies, and says how many,** counting those that aren't in the
-   print. Undo brings them back. Nothing is said if none was dropped, or on Undo or Redo.
+   print. Undo brings them back. Nothing is said if none was dropped, or on Undo or Redo. The
+   notice stays for ten seconds, or until Undo.
 3. **The page says when a kept copy has lost its place.** Within the number of companions, either
    its row says "yours", or a line on the Nest tab says why not: it shares an edge with an earlier
    dragon, or else it touches fewer corners than the winner. The lines are in order of number, are

@@ -2,6 +2,7 @@
 import router
 import worker
 import extra/undo
+import widgets/toasts
 import ./link
 import ./plan { CompanionCount, Plan }
 import ./recipe { Recipe }
@@ -61,6 +62,7 @@ pub fn change_plan(change: fn(edit Plan)) {
 }
 
 pub fn change_recipe(change: fn(edit Recipe)) {
+  kept = @wanted.entries.size
   change_plan(it => {
     before = it.recipe
     change(edit it.recipe)
@@ -68,6 +70,17 @@ pub fn change_recipe(change: fn(edit Recipe)) {
     // Copies that were fitted by hand were shaped for the old dragon.
     if it.recipe != before { it.entries.clear() }
   })
+
+  if @wanted.entries.size < kept { tell_of_dropped(kept) }
+}
+
+// Only a toast that has a button can be taken down early, as this one is by Undo.
+action tell_of_dropped(count: Int) {
+  restart if running
+
+  (copies, them) = (count.with_noun("copy", "copies"), if count == 1 { "it" } else { "them" })
+  text = "The new recipe dropped {copies} fitted by hand. Undo brings {them} back."
+  _ = await toasts.show_with_button(text, "OK", kind: :warning)
 }
 
 // A slider passes through every number on its way, so each replaces the one before it.
@@ -93,6 +106,7 @@ pub fn shuffle() {
 
 pub fn go_back() {
   @history.undo(edit @wanted)
+  tell_of_dropped.stop()
   end_slide()
 }
 
