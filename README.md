@@ -67,6 +67,10 @@ These are proved for every recipe, in calls that return.
 5. **The marks are exact.** The corners given for a copy are just those that it has in common with
    the dragons already placed, each once. The edges given for a refused copy are just those that it
    shares. A nest that's cut back to its first few dragons has just those.
+6. **The reason why a kept copy lost its place is true.** Within the number of companions, each
+   kept copy has won its place, or shares an edge with an earlier dragon, or shares none and touches
+   the number of corners given, which is fewer than the winner's. It's given just one of those, and
+   a place with no kept copy is given none. Putting that into rows and lines is only tested.
 
 The brief leaves a few things open, which are settled like this.
 

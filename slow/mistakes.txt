@@ -23,13 +23,13 @@ search.stet, caught by search.tests
 
 Every companion reads entry 1
 plan.stet, caught by plan.tests
-- @entries.get(number) is some(entry) { tried
-+ @entries.get(min(number, 1)) is some(entry) { tried
+- @entries.get(number) is some(entry)
++ @entries.get(min(number, 1)) is some(entry)
 
 Every companion reads entry 1, for the prover
 plan.stet, caught by prove arrange
-- @entries.get(number) is some(entry) { tried
-+ @entries.get(min(number, 1)) is some(entry) { tried
+- @entries.get(number) is some(entry)
++ @entries.get(min(number, 1)) is some(entry)
 
 No companion is placed
 plan.stet, caught by prove arrange
@@ -180,8 +180,8 @@ search.stet, caught by search.tests
 
 An entry that lost is called yours
 plan.stet, caught by plan.tests
-- @nest.poses.get(number) == entry
-+ (@nest.poses.get(number) == entry or number > 0)
+- == Fate.won
++ != Fate.no_entry
 
 The workbench lets a copy win with one corner too few
 workbench.stet, caught by workbench.tests

@@ -6,3 +6,8 @@
 
 .row-link { display: inline-flex; align-items: center; gap: 0.5rem }
 .row-link i { width: 0.9rem; height: 0.9rem; border-radius: 50% }
+
+.lost { display: grid; gap: 0.5rem; font-size: 0.8125rem }
+.lost p { margin: 0 }
+/* An empty row would double the gap. */
+.lost:empty { position: absolute }

@@ -51,7 +51,26 @@ pub view NestPanel() {
   <button disabled={not hand.can_begin} on.click={open_workbench()}>
     <Icon name={icons.hand}/>"Fit the next one by hand"
   </button>
+  <LostPlaces/>
   <Winners/>
+}
+
+// This is drawn even when it's empty, so that a screen reader announces the first line.
+view LostPlaces() {
+  <div class="lost" role="status">
+    for i, fate in studio.arrangement.fates key i {
+      reason = match fate {
+        :no_entry | :won => continue
+        :shares_an_edge => "it shares an edge with an earlier dragon"
+        :touches_fewer(corners) => {
+          most = studio.arrangement.choices[i].corners
+          "it touches {corners.with_noun("corner", "corners")}, and the winner touches {most.with_commas()}"
+        }
+      }
+
+      <p class="warning">"Your copy {i + 1} lost its place: {reason}."</p>
+    }
+  </div>
 }
 
 data Winner { number: Int, degrees: Int, tried: Int, refused: Int, corners: Int }

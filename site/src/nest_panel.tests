@@ -1,6 +1,8 @@
-import test_tabs { css, open_tab, wait }
+import test_tabs { BrowserTab, css, open_tab, wait }
 import ./drawing
-import ./helpers { recipe_of }
+import ./grid { Turn }
+import ./helpers { pose_at, recipe_of }
+import ./model
 import ./plan { Plan }
 
 with test_tabs
@@ -114,4 +116,85 @@ test "two drags of the slider are two steps to undo" {
     tab.click("Undo")
     expect tab.value("Companions") == count
   }
+}
+
+fn lost_lines(tab: BrowserTab) -> List<Text> { tab.texts(css(".lost p")) }
+
+test "a line says why each kept copy lost its place, for as long as it's true of the print" {
+  tab = open_tab("{blocked_tips}&companions=3")
+  tab.click("Nest")
+  expect lost_lines(tab).is_empty()
+
+  lines: List<Text> = [
+    "Your copy 1 lost its place: it touches 3 corners, and the winner touches 5.",
+    "Your copy 2 lost its place: it shares an edge with an earlier dragon.",
+    "Your copy 3 lost its place: it shares an edge with an earlier dragon.",
+  ]
+
+  // Until the search ends, the print is still the one that has them all.
+  tab.click("Nearby")
+  expect lost_lines(tab).is_empty() and tab.has_text("Copy 1", "yours")
+  wait(1s)
+  expect lost_lines(tab) == lines
+  tab.click("Save SVG")
+  expect not tab.downloads()[0].text().contains("lost") and not tab.has_text(css(".print"), "lost")
+
+  tab.reload()
+  tab.click("Nest")
+  expect lost_lines(tab) == lines
+  tab.type("Companions", "1")
+  wait(1s)
+  expect lost_lines(tab) == lines[..1]
+  tab.click("Tip to tip")
+  wait(1s)
+  expect lost_lines(tab).is_empty() and tab.has_text("Copy 1", "yours")
+}
+
+test "the lines are in order of number, whatever the link's order, and one corner isn't plural" {
+  tab = open_tab("/?folds=L&companions=15&reach=anywhere&hand=15.0.0.0_1.0.-1.0")
+  tab.click("Nest")
+  expect lost_lines(tab) == [
+    "Your copy 1 lost its place: it touches 1 corner, and the winner touches 2.",
+    "Your copy 15 lost its place: it shares an edge with an earlier dragon.",
+  ]
+}
+
+type Shift = Int where -2 <= it <= 2
+type Kept = List<(Turn, Shift, Shift)?> where it.size <= 4
+
+test "each kept copy is yours or has a line, never both, and the line agrees with what's drawn" (
+  kept: Kept,
+  reach: Reach,
+) {
+  var hand = ""
+  for i, entry in kept {
+    if entry is some((turn, x, y)) { hand = "{i + 1}.{Int(turn)}.{x}.{y}_{hand}" }
+  }
+
+  tab = open_tab("/?folds=L&companions=3&reach={reach.name}&hand={hand}")
+  tab.click("Nest")
+  strips = drawing.on_screen(tab).map(dragon => dragon.corners())
+  var lines = List<Text>(), yours = List<Int>()
+  for number in 1..=min(kept.size, 3) {
+    (turn, x, y) = kept[number - 1] else continue
+    mine = strips[0].map(corner => pose_at(turn, x, y).apply(corner))
+    earlier = strips[..number]
+    [touched, most] = [mine, strips[number]].map(strip => {
+      strip.count(corner => earlier.any(other => other.has(corner)))
+    }) else panic("not two counts")
+
+    start = "Your copy {number} lost its place: it"
+    if mine == strips[number] {
+      yours.push(number)
+    } else if earlier.any(other => model.edges(other).any(edge => model.edges(mine).has(edge))) {
+      lines.push("{start} shares an edge with an earlier dragon.")
+    } else {
+      expect touched < most
+      corners = touched.with_noun("corner", "corners")
+      lines.push("{start} touches {corners}, and the winner touches {most}.")
+    }
+  }
+
+  expect lost_lines(tab) == lines
+  expect [1, 2, 3].filter(number => tab.has_text("Copy {number}", "yours")) == yours
 }

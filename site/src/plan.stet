@@ -26,17 +26,36 @@ pub data Plan {
   entries: Map<CompanionNumber, Entry> = Map(),
 }
 
+spec fn Plan.entry(self, companion: Int) -> Entry? {
+  @entries.get(try CompanionNumber.of(companion))
+}
+
 // The poses that compete to be a nest's next companion: the hand's entry, and then the search's.
 spec fn Plan.contenders(self, nest: Nest) -> [Pose] {
   found = search.candidates(nest, @reach)
-  number = CompanionNumber.of(nest.poses.size) else return found
-  if @entries.get(number) is some(entry) { [entry] + found } else { found }
+  if @entry(nest.poses.size) is some(entry) { [entry] + found } else { found }
+}
+
+// What became of the copy that was fitted by hand for a place, if there is one.
+pub type Fate = no_entry | won | shares_an_edge | touches_fewer(corners: Int)
+
+// Whether `fate` is the truth about `entry`, given that `winner` went on to join `nest`.
+spec fn is_true(fate: Fate, entry: Entry?, nest: Nest, winner: Choice) -> Bool {
+  pose = entry else return fate == :no_entry
+  match fate {
+    :no_entry => false
+    :won => pose == winner.pose
+    :shares_an_edge => pose != winner.pose and not nest.accepts(pose)
+    :touches_fewer(corners) =>
+      nest.accepts(pose) and corners == nest.corners_touched(pose) and corners < winner.corners
+  }
 }
 
 pub type Arrangement {
   pub readonly plan: Plan,
   pub readonly nest: Nest,
   pub readonly choices: List<Choice>,
+  pub readonly fates: List<Fate>,
   // The nest that each companion joined. Only proofs have this, so it costs the page nothing.
   nests_before: ProofOnly<List<Nest>>,
 }
@@ -53,9 +72,14 @@ pub type Arrangement {
     before.dragon == @nest.dragon and before.poses == @nest.poses[..i + 1]
   }
   claim every i, before in @nests_before { before.is_winner(@choices[i], @plan.contenders(before)) }
+  // Each place's copy fitted by hand either won it, or has the true reason why it didn't.
+  claim @fates.size == @choices.size
+  claim every i, before in @nests_before {
+    is_true(@fates[i], @plan.entry(i + 1), before, @choices[i])
+  }
 
 pub fn Arrangement.is_by_hand(self, companion: Int) -> Bool {
-  @plan.entries.any((number, entry) => number == companion and @nest.poses.get(number) == entry)
+  @fates.get(companion - 1) == Fate.won
 }
 
 pub fn Plan.arrange(self) -> Arrangement {
@@ -63,18 +87,27 @@ pub fn Plan.arrange(self) -> Arrangement {
   claim identical(result.plan, self)
 
   var nest = Nest(Dragon(@recipe))
-  var choices = List<Choice>()
+  var choices = List<Choice>(), fates = List<Fate>()
   spec var nests_before: List<Nest> = []
   for number in 1..=@companions {
     // An entry is only one more pose to try. It goes first, and so it wins a tie.
     var tried = search.candidates(nest, @reach)
-    if @entries.get(number) is some(entry) { tried.insert(0, entry) }
+    var if_it_loses = Fate.no_entry
+    if @entries.get(number) is some(entry) {
+      tried.insert(0, entry)
+      if_it_loses = if nest.accepts(entry) {
+        :touches_fewer(nest.corners_touched(entry))
+      } else {
+        :shares_an_edge
+      }
+    }
 
     spec before = nest
     choice = nest.add_companion(tried) else panic("a search always finds room")
     choices.push(choice)
+    fates.push(if @entries.get(number) == choice.pose { :won } else { if_it_loses })
     spec nests_before += [before]
   }
 
-  Arrangement { plan: self, nest, choices, nests_before: proof_only(nests_before) }
+  Arrangement { plan: self, nest, choices, fates, nests_before: proof_only(nests_before) }
 }
