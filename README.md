@@ -8,7 +8,7 @@ Chromium.
     stet run                            # serves the page
     stet prove --thorough               # proves its claims
     stet test --thorough --scripts      # runs its tests, some of them in Chromium
-    slow/plant_mistakes.py              # sees that the checks catch known mistakes, in 20 minutes
+    slow/plant_mistakes.py              # sees that the checks catch known mistakes, in an hour
     stet release                        # writes the site to site/dist
 
 ## Using it
@@ -101,9 +101,16 @@ its marks, as points on the grid. What lies on either side of that is tested.
   its count of shared edges, are compared with the dragons that are drawn.
 - **That the print is of the plan that was asked for,** in generated sessions whose changes, undos
   and searches overlap. Others test that the address keeps up, and what may stop the unfolding.
-- The colors, the framing and the animation. While dragons unfold they're off the grid, and may pass
-  over each other.
-- The controls, dragging, links, which rows say "yours", and the layout and the focus on a phone.
+- **That a link gives the same print.** site/src/shared_prints.txt records the saved files of 58
+  links, with every theme, coloring and search, and the screen is compared with each. The places and
+  inks of every recipe of up to six folds are recorded too. Never change a record to pass a test.
+- **That no dragon is cut off,** at hundreds of moments in the unfolding of generated plans, and at
+  the workbench's corners, and that the view never jumps. While dragons unfold they're off the grid,
+  and may pass over each other.
+- **What's said of copies fitted by hand.** The rows that say "yours" and the lines about lost
+  places are compared with the dragons that are drawn. The two warnings are tested by examples.
+- The colors, the controls, dragging, reading links, and the layout and the focus on a phone. A
+  script in test/ sees that Hint looks pressed.
 
 It isn't proved that the page never panics. Arithmetic, indexes and limits such as 1 to 12 folds are
 checked at run time, wherever the compiler hasn't proved them.

@@ -264,3 +264,30 @@ The screen alone has a narrower strip
 picture.stet, caught by shared_prints.tests
 - thickness: F64 = 1.0
 + thickness: F64 = 0.9
+
+# These hide a dragon, or mislead about a copy that was fitted by hand.
+
+The view doesn't follow a strip that swings wide
+sheet.stet, caught by camera.tests
+- if square == square_size(bounds) {
++ if square <= square_size(bounds) {
+
+The view jumps when a companion appears
+unfolding.stet, caught by camera.tests
+- - appears) / pull_back_seconds)
++ - appears) / 0.001)
+
+A copy that lost is given the winner's corners
+plan.stet, caught by prove arrange
+- { :won } else { if_it_loses }
++ { :won } else { :touches_fewer(choice.corners) }
+
+A line gives the corners of the first winner
+nest_panel.stet, caught by nest_panel.tests
+- choices[i].corners
++ choices[0].corners
+
+Only the copies in the print are counted as dropped
+studio.stet, caught by studio.tests
+- tell_of_dropped(kept)
++ tell_of_dropped(min(kept, @wanted.companions))
