@@ -14,7 +14,11 @@ pub live can_begin = not studio.is_searching and studio.arrangement.choices.size
 live place = CompanionNumber.of(studio.arrangement.choices.size + 1)
 
 // The number of the kept copy that this one would replace, if there is one.
-pub live replaces = if @place is some(place) and studio.wanted.entries.has(place) { place } else { none }
+pub live replaces = if @place is some(place) and studio.wanted.entries.has(place) {
+  place
+} else {
+  none
+}
 
 // The companion that the search would choose.
 var rival: Choice? = none

@@ -49,7 +49,9 @@ pub fn widened(bounds: Bounds, drawn: Bounds) -> Bounds {
     (drawn.high.x - middle.x, F64(width) - center.x),
     (drawn.high.y - middle.y, F64(height) - center.y),
   ] {
-    if squares > 0.0 { square = min(square, (room - clearance) / (squares + corner_reach)) }
+    if squares > 0.0 {
+      square = min(square, (room - clearance) / (squares + corner_reach))
+    }
   }
 
   if square == square_size(bounds) { return bounds }
