@@ -8,7 +8,7 @@ Chromium.
     stet run                            # serves the page
     stet prove --thorough               # proves its claims
     stet test --thorough --scripts      # runs its tests, some of them in Chromium
-    slow/plant_mistakes.py              # sees that the checks catch known mistakes, in an hour
+    slow/plant_mistakes.py              # sees that the checks catch known mistakes, in 30 minutes
     stet release                        # writes the site to site/dist
 
 ## Using it
