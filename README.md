@@ -18,12 +18,16 @@ Chromium.
   to see the corners that it won with. Or fit the next one by hand: drag and turn a copy until it
   does as well as the search.
 - **Color.** Choose the inks and how they run along the strip, round the corners, and set the width.
-- **Unfold** plays the animation, and its slider stops it anywhere. **Save SVG** downloads the
-  finished print. The address holds the whole design, with the motion, and **Copy link** shares it.
-  In a run of quick changes the address may be 350 ms behind, but a copied link never is.
-- **No dragon is cut off by the sheet's edge,** unless you've zoomed in. The view makes room for a
-  companion before it appears, draws back while one swings wide, and never jumps. The workbench
-  shows all of every place that a copy can be moved to.
+- **Paper.** Choose the Screen's sheet or real paper, and fill that with dragons.
+- **Unfold** plays the animation, and its slider stops it anywhere. While a copy opens, the place
+  that it's heading for is faintly outlined. **Save SVG** downloads the finished print, and
+  **Print** prints it. The address holds the whole design, with the motion and the paper, and **Copy
+  link** shares it. In a run of quick changes the address may be 350 ms behind, but a copied link
+  never is.
+- **No dragon is cut off by the sheet's edge,** on any paper, unless you've zoomed in. The view makes
+  room for a copy and its outline before they appear, draws back while one swings wide, and never
+  jumps. The workbench shows all of every place that a copy can be moved to, and its instructions
+  are ordinary text below it.
 - **Undo** takes back a change to the recipe or the nest. A drag of the companions' slider is one
   step, and so is a run of keys on it.
 
@@ -42,12 +46,50 @@ Chromium.
    it and Give up work from any tab. A change to the recipe or the nest puts the copy down, and so
    does a reload.
 
+## Paper
+
+1. **The paper is Screen, A4, A3 or Letter.** Real paper is portrait or landscape, with the caption
+   on or off, and its edges show. Screen ignores the other settings, and remembers them.
+2. **Margins are 10 mm,** and a caption takes 10 mm more at the bottom. The rest is the picture,
+   which the nest is fitted to. The tab gives a segment's length, to 0.1 mm. With the caption off,
+   the unfolding has no words either.
+3. **The saved file has the paper's size in millimeters.** Print, or the browser's own, gives one
+   page of that paper at true size, with only the finished print, whatever is on the screen. Screen
+   is scaled to one page.
+4. **These settings are outside Undo,** and leave a held copy alone. The workbench is always on the
+   Screen's sheet.
+
+## Filling the sheet
+
+1. **The field** is as many whole squares of the segment's length, 2 to 20 mm, as fit across and down
+   the picture. It's centered there, with a grid point in the middle of each square. The nest goes
+   in its middle, with any odd spare column on the right and any odd spare row below.
+2. **A length suits** if the nest fits the field, and that has at most 200 squares for each segment
+   of one strip. If yours doesn't, the nearest that does is used, the tab says so, and yours is
+   remembered. If none does, the print is unfilled, and the tab says why.
+3. **Fillers are added one at a time.** Every turn and shift is tried that lies wholly in the field
+   and touches a dragon. Of those that share no edge, the one touching the most corners wins. A tie
+   goes to the one whose strip starts highest, then leftmost, then to the least turn. Filling ends
+   when none is accepted, and only then does the tab say that the sheet is full.
+4. **Filling never moves, recolors or displaces a companion.** Fillers take their inks after the
+   companions, by the same rule, and the caption counts them. They don't count toward the 15
+   companions, and stay out of the Winners table and the workbench.
+5. **They unfold after the companions,** in order, and the whole unfolding takes at most 30 seconds.
+   A new fill shows the finished print, as a new nest does.
+6. **The fill follows every change** to the recipe, the nest or the paper. Until it's ready, the
+   nest is shown alone in its field, and Save SVG and Print are disabled. The browser's own Print
+   can't be made to wait, so it holds up the page while the fill is finished.
+
 ## Links
 
 **A link gives the same print for good:** the same dragons in the same places, with the same colors,
 rounding, width and framing, on the screen and in the saved file. That includes a link that leaves
-parts out. So the searches, the inks, the sheet and the usual values can't be changed. A new one
-needs a new name in the link.
+parts out. So the searches, the fill, the inks, the sheets and the usual values can't be changed. A
+new one needs a new name in the link.
+
+The paper's parts are `paper=screen|a4|a3|letter`, `orientation=portrait|landscape`,
+`caption=on|off`, `fill=off|on` and `segment=2…20`. A missing or senseless value means the first one
+listed, or 3 for the segment.
 
 ## The rules
 
