@@ -21,27 +21,31 @@ live words = if @is_finished {
 }
 
 pub view Print() {
-  <Sheet caption={@words}>
+  <Sheet label={@words}>
     if @is_finished { <Finished/> } else { <Unfolding/> }
+    <Caption words={@words}/>
   </Sheet>
 }
 
-pub view Sheet(caption: Str, children: view()) {
-  <svg class="print" viewBox="0 0 {sheet.width} {sheet.height}" role="img" aria-label={caption}>
+pub view Sheet(label: Str, children: view()) {
+  <svg class="print" viewBox="0 0 {sheet.width} {sheet.height}" role="img" aria-label={label}>
     <rect width={sheet.width} height={sheet.height} fill={studio.look.theme.paper}/>
     children()
-    <text
-      x={sheet.width / 2}
-      y={sheet.caption_baseline}
-      text-anchor="middle"
-      letter-spacing="2"
-      font-family={sheet.caption_font}
-      font-size={sheet.caption_size}
-      fill={studio.look.theme.lettering}
-    >
-      {caption}
-    </text>
   </svg>
+}
+
+view Caption(words: Str) {
+  <text
+    x={sheet.width / 2}
+    y={sheet.caption_baseline}
+    text-anchor="middle"
+    letter-spacing="2"
+    font-family={sheet.caption_font}
+    font-size={sheet.caption_size}
+    fill={studio.look.theme.lettering}
+  >
+    {words}
+  </text>
 }
 
 view Finished() {

@@ -49,7 +49,7 @@ pub view Workbench(held: Trial) {
     on.pointerup={let_go(event)}
     on.pointercancel={@drag = none}
   >
-    <Sheet caption="Drag your copy, or use the arrow keys. R turns it."><Fit held={held}/></Sheet>
+    <Sheet label="The nest and your copy"><Fit held={held}/></Sheet>
   </div>
 }
 
@@ -115,6 +115,7 @@ pub view WorkbenchBar(held: Trial) {
   live wins = @shared == 0 and @corners >= hand.corners_to_match
 
   <div class="stage-bar" on.keydown={press(event)}>
+    <p class="instructions">"Drag your copy, or use the arrow keys. R turns it."</p>
     <p class="verdict" role="status">
       if @shared > 0 {
         <strong class="danger">"Refused: it shares {@shared.with_noun("edge", "edges")}"</strong>

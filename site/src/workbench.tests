@@ -376,3 +376,15 @@ test "the warning is there just when this place has a kept copy, whatever the ve
       == if replaced == "" { "" } else { "Keeping it replaces your earlier copy {replaced}." }
   }
 }
+
+test "on a phone, the instructions are ordinary text, in sight and off the sheet" {
+  tab = open_workbench()
+  tab.resize(340, 700)
+  wait(1s)
+  expect tab.texts(css("p.instructions")) == ["Drag your copy, or use the arrow keys. R turns it."]
+  expect tab.count(css(".print text")) == 0
+
+  box = tab.bounding_box(css(".instructions"))
+  expect not box.overlaps(tab.bounding_box(css(".paper"))) and box.y + box.height < 700.0
+  expect box.height >= tab.bounding_box(css(".verdict strong")).height
+}
