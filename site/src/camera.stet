@@ -1,19 +1,17 @@
 // Chooses the part of the grid that the sheet shows while the dragons unfold.
-import ./nest { Nest }
+import ./artwork { Artwork }
 import ./plane { Bounds, Vector }
-import ./sheet
-import ./unfolding { Motion, Timeline }
+import ./unfolding { Motion }
 
 // A strip that's folded flat lies along its first segment.
 const folded = Bounds { low: Vector {}, high: Vector { x: 1.0 } }
 
 // The view starts close to the first dragon, and ends on the finished print's bounds. Each box here
 // changes gradually with `position`, and so the view never jumps.
-pub fn shot(nest: Nest, motion: Motion, position: F64) -> Bounds {
-  recipe = nest.dragon.recipe
-  timeline = Timeline { folds: recipe.folds.size, companions: nest.poses.size - 1 }
-  opened = Bounds.around(nest.dragon.points.map(Vector.of))
-  boxes = List.filled_by(nest.poses.size, dragon => {
+pub fn shot(art: Artwork, motion: Motion, position: F64) -> Bounds {
+  (recipe, timeline) = (art.dragon.recipe, art.timeline())
+  opened = Bounds.around(art.dragon.points.map(Vector.of))
+  boxes = List.filled_by(art.poses.size, dragon => {
     progress = timeline.progress(dragon, position)
     if progress == 0.0 { return folded }
     if progress == 1.0 { return opened }
@@ -22,14 +20,14 @@ pub fn shot(nest: Nest, motion: Motion, position: F64) -> Bounds {
 
   first = boxes[0]
   var close_up = first, drawn = first, finished = opened
-  for companion in 1..nest.poses.size {
+  for companion in 1..art.poses.size {
     // A companion appears from nowhere, so the view has to start making room for it beforehand.
-    (pose, approach) = (nest.poses[companion], timeline.approach(companion, position))
+    (pose, approach) = (art.poses[companion], timeline.approach(companion, position))
     close_up = close_up.joined(first.toward(folded.in_pose(pose), approach))
     drawn = drawn.joined(first.toward(boxes[companion].in_pose(pose), approach))
     finished = finished.joined(opened.in_pose(pose))
   }
 
   // On its way open, a strip can swing out even beyond the finished nest.
-  sheet.widened(close_up.toward(finished, timeline.pull_back(position)), drawn)
+  art.layout.widened(close_up.toward(finished, timeline.pull_back(position)), drawn)
 }

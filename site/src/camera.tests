@@ -1,23 +1,23 @@
+import ./artwork { Artwork }
 import ./drawing
 import ./helpers { numbered_recipe, recipe_of }
 import ./model
 import ./plan { CompanionCount, Plan }
 import ./search { Reach }
+import ./sheet
 
 type Folds = Int where 1 <= it <= 6
 
-fn timeline_of(nest: Nest) -> Timeline {
-  Timeline { folds: nest.dragon.recipe.folds.size, companions: nest.poses.size - 1 }
-}
+fn art_of(wanted: Plan) -> Artwork { Artwork(wanted.arrange().nest, sheet.screen) }
 
-fn expect_all_on_the_sheet(nest: Nest, motion: Motion, steps: Int) {
+fn expect_all_on_the_sheet(art: Artwork, motion: Motion, steps: Int) {
   for step in 0..=steps {
     position = F64(step) / F64(steps)
-    framing = sheet.framing(shot(nest, motion, position))
-    for i, pose in nest.poses {
-      progress = timeline_of(nest).progress(i, position)
+    framing = sheet.screen.framing(shot(art, motion, position))
+    for i, pose in art.poses {
+      progress = art.timeline().progress(i, position)
       if i > 0 and progress == 0.0 { continue }
-      strip = unfolding.strip(nest.dragon.recipe, motion, progress)
+      strip = unfolding.strip(art.dragon.recipe, motion, progress)
       expect drawing.fits_sheet(model.placed(strip, pose), framing)
     }
   }
@@ -30,21 +30,21 @@ test "between the slider's positions too, every dragon is on the sheet" (
   reach: Reach,
   motion: Motion,
 ) {
-  nest = Plan { recipe: numbered_recipe(folds, number), companions, reach }.arrange().nest
-  expect_all_on_the_sheet(nest, motion, 601)
+  art = art_of(Plan { recipe: numbered_recipe(folds, number), companions, reach })
+  expect_all_on_the_sheet(art, motion, 601)
 }
 
 test "the longest strips stay on the sheet" {
   set_time_limit(120s)
   recipe = recipe_of(each("LLLLLLLLLLLL", "LRLRLRRLLRRL"))
-  nest = Plan { recipe, companions: each(1, 3) }.arrange().nest
-  expect_all_on_the_sheet(nest, each(Motion.all), 200)
+  art = art_of(Plan { recipe, companions: each(1, 3) })
+  expect_all_on_the_sheet(art, each(Motion.all), 200)
 }
 
 // How far what's at a corner of the sheet goes, when one view gives way to another.
 fn movement(from: Bounds, to: Bounds) -> F64 {
-  (old_origin, old_side) = drawing.read_framing(sheet.framing(from))
-  (new_origin, new_side) = drawing.read_framing(sheet.framing(to))
+  (old_origin, old_side) = drawing.read_framing(sheet.screen.framing(from))
+  (new_origin, new_side) = drawing.read_framing(sheet.screen.framing(to))
   [Vector {}, Vector { x: 1200.0, y: 1000.0 }]
       .map(corner => {
         way = new_origin + (corner - old_origin) * (new_side / old_side) - corner
@@ -62,23 +62,23 @@ test "the view never jumps, from the first moment to the finished print" (
   reach: Reach,
   motion: Motion,
 ) {
-  nest = Plan { recipe: numbered_recipe(folds, number), companions, reach }.arrange().nest
-  steps = (timeline_of(nest).seconds() * 500.0).to_int() else panic("not a time")
-  var last = shot(nest, motion, 0.0)
+  art = art_of(Plan { recipe: numbered_recipe(folds, number), companions, reach })
+  steps = (art.timeline().seconds() * 500.0).to_int() else panic("not a time")
+  var last = shot(art, motion, 0.0)
   for step in 1..=steps {
-    next = shot(nest, motion, F64(step) / F64(steps))
+    next = shot(art, motion, F64(step) / F64(steps))
     expect movement(last, next) < 8.0
     last = next
   }
 
-  expect movement(last, Bounds.around_copies(nest.dragon.points, nest.poses)) < 0.05
+  expect movement(last, Bounds.around_copies(art.dragon.points, art.poses)) < 0.05
 }
 
 test "until a companion is about to appear, the view stays close to the first dragon" {
-  nest = Plan { recipe: recipe_of("LRLRLRRL"), companions: 15 }.arrange().nest
+  art = art_of(Plan { recipe: recipe_of("LRLRLRRL"), companions: 15 })
   motion = each(Motion.all)
   for position in [0.0, 0.1, 0.2] {
-    strip = unfolding.strip(nest.dragon.recipe, motion, timeline_of(nest).progress(0, position))
-    expect movement(shot(nest, motion, position), Bounds.around(strip)) < 0.05
+    strip = unfolding.strip(art.dragon.recipe, motion, art.timeline().progress(0, position))
+    expect movement(shot(art, motion, position), Bounds.around(strip)) < 0.05
   }
 }

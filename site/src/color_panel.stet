@@ -66,7 +66,7 @@ view ThemeButton(theme: Theme) {
 view Legend() {
   <figure class="legend">
     <div>
-      for i, color in studio.look.band_colors(studio.inks[0], 32) key i {
+      for i, color in studio.look.band_colors(studio.art.inks[0], 32) key i {
         <i style.background-color="{color}"></i>
       }
     </div>

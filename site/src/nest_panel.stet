@@ -132,7 +132,7 @@ view Pick(number: Int) {
     on.click={studio.set_spotlight(if @is_picked { none } else { number })}
   >
     // With the rainbow, no dragon has an ink of its own.
-    if studio.look.coloring != :rainbow and studio.inks.get(number) is some(ink) {
+    if studio.look.coloring != :rainbow and studio.art.inks.get(number) is some(ink) {
       <i style.background-color="{studio.look.theme.main_color(ink)}"></i>
     }
     "{number}"

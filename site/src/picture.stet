@@ -4,44 +4,46 @@ import ./grid { Point, Pose }
 import ./plane { Bounds, Vector }
 import ./player
 import ./ribbon
-import ./sheet
+import ./sheet { Layout }
 import ./studio
 import ./unfolding
 
 live nest = studio.arrangement.nest
-live nest_bounds = Bounds.around_copies(@nest.dragon.points, @nest.poses)
+live art = studio.art
 live rounding = studio.look.curve()
 pub live open_bands = ribbon.bands(@nest.dragon.points.map(Vector.of), @rounding)
 pub live is_finished = player.position == 1.0
 
 live words = if @is_finished {
-  sheet.caption(@nest)
+  @art.caption()
 } else {
   player.timeline.caption(studio.motion, player.position)
 }
 
 pub view Print() {
-  <Sheet label={@words}>
+  <Sheet layout={@art.layout} label={@words}>
     if @is_finished { <Finished/> } else { <Unfolding/> }
     <Caption words={@words}/>
   </Sheet>
 }
 
-pub view Sheet(label: Str, children: view()) {
-  <svg class="print" viewBox="0 0 {sheet.width} {sheet.height}" role="img" aria-label={label}>
-    <rect width={sheet.width} height={sheet.height} fill={studio.look.theme.paper}/>
+pub view Sheet(layout: Layout, label: Str, children: view()) {
+  <svg class="print" viewBox="0 0 {layout.width} {layout.height}" role="img" aria-label={label}>
+    <rect width={layout.width} height={layout.height} fill={studio.look.theme.paper}/>
     children()
   </svg>
 }
 
 view Caption(words: Str) {
+  place = @art.layout.caption else return
+
   <text
-    x={sheet.width / 2}
-    y={sheet.caption_baseline}
+    x={@art.layout.width / 2}
+    y={place.baseline}
     text-anchor="middle"
     letter-spacing="2"
     font-family={sheet.caption_font}
-    font-size={sheet.caption_size}
+    font-size={place.size}
     fill={studio.look.theme.lettering}
   >
     {words}
@@ -49,13 +51,13 @@ view Caption(words: Str) {
 }
 
 view Finished() {
-  <Framed bounds={@nest_bounds}>
-    for i, pose in @nest.poses key i {
+  <Framed layout={@art.layout} bounds={@art.bounds}>
+    for i, pose in @art.poses key i {
       picked = studio.spotlight else i
       <Strip
         bands={@open_bands}
         pose={pose}
-        ink={studio.inks[i]}
+        ink={@art.inks[i]}
         class.earlier={i < picked}
         class.later={i > picked}
       />
@@ -79,11 +81,15 @@ view Unfolding() {
   // From close up, a strip at its full width would hide its own folds.
   live thickness = min((@first.diagonal() / @opened.diagonal()).pow(0.4), 1.0)
 
-  <Framed bounds={camera.shot(@nest, studio.motion, player.position)} thickness={@thickness}>
-    for i, pose in @nest.poses key i {
+  <Framed
+    layout={@art.layout}
+    bounds={camera.shot(@art, studio.motion, player.position)}
+    thickness={@thickness}
+  >
+    for i, pose in @art.poses key i {
       progress = player.timeline.progress(i, player.position)
       if i == 0 or progress > 0.0 {
-        <OpeningStrip progress={progress} pose={pose} ink={studio.inks[i]}/>
+        <OpeningStrip progress={progress} pose={pose} ink={@art.inks[i]}/>
       }
     }
   </Framed>
@@ -106,10 +112,10 @@ pub view Touches(corners: [Point]) {
 }
 
 // Fits `bounds` to the sheet, and sets the pen for the strips inside it.
-pub view Framed(bounds: Bounds, children: view(), thickness: F64 = 1.0) {
+pub view Framed(layout: Layout, bounds: Bounds, children: view(), thickness: F64 = 1.0) {
   <g
     class="framed"
-    transform={sheet.framing(bounds)}
+    transform={layout.framing(bounds)}
     fill="none"
     stroke-width={F64(ribbon.stroke_width(studio.look.width)) * thickness}
     stroke-linecap="round"

@@ -1,7 +1,7 @@
 // Plays the unfolding, and has its controls.
 import icons { Icon }
 import ./studio
-import ./unfolding { Motion, Timeline }
+import ./unfolding { Motion }
 
 const slider_steps = 200
 
@@ -9,10 +9,7 @@ const slider_steps = 200
 pub var position = 1.0
 var is_playing = false
 
-pub live timeline = Timeline {
-  folds: studio.arrangement.plan.recipe.folds.size,
-  companions: studio.arrangement.choices.size,
-}
+pub live timeline = studio.art.timeline()
 
 task play {
   run while @is_playing

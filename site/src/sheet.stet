@@ -1,77 +1,72 @@
 // The layout of the print, which is the same on the screen and in a downloaded file.
-import ./nest { Nest }
 import ./plane { Bounds, Vector }
 import ./ribbon
 
-pub const width = 1200
-pub const height = 1000
-pub const caption_baseline = 966
-pub const caption_size = 24
 pub const caption_font = "Georgia, serif"
 
-// The part of the sheet that's inside the margins and above the caption.
-const picture_area = Bounds {
-  low: Vector { x: 50.0, y: 50.0 },
-  high: Vector { x: 1150.0, y: 910.0 },
+pub data Caption { baseline: Int, size: Int }
+
+// `picture` is the part of the sheet that's inside the margins and above the caption. While the
+// dragons unfold, their ink stays `clearance` from the sheet's edge.
+pub data Layout { width: Int, height: Int, picture: Bounds, clearance: F64, caption: Caption? }
+
+pub const screen = Layout {
+  width: 1200,
+  height: 1000,
+  picture: Bounds { low: Vector { x: 50.0, y: 50.0 }, high: Vector { x: 1150.0, y: 910.0 } },
+  // With `corner_reach`, this is less than a finished print has to spare, so one is never widened.
+  clearance: 4.0,
+  caption: Caption { baseline: 966, size: 24 },
 }
 
 // The picture never shows fewer grid squares than this, or a short strip would fill the sheet.
 const least_span = 4.0
 
 // The size of a grid square on a sheet that shows `bounds`.
-fn square_size(bounds: Bounds) -> F64 {
+fn Layout.square_size(self, bounds: Bounds) -> F64 {
   // The widest strip reaches half a square beyond its points on each side.
   needed = bounds.extent() + Vector { x: 1.0, y: 1.0 }
-  room = picture_area.extent()
+  room = @picture.extent()
   min(room.x / max(needed.x, least_span), room.y / max(needed.y, least_span))
 }
 
 // The same in pixels, when the sheet is fitted into a box on the screen.
-pub fn square_pixels(bounds: Bounds, box_width: F64, box_height: F64) -> F64 {
-  square_size(bounds) * min(box_width / F64(width), box_height / F64(height))
+pub fn Layout.square_pixels(self, bounds: Bounds, box_width: F64, box_height: F64) -> F64 {
+  @square_size(bounds) * min(box_width / F64(@width), box_height / F64(@height))
 }
 
 // How many squares the widest strip reaches beyond a square corner that points at an edge.
 const corner_reach = 0.71
 
-// Ink stays this far from the sheet's edge. Together with `corner_reach` it's less than a finished
-// print has to spare, so that one is never widened.
-const clearance = 4.0
-
 // `bounds`, widened about its middle if that's what it takes to get all of `drawn` on the sheet.
 // The margins are used up first, so that the view seldom has to move.
-pub fn widened(bounds: Bounds, drawn: Bounds) -> Bounds {
-  (middle, center) = (bounds.middle(), picture_area.middle())
-  var square = square_size(bounds)
+pub fn Layout.widened(self, bounds: Bounds, drawn: Bounds) -> Bounds {
+  (middle, center) = (bounds.middle(), @picture.middle())
+  var square = @square_size(bounds)
   for (squares, room) in [
     (middle.x - drawn.low.x, center.x),
     (middle.y - drawn.low.y, center.y),
-    (drawn.high.x - middle.x, F64(width) - center.x),
-    (drawn.high.y - middle.y, F64(height) - center.y),
+    (drawn.high.x - middle.x, F64(@width) - center.x),
+    (drawn.high.y - middle.y, F64(@height) - center.y),
   ] {
     if squares > 0.0 {
-      square = min(square, (room - clearance) / (squares + corner_reach))
+      square = min(square, (room - @clearance) / (squares + corner_reach))
     }
   }
 
-  if square == square_size(bounds) { return bounds }
+  if square == @square_size(bounds) { return bounds }
 
-  half = (picture_area.extent() / square - Vector { x: 1.0, y: 1.0 }) / 2.0
+  half = (@picture.extent() / square - Vector { x: 1.0, y: 1.0 }) / 2.0
   Bounds { low: middle - half, high: middle + half }
 }
 
 // The SVG transform that fits `bounds` in the middle of the picture.
-pub fn framing(bounds: Bounds) -> Text {
-  square = square_size(bounds)
-  origin = picture_area.middle() - bounds.middle() * square
+pub fn Layout.framing(self, bounds: Bounds) -> Text {
+  square = @square_size(bounds)
+  origin = @picture.middle() - bounds.middle() * square
   "translate({origin.x.to_fixed(2)} {origin.y.to_fixed(2)}) scale({(square / F64(ribbon.unit)).to_fixed(7)})"
 }
 
-pub fn caption(nest: Nest) -> Text {
-  dragons = nest.poses.size.with_noun("dragon", "dragons")
-  "{nest.dragon.recipe.letters()} · {dragons} of {nest.dragon.segment_count().with_commas()} segments"
-}
-
 // Twenty-two squares fill the 1,100 across, and the middle of the box lands at (600, 480).
-expect framing(Bounds { low: Vector { x: -1.0 }, high: Vector { x: 20.0, y: 4.0 } })
+expect screen.framing(Bounds { low: Vector { x: -1.0 }, high: Vector { x: 20.0, y: 4.0 } })
   == "translate(125.00 380.00) scale(0.0500000)"

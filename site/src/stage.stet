@@ -11,9 +11,9 @@ import ./svg_file
 import ./workbench { Workbench, WorkbenchBar }
 
 fn save_print() {
-  nest = studio.arrangement.nest
+  art = studio.art
   Files.download(
-    Files.from_bytes(svg_file.name(nest), "image/svg+xml", svg_file.write(nest, studio.look))
+    Files.from_bytes(svg_file.name(art), "image/svg+xml", svg_file.write(art, studio.look))
   )
 }
 

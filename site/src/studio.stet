@@ -3,10 +3,12 @@ import router
 import worker
 import extra/undo
 import widgets/toasts
+import ./artwork { Artwork }
 import ./link
 import ./plan { CompanionCount, Plan }
 import ./recipe { Recipe }
-import ./style { Style, assign_inks }
+import ./sheet
+import ./style { Style }
 import ./unfolding { Motion }
 
 pub var wanted = link.read_plan(name => router.query(name) else "")
@@ -24,7 +26,7 @@ pub var spotlight: Int? = none
 var before_slide: (Plan, undo.History<Plan>)? = none
 
 pub live is_searching = @arrangement.plan != @wanted
-pub live inks = assign_inks(@arrangement.nest)
+pub live art = Artwork(@arrangement.nest, sheet.screen)
 
 // The largest plans take about a second, so a worker keeps the controls responsive.
 task search {

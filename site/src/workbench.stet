@@ -19,7 +19,7 @@ pub view Workbench(held: Trial) {
     if pointer != event.id { return }
 
     to = from
-      + Vector { x: event.dx, y: event.dy } / sheet.square_pixels(
+      + Vector { x: event.dx, y: event.dy } / sheet.screen.square_pixels(
         held.scene, event.width, event.height,
       )
     @drag = (pointer, to)
@@ -49,7 +49,7 @@ pub view Workbench(held: Trial) {
     on.pointerup={let_go(event)}
     on.pointercancel={@drag = none}
   >
-    <Sheet label="The nest and your copy"><Fit held={held}/></Sheet>
+    <Sheet layout={sheet.screen} label="The nest and your copy"><Fit held={held}/></Sheet>
   </div>
 }
 
@@ -81,11 +81,11 @@ fn press(event: KeyEvent) {
 view Fit(held: Trial) {
   live nest = studio.arrangement.nest
 
-  <Framed bounds={held.scene}>
+  <Framed layout={sheet.screen} bounds={held.scene}>
     if hand.hint is some(pose) { <Outline class="rival" pose={pose} opacity="0.3"/> }
     <g opacity="0.85">
       for i, pose in @nest.poses key i {
-        <Strip bands={picture.open_bands} pose={pose} ink={studio.inks[i]}/>
+        <Strip bands={picture.open_bands} pose={pose} ink={studio.art.inks[i]}/>
       }
     </g>
     <Outline class="held" pose={held.pose()}/>
