@@ -17,7 +17,18 @@
 
 .stage { display: contents }
 
-.paper { position: relative; width: 100%; max-height: 80dvh; aspect-ratio: 6 / 5; overflow: hidden }
+.paper {
+  position: relative;
+  width: 100%;
+  max-height: 80dvh;
+  aspect-ratio: 6 / 5;
+  overflow: hidden;
+  background: var(--paper);
+}
+
+/* Real paper lies on a gray that both the dark papers and the light ones stand out from. */
+.desk { background: #85807a }
+.desk .print { box-sizing: border-box; margin-inline: auto; padding: 0.75rem }
 
 /* The zoom buttons stand in a column, clear of the caption, and only show when they're of use. */
 .paper div:has(> button) { display: flex; flex-direction: column-reverse }
@@ -40,6 +51,9 @@
   position: absolute;
   inset: 0.75rem auto auto 1rem;
   margin: 0;
+  padding-inline: 0.4rem;
+  border-radius: var(--radius);
+  background: var(--paper);
   /* Most searches are over too soon to be worth a mention. */
   animation: appear 200ms 200ms both;
 }

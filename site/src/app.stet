@@ -6,6 +6,7 @@ import widgets/tooltips
 import ./color_panel { ColorPanel }
 import ./fold_panel { FoldPanel }
 import ./nest_panel { NestPanel }
+import ./paper_panel { PaperPanel }
 import ./stage { Stage }
 import ./studio
 
@@ -15,6 +16,7 @@ table Step | label: Str {
   fold     | "Fold"
   nest     | "Nest"
   color    | "Color"
+  paper    | "Paper"
 }
 
 var step = Step.fold
@@ -51,14 +53,15 @@ view Controls() {
       >
         view label(item) { {item.label} }
       </tabs.Tabs>
-      // The history is of plans, so on the Color tab it would undo something else.
-      if @step != :color { <HistoryButtons/> }
+      // The history is of plans, so on the other tabs it would undo something else.
+      if @step is :fold | :nest { <HistoryButtons/> }
     </div>
     <tabs.Panel id="steps" class="panel">
       match @step {
         :fold => <FoldPanel/>
         :nest => <NestPanel/>
         :color => <ColorPanel/>
+        :paper => <PaperPanel/>
       }
     </tabs.Panel>
   </section>

@@ -20,7 +20,7 @@ test "a reload keeps the print" {
 test "every tab fits a small phone" {
   tab = open_tab("/?folds=LLRLL&companions=12")
   tab.resize(340, 700)
-  for name in ["Fold", "Color", "Nest", "Fit the next one by hand"] {
+  for name in ["Fold", "Color", "Paper", "Nest", "Fit the next one by hand"] {
     tab.click(name)
     expect not tab.overflows_horizontally(css("html"))
   }

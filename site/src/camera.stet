@@ -1,6 +1,7 @@
 // Chooses the part of the grid that the sheet shows while the dragons unfold.
 import ./artwork { Artwork }
 import ./plane { Bounds, Vector }
+import ./sheet
 import ./unfolding { Motion }
 
 // A strip that's folded flat lies along its first segment.
@@ -18,13 +19,18 @@ pub fn shot(art: Artwork, motion: Motion, position: F64) -> Bounds {
     Bounds.around(unfolding.strip(recipe, motion, progress))
   })
 
+  inked = List.filled_by(art.poses.size, dragon => {
+    slant = unfolding.slant(timeline.folds, motion, timeline.progress(dragon, position))
+    boxes[dragon].grown(sheet.ink_reach(slant))
+  })
+
   first = boxes[0]
-  var close_up = first, drawn = first, finished = opened
+  var close_up = first, drawn = inked[0], finished = opened
   for companion in 1..art.poses.size {
     // A companion appears from nowhere, so the view has to start making room for it beforehand.
     (pose, approach) = (art.poses[companion], timeline.approach(companion, position))
     close_up = close_up.joined(first.toward(folded.in_pose(pose), approach))
-    drawn = drawn.joined(first.toward(boxes[companion].in_pose(pose), approach))
+    drawn = drawn.joined(inked[0].toward(inked[companion].in_pose(pose), approach))
     finished = finished.joined(opened.in_pose(pose))
   }
 

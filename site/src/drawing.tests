@@ -4,10 +4,12 @@ import colors
 import math { pi }
 import test_tabs { BrowserTab, css }
 import ./grid { Point }
-import ./plane { Vector }
+import ./plane { Bounds, Vector }
 
 // The side of a grid square, in a path's coordinates.
 const square = 1000
+
+const screen_size = Vector { x: 1200.0, y: 1000.0 }
 
 pub data Band { path: Text, color: Text }
 pub data DrawnDragon { transform: Text, bands: List<Band> }
@@ -126,12 +128,36 @@ pub fn read_framing(framing: Str) -> (Vector, F64) {
   (Vector { x, y }, size * F64(square))
 }
 
+// The size of a file's real paper, in millimeters.
+pub fn paper_size(svg: Str) -> Vector {
+  [x, y] = ["width", "height"].filter_map(name => {
+    (try first_attribute(svg, name).strip_suffix("mm")).to_float()
+  }) else panic("not in millimeters")
+
+  Vector { x, y }
+}
+
+// Where a corner is on a file's real paper, in millimeters from its top left.
+pub fn on_paper(corner: Vector, svg: Str) -> Vector {
+  (size, box) = (paper_size(svg), numbers(first_attribute(svg, "viewBox")))
+  (origin, side) = read_framing(first_attribute(svg, "transform"))
+  at = origin + corner * side
+  Vector { x: at.x * size.x / F64(box[2]), y: at.y * size.y / F64(box[3]) }
+}
+
+// The part of that paper which the file's strips would reach at their full width.
+pub fn widest_ink(svg: Str) -> Bounds {
+  corners = in_file(svg).flat_map(dragon => dragon.corners())
+  box = Bounds.around(corners.map(Vector.of)).grown(0.5)
+  Bounds { low: on_paper(box.low, svg), high: on_paper(box.high, svg) }
+}
+
 // Whether a strip through `points` is wholly on the sheet, even at full width with sharp corners.
-pub fn fits_sheet(points: [Vector], framing: Str) -> Bool {
+pub fn fits_sheet(points: [Vector], framing: Str, size: Vector = screen_size) -> Bool {
   (origin, side) = read_framing(framing)
   inked(points).all(point => {
     at = origin + point * side
-    0.0 <= at.x <= 1200.0 and 0.0 <= at.y <= 1000.0
+    0.0 <= at.x <= size.x and 0.0 <= at.y <= size.y
   })
 }
 

@@ -2,6 +2,7 @@
 // A link may have been edited by hand, so each part that makes no sense gets its usual value.
 // So does one that's left out, which is why changing a usual value would change shared prints.
 import ./grid { Point, Pose, Turn }
+import ./paper { Format, Orientation, Paper }
 import ./plan { CompanionCount, CompanionNumber, Entry, Plan }
 import ./recipe { Recipe, Side }
 import ./search { Reach }
@@ -14,14 +15,17 @@ const usual_plan = Plan {
 }
 
 const usual_style = Style {}
+const usual_paper = Paper {}
 
-pub fn address(wanted: Plan, look: Style, motion: Motion) -> Href {
+pub fn address(wanted: Plan, look: Style, motion: Motion, stock: Paper) -> Href {
   (folds, count, reach) = (wanted.recipe.letters(), wanted.companions, wanted.reach.name)
   (theme, color, round, width) = (look.theme.name, look.coloring.name, look.rounding, look.width)
   hand = wanted.entries
     .map((number, pose) => "{number}.{Int(pose.turn)}.{pose.shift.x}.{pose.shift.y}")
     .join("_")
-  "?folds={folds}&companions={count}&reach={reach}&hand={hand}&theme={theme}&color={color}&round={round}&width={width}&motion={motion.name}"
+  (format, orientation) = (stock.format.name, stock.orientation.name)
+  caption = switch_name(stock.has_caption)
+  "?folds={folds}&companions={count}&reach={reach}&hand={hand}&theme={theme}&color={color}&round={round}&width={width}&motion={motion.name}&paper={format}&orientation={orientation}&caption={caption}"
 }
 
 // `query` gives the text of the address's parameter that has a name.
@@ -45,6 +49,24 @@ pub fn read_style(query: fn(Str) -> Text) -> Style {
 
 pub fn read_motion(query: fn(Str) -> Text) -> Motion {
   Motion.from_name(query("motion")) else :by_fold
+}
+
+pub fn read_paper(query: fn(Str) -> Text) -> Paper {
+  Paper {
+    format: Format.from_name(query("paper")) else usual_paper.format,
+    orientation: Orientation.from_name(query("orientation")) else usual_paper.orientation,
+    has_caption: read_switch(query("caption")) else usual_paper.has_caption,
+  }
+}
+
+fn switch_name(is_on: Bool) -> Str {
+  if is_on { "on" } else { "off" }
+}
+
+table read_switch(text: Str) -> Bool? {
+  "on"  => true
+  "off" => false
+  else  => none
 }
 
 fn read_entry(text: Str) -> (CompanionNumber, Entry)? {

@@ -4,11 +4,17 @@ fn parameter(link: Str, name: Str) -> Text {
   link[1..].split('&').list().filter_map(part => part.strip_prefix("{name}=")).first() else ""
 }
 
-test "any design reads back from its link" (wanted: Plan, look: Style, motion: Motion) {
-  link = address(wanted, look, motion).text()
+test "any design reads back from its link" (
+  wanted: Plan,
+  look: Style,
+  motion: Motion,
+  stock: Paper,
+) {
+  link = address(wanted, look, motion, stock).text()
   expect read_plan(name => parameter(link, name)) == wanted
   expect read_style(name => parameter(link, name)) == look
   expect read_motion(name => parameter(link, name)) == motion
+  expect read_paper(name => parameter(link, name)) == stock
 }
 
 test "the parts of a link that make no sense are ignored, and the rest are kept" {

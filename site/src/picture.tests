@@ -3,6 +3,7 @@ import ./drawing { DrawnDragon }
 import ./helpers { numbered_recipe, recipe_of }
 import ./link
 import ./model
+import ./paper { Paper }
 import ./plan { CompanionCount, Plan }
 import ./search { Reach }
 import ./style { Style, Theme, assign_inks }
@@ -30,7 +31,7 @@ fn each_print() -> (Plan, Style) {
 }
 
 fn open_print(wanted: Plan, look: Style) -> BrowserTab {
-  open_tab("/{link.address(wanted, look, :by_fold).text()}")
+  open_tab("/{link.address(wanted, look, :by_fold, Paper {}).text()}")
 }
 
 fn expect_the_rules(dragons: [DrawnDragon], wanted: Plan) {

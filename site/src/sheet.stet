@@ -4,26 +4,41 @@ import ./ribbon
 
 pub const caption_font = "Georgia, serif"
 
+// On real paper, a unit of the sheet is a tenth of a millimeter.
+pub const units_per_mm = 10
+
 pub data Caption { baseline: Int, size: Int }
 
 // `picture` is the part of the sheet that's inside the margins and above the caption. While the
 // dragons unfold, their ink stays `clearance` from the sheet's edge.
-pub data Layout { width: Int, height: Int, picture: Bounds, clearance: F64, caption: Caption? }
+pub data Layout {
+  width: Int,
+  height: Int,
+  is_real: Bool,
+  picture: Bounds,
+  clearance: F64,
+  caption: Caption?,
+}
 
 pub const screen = Layout {
   width: 1200,
   height: 1000,
+  is_real: false,
   picture: Bounds { low: Vector { x: 50.0, y: 50.0 }, high: Vector { x: 1150.0, y: 910.0 } },
-  // With `corner_reach`, this is less than a finished print has to spare, so one is never widened.
   clearance: 4.0,
   caption: Caption { baseline: 966, size: 24 },
+}
+
+// A length on the sheet, as a file gives it.
+pub fn Layout.measure(self, units: Int) -> Text {
+  if @is_real { "{F64(units) / F64(units_per_mm)}mm" } else { "{units}" }
 }
 
 // The picture never shows fewer grid squares than this, or a short strip would fill the sheet.
 const least_span = 4.0
 
 // The size of a grid square on a sheet that shows `bounds`.
-fn Layout.square_size(self, bounds: Bounds) -> F64 {
+pub fn Layout.square_size(self, bounds: Bounds) -> F64 {
   // The widest strip reaches half a square beyond its points on each side.
   needed = bounds.extent() + Vector { x: 1.0, y: 1.0 }
   room = @picture.extent()
@@ -36,22 +51,24 @@ pub fn Layout.square_pixels(self, bounds: Bounds, box_width: F64, box_height: F6
 }
 
 // How many squares the widest strip reaches beyond a square corner that points at an edge.
-const corner_reach = 0.71
+pub const corner_reach = 0.71
 
-// `bounds`, widened about its middle if that's what it takes to get all of `drawn` on the sheet.
+// How far it reaches beyond its points, if no segment is more than `slant` radians from its place
+// on the grid. That's down to half a square for a finished print, which is therefore never widened.
+pub fn ink_reach(slant: F64) -> F64 { min(0.5 + slant, corner_reach) }
+
+// `bounds`, widened about its middle if that's what it takes to get all of `inked` on the sheet.
 // The margins are used up first, so that the view seldom has to move.
-pub fn Layout.widened(self, bounds: Bounds, drawn: Bounds) -> Bounds {
+pub fn Layout.widened(self, bounds: Bounds, inked: Bounds) -> Bounds {
   (middle, center) = (bounds.middle(), @picture.middle())
   var square = @square_size(bounds)
   for (squares, room) in [
-    (middle.x - drawn.low.x, center.x),
-    (middle.y - drawn.low.y, center.y),
-    (drawn.high.x - middle.x, F64(@width) - center.x),
-    (drawn.high.y - middle.y, F64(@height) - center.y),
+    (middle.x - inked.low.x, center.x),
+    (middle.y - inked.low.y, center.y),
+    (inked.high.x - middle.x, F64(@width) - center.x),
+    (inked.high.y - middle.y, F64(@height) - center.y),
   ] {
-    if squares > 0.0 {
-      square = min(square, (room - @clearance) / (squares + corner_reach))
-    }
+    if squares > 0.0 { square = min(square, (room - @clearance) / squares) }
   }
 
   if square == @square_size(bounds) { return bounds }

@@ -34,10 +34,13 @@ action copy_link() {
 pub view Stage() {
   var zoom = Zoom.new()
 
-  // A new dragon, or a strip that's folded up, could be nowhere near the part that was zoomed in
-  // on.
+  // The workbench is always on the Screen's sheet, which has no edges to show.
+  live shows_edges = studio.art.layout.is_real and hand.held is none
+
+  // A new dragon or sheet, or a strip that's folded up, could be nowhere near the part that was
+  // zoomed in on.
   task show_everything {
-    restart on studio.wanted.recipe, picture.is_finished
+    restart on studio.wanted.recipe, studio.art.layout, picture.is_finished
 
     @zoom = Zoom.new()
   }
@@ -45,7 +48,8 @@ pub view Stage() {
   <section class="stage" aria-label="The print">
     <div
       class="paper"
-      style.background-color={studio.look.theme.paper}
+      class.desk={@shows_edges}
+      style.--paper={studio.look.theme.paper}
       style.color={studio.look.theme.lettering}
     >
       if hand.held is some(held) {

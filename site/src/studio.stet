@@ -1,19 +1,20 @@
-// What's being made: the plan, the arrangement that was found for it, the style and the motion.
+// What's being made: the plan, the arrangement that was found for it, the style, motion and paper.
 import router
 import worker
 import extra/undo
 import widgets/toasts
 import ./artwork { Artwork }
 import ./link
+import ./paper { Paper }
 import ./plan { CompanionCount, Plan }
 import ./recipe { Recipe }
-import ./sheet
 import ./style { Style }
 import ./unfolding { Motion }
 
 pub var wanted = link.read_plan(name => router.query(name) else "")
 pub var look = link.read_style(name => router.query(name) else "")
 pub var motion = link.read_motion(name => router.query(name) else "")
+pub var stock = link.read_paper(name => router.query(name) else "")
 pub var history = undo.History<Plan>.new()
 
 // This lags behind `wanted` while a search is running.
@@ -26,7 +27,7 @@ pub var spotlight: Int? = none
 var before_slide: (Plan, undo.History<Plan>)? = none
 
 pub live is_searching = @arrangement.plan != @wanted
-pub live art = Artwork(@arrangement.nest, sheet.screen)
+pub live art = Artwork(@arrangement.nest, @stock.layout())
 
 // The largest plans take about a second, so a worker keeps the controls responsive.
 task search {
@@ -43,16 +44,20 @@ const address_rest = 350ms
 var address_rests_until = Clock.monotonic()
 
 task keep_address {
-  restart on @wanted, @look, @motion
+  restart on @wanted, @look, @motion, @stock
 
   await sleep(max(@address_rests_until - Clock.monotonic(), 0s))
   update_address()
   @address_rests_until = Clock.monotonic() + address_rest
 }
 
-pub fn update_address() { router.replace(link.address(@wanted, @look, @motion)) }
+pub fn update_address() {
+  router.replace(link.address(@wanted, @look, @motion, @stock))
+}
 
 pub fn change_look(change: fn(edit Style)) { change(edit @look) }
+
+pub fn change_paper(change: fn(edit Paper)) { change(edit @stock) }
 
 pub fn set_motion(chosen: Motion) { @motion = chosen }
 

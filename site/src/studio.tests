@@ -78,7 +78,7 @@ test "however the changes overlap the searches, the print is of the last plan" (
   shape = model.strip(last.recipe)
   expect drawing.on_screen(tab).map(dragon => dragon.corners())
     == last.arrange().nest.poses.map(pose => shape.map(point => pose.apply(point)))
-  expect tab.address() == "/{link.address(last, Style {}, :by_fold).text()}"
+  expect tab.address() == "/{link.address(last, Style {}, :by_fold, Paper {}).text()}"
 }
 
 test "a print that's about to be replaced can't be saved, or have a copy fitted to it" {

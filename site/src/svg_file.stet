@@ -10,8 +10,9 @@ pub fn name(art: Artwork) -> Text { "dragon-{art.dragon.recipe.letters()}.svg" }
 
 pub fn write(art: Artwork, look: Style) -> Text {
   (layout, framing) = (art.layout, art.layout.framing(art.bounds))
+  (width, height) = (layout.measure(layout.width), layout.measure(layout.height))
   file: Html = """
-    <svg xmlns="http://www.w3.org/2000/svg" width="{layout.width}" height="{layout.height}"
+    <svg xmlns="http://www.w3.org/2000/svg" width="{width}" height="{height}"
       viewBox="0 0 {layout.width} {layout.height}">
     <rect width="{layout.width}" height="{layout.height}" fill="{look.theme.paper}"/>
     <g transform="{framing}" fill="none" stroke-width="{ribbon.stroke_width(look.width)}"

@@ -23,7 +23,7 @@ pub fn Trial.new(nest: Nest) -> Trial {
   area = placed.grown(radius)
   Trial {
     area,
-    scene: sheet.screen.widened(area, area.grown(radius)),
+    scene: sheet.screen.widened(area, area.grown(radius + sheet.corner_reach)),
     grip: own.middle().nearest_point(),
     at: placed.low.nearest_point(),
   }

@@ -25,6 +25,12 @@ pub fn strip(recipe: Recipe, motion: Motion, progress: F64) -> List<Vector> {
   points
 }
 
+// No segment of such a strip is turned by more than this from the way that it will point in the
+// end. A round's creases turn left and right by turns, so each round adds its error at most once.
+pub fn slant(folds: Int, motion: Motion, progress: F64) -> F64 {
+  List.filled_by(folds, round => 1.0 - openness(folds, round, motion, progress)).sum() * pi / 2.0
+}
+
 // How far the creases of one round have opened, from 0 to 1. The last fold is the first to open.
 fn openness(folds: Int, round: Int, motion: Motion, progress: F64) -> F64 {
   match motion {

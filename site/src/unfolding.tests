@@ -34,3 +34,12 @@ test "dragons open in order, and all are open and in view at the end" {
     expect timeline.progress(dragon, 0.8) <= timeline.progress(dragon - 1, 0.8)
   }
 }
+
+test "no segment slants by more than it's said to" (recipe: Recipe, motion: Motion, step: u8) {
+  progress = F64(step) / 255.0
+  (points, opened) = (strip(recipe, motion, progress), strip(recipe, motion, 1.0))
+  most = slant(recipe.folds.size, motion, progress)
+  for i in 1..points.size {
+    expect distance(points[i] - points[i - 1], opened[i] - opened[i - 1]) <= most + 1e-9
+  }
+}
