@@ -119,3 +119,30 @@
   }
   .paper { max-height: none; aspect-ratio: auto }
 }
+
+/* A printout is one page, with nothing on it but the print. */
+.printout { display: none }
+
+@page { margin: 0 }
+@page a4-portrait { size: A4 portrait }
+@page a4-landscape { size: A4 landscape }
+@page a3-portrait { size: A3 portrait }
+@page a3-landscape { size: A3 landscape }
+@page letter-portrait { size: letter portrait }
+@page letter-landscape { size: letter landscape }
+
+@media print {
+  body > :not(.printout) { display: none !important }
+
+  /* A page's size is rounded to pixels, which mustn't shrink the print or spill it onto another. */
+  .printout { display: block; height: 100vh; overflow: hidden }
+  .printout .print { display: block; width: var(--width); height: var(--height); max-height: calc(100vh + 1px) }
+
+  [data-page="any"] .print { width: 100%; height: 100vh }
+  [data-page="a4-portrait"] { page: a4-portrait }
+  [data-page="a4-landscape"] { page: a4-landscape }
+  [data-page="a3-portrait"] { page: a3-portrait }
+  [data-page="a3-landscape"] { page: a3-landscape }
+  [data-page="letter-portrait"] { page: letter-portrait }
+  [data-page="letter-landscape"] { page: letter-landscape }
+}

@@ -7,6 +7,7 @@ import ./color_panel { ColorPanel }
 import ./fold_panel { FoldPanel }
 import ./nest_panel { NestPanel }
 import ./paper_panel { PaperPanel }
+import ./printout { Printout }
 import ./stage { Stage }
 import ./studio
 
@@ -39,6 +40,7 @@ view Page() {
     <toasts.ToastList/>
     <tooltips.Tooltips/>
   </main>
+  <Printout/>
 }
 
 view Controls() {

@@ -14,9 +14,9 @@ const screen_size = Vector { x: 1200.0, y: 1000.0 }
 pub data Band { path: Text, color: Text }
 pub data DrawnDragon { transform: Text, bands: List<Band> }
 
-pub fn on_screen(tab: BrowserTab) -> List<DrawnDragon> {
-  List.filled_by(tab.count(css(".print .dragon")), i => {
-    group = ".print .dragon:nth-child({i + 1})"
+pub fn on_screen(tab: BrowserTab, inside: Str = ".print") -> List<DrawnDragon> {
+  List.filled_by(tab.count(css("{inside} .dragon")), i => {
+    group = "{inside} .dragon:nth-child({i + 1})"
     bands = List.filled_by(tab.count(css("{group} > *")), j => {
       path = "{group} > :nth-child({j + 1})"
       band(attribute(tab, path, "d"), attribute(tab, path, "stroke"))

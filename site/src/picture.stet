@@ -22,8 +22,16 @@ live words = if @is_finished {
 
 pub view Print() {
   <Sheet layout={@art.layout} label={@words}>
-    if @is_finished { <Finished/> } else { <Unfolding/> }
+    if @is_finished { <Finished spotlight={studio.spotlight}/> } else { <Unfolding/> }
     <Caption words={@words}/>
+  </Sheet>
+}
+
+// The finished print, with no marks on it.
+pub view Clean() {
+  <Sheet layout={@art.layout} label={@art.caption()}>
+    <Finished spotlight={none}/>
+    <Caption words={@art.caption()}/>
   </Sheet>
 }
 
@@ -50,10 +58,10 @@ view Caption(words: Str) {
   </text>
 }
 
-view Finished() {
+view Finished(spotlight: Int?) {
   <Framed layout={@art.layout} bounds={@art.bounds}>
     for i, pose in @art.poses key i {
-      picked = studio.spotlight else i
+      picked = spotlight else i
       <Strip
         bands={@open_bands}
         pose={pose}
@@ -62,7 +70,7 @@ view Finished() {
         class.later={i > picked}
       />
     }
-    if studio.spotlight is some(picked) {
+    if spotlight is some(picked) {
       <Touches corners={@nest.first(picked).touches(@nest.poses[picked])}/>
     }
   </Framed>

@@ -6,6 +6,7 @@ import widgets/toasts
 import ./hand
 import ./picture
 import ./player { Player }
+import ./printout
 import ./studio
 import ./svg_file
 import ./workbench { Workbench, WorkbenchBar }
@@ -72,6 +73,9 @@ view PrintBar() {
       <button on.click={copy_link()}><Icon name={icons.link}/>"Copy link"</button>
       <button disabled={studio.is_searching} on.click={save_print()}>
         <Icon name={icons.download}/>"Save SVG"
+      </button>
+      <button disabled={studio.is_searching} on.click={printout.print()}>
+        <Icon name={icons.printer}/>"Print"
       </button>
     </div>
   </div>

@@ -6,7 +6,7 @@ import widgets/toasts
 import ./artwork { Artwork }
 import ./link
 import ./paper { Paper }
-import ./plan { CompanionCount, Plan }
+import ./plan { Arrangement, CompanionCount, Plan }
 import ./recipe { Recipe }
 import ./style { Style }
 import ./unfolding { Motion }
@@ -35,7 +35,16 @@ task search {
 
   if not @is_searching { return }
   asked = @wanted
-  @arrangement = await worker.run(() => asked.arrange()) else asked.arrange()
+  show(await worker.run(() => asked.arrange()) else asked.arrange())
+}
+
+// The browser's own Print can't wait for a worker.
+pub fn catch_up() {
+  if @is_searching { show(@wanted.arrange()) }
+}
+
+fn show(found: Arrangement) {
+  @arrangement = found
   @spotlight = none
 }
 
