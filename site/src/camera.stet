@@ -21,7 +21,10 @@ pub fn shot(art: Artwork, motion: Motion, position: F64) -> Bounds {
 
   inked = List.filled_by(art.poses.size, dragon => {
     slant = unfolding.slant(timeline.folds, motion, timeline.progress(dragon, position))
-    boxes[dragon].grown(sheet.ink_reach(slant))
+    strip = boxes[dragon].grown(sheet.ink_reach(slant))
+
+    // A copy also has the outline of the place that it's heading for.
+    if dragon == 0 { strip } else { strip.joined(opened.grown(sheet.ink_reach(0.0))) }
   })
 
   first = boxes[0]

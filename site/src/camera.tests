@@ -17,6 +17,7 @@ fn size_of(art: Artwork) -> Vector {
 }
 
 fn expect_all_on_the_sheet(art: Artwork, motion: Motion, steps: Int) {
+  outline = art.dragon.points.map(Vector.of)
   for step in 0..=steps {
     position = F64(step) / F64(steps)
     framing = art.layout.framing(shot(art, motion, position))
@@ -25,6 +26,9 @@ fn expect_all_on_the_sheet(art: Artwork, motion: Motion, steps: Int) {
       if i > 0 and progress == 0.0 { continue }
       strip = unfolding.strip(art.dragon.recipe, motion, progress)
       expect drawing.fits_sheet(model.placed(strip, pose), framing, size: size_of(art))
+      if i > 0 {
+        expect drawing.fits_sheet(model.placed(outline, pose), framing, size: size_of(art))
+      }
     }
   }
 }

@@ -54,6 +54,14 @@ pub fn DrawnDragon.corners(self) -> List<Point> {
   corners_along(@bands.map(part => part.path).join(""), @transform)
 }
 
+// The corners along each place that's outlined for a copy to unfold into.
+pub fn destinations(tab: BrowserTab) -> List<List<Point>> {
+  List.filled_by(tab.count(css(".destination")), i => {
+    path = ".destination:nth-child({i + 1})"
+    corners_along(attribute(tab, path, "d"), attribute(tab, path, "transform"))
+  })
+}
+
 // The corners that have a dot.
 pub fn touches(tab: BrowserTab) -> List<Point> {
   dots = marks(tab, ".touches path:last-child")

@@ -12,6 +12,7 @@ live nest = studio.arrangement.nest
 live art = studio.art
 live rounding = studio.look.curve()
 pub live open_bands = ribbon.bands(@nest.dragon.points.map(Vector.of), @rounding)
+live open_path = @open_bands.join("")
 pub live is_finished = player.position == 1.0
 
 live words = if @is_finished {
@@ -94,12 +95,21 @@ view Unfolding() {
     bounds={camera.shot(@art, studio.motion, player.position)}
     thickness={@thickness}
   >
-    for i, pose in @art.poses key i {
-      progress = player.timeline.progress(i, player.position)
-      if i == 0 or progress > 0.0 {
-        <OpeningStrip progress={progress} pose={pose} ink={@art.inks[i]}/>
+    <g stroke-opacity="0.2">
+      for i in 1..@art.poses.size {
+        if 0.0 < player.timeline.progress(i, player.position) < 1.0 {
+          <Outline class="destination" pose={@art.poses[i]}/>
+        }
       }
-    }
+    </g>
+    <g>
+      for i, pose in @art.poses key i {
+        progress = player.timeline.progress(i, player.position)
+        if i == 0 or progress > 0.0 {
+          <OpeningStrip progress={progress} pose={pose} ink={@art.inks[i]}/>
+        }
+      }
+    </g>
   </Framed>
 }
 
@@ -108,6 +118,11 @@ view OpeningStrip(progress: F64, pose: Pose, ink: Int) {
     ribbon.bands(unfolding.strip(@nest.dragon.recipe, studio.motion, progress), @rounding)
 
   <Strip bands={@bands} pose={pose} ink={ink}/>
+}
+
+// A copy that has no ink yet.
+pub view Outline(pose: Pose, ...path) {
+  <path d={@open_path} transform={ribbon.transform(pose)} stroke={studio.look.theme.lettering} .../>
 }
 
 pub view Touches(corners: [Point]) {

@@ -85,6 +85,18 @@ test "while they unfold, the dragons keep their creases, places and inks" {
   expect drawing.on_screen(tab).size == 16
 }
 
+test "the place that a copy is heading for is faintly outlined, just while it opens" {
+  tab = open_print(Plan { recipe: recipe_of("LRL"), companions: 3 }, Style {})
+  places = drawing.on_screen(tab).map(dragon => dragon.corners())
+  for (step, opening) in [(60, List<Int>()), (110, [1]), (130, [1, 2]), (160, [2, 3]), (199, [3]), (200, [])] {
+    tab.type("How far unfolded", "{step}")
+    expect drawing.destinations(tab) == opening.map(copy_number => places[copy_number])
+  }
+
+  tab.type("How far unfolded", "110")
+  expect drawing.attribute(tab, "g:has(> .destination)", "stroke-opacity") == "0.2"
+}
+
 test "whether it's tall or wide, a nest fills the sheet and stays inside the margins" {
   var shapes = Set<Text>()
   for (letters, companions) in [("LLLL", 2), ("LRLR", 5), ("RRL", 9), ("LLLLL", 0)] {

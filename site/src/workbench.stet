@@ -1,9 +1,8 @@
 // Takes the print's place while a copy is being fitted by hand.
 import icons { Icon }
 import widgets/shortcuts { Command }
-import ./grid { Pose }
 import ./hand
-import ./picture { Framed, Sheet, Strip, Touches }
+import ./picture { Framed, Outline, Sheet, Strip, Touches }
 import ./plane { Vector }
 import ./ribbon
 import ./sheet
@@ -100,13 +99,6 @@ view Fit(held: Trial) {
       />
     }
   </Framed>
-}
-
-// A copy that has no ink yet.
-view Outline(pose: Pose, ...path) {
-  live shape = picture.open_bands.join("")
-
-  <path d={@shape} transform={ribbon.transform(pose)} stroke={studio.look.theme.lettering} .../>
 }
 
 pub view WorkbenchBar(held: Trial) {
