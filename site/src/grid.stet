@@ -63,5 +63,31 @@ pub fn Pose.pinning(turn: Turn, point: Point, target: Point) -> Pose {
   Pose { turn, shift: Point { x: target.x - turned.x, y: target.y - turned.y } }
 }
 
+// The points of a rectangle, from its top left corner to its bottom right.
+pub data Span { low: Point, high: Point }
+
+pub fn Span.around(points: [Point]) -> Span {
+  require not points.is_empty()
+  claim every point in points { result.has(point) }
+  claim points.any(point => point.x == result.low.x) and points.any(point => point.x == result.high.x)
+  claim points.any(point => point.y == result.low.y) and points.any(point => point.y == result.high.y)
+
+  var low = points[0], high = points[0]
+  for point in points {
+    low = Point { x: min(low.x, point.x), y: min(low.y, point.y) }
+    high = Point { x: max(high.x, point.x), y: max(high.y, point.y) }
+  }
+
+  Span { low, high }
+}
+
+pub fn Span.has(self, point: Point) -> Bool {
+  @low.x <= point.x <= @high.x and @low.y <= point.y <= @high.y
+}
+
+pub fn Span.columns(self) -> Int { @high.x - @low.x + 1 }
+
+pub fn Span.rows(self) -> Int { @high.y - @low.y + 1 }
+
 expect Pose { turn: :quarter, shift: Point { x: 10, y: 20 } }.apply(Point { x: 3, y: 1 })
   == Point { x: 9, y: 23 }

@@ -1,7 +1,7 @@
 // A nest is a dragon and the copies of it that have been placed beside it. This file decides which
 // copies are accepted, and which of them wins.
 import ./dragon { Dragon }
-import ./grid { Edge, Point, Pose }
+import ./grid { Edge, Point, Pose, Span }
 
 spec fn share_an_edge(dragon: Dragon, a: Pose, b: Pose) -> Bool {
   any i in 0..dragon.points.size - 1 {
@@ -124,6 +124,10 @@ pub fn Nest.shared_edges(self, pose: Pose) -> List<Edge> {
   edges = List.filled_by(@dragon.segment_count(), i => @dragon.edge(pose, i))
   prove every edge: Edge { edges.has(edge) == is_under_a_dragon(edge, @dragon, [pose]) }
   edges.filter(edge => @taken_edges.has(edge))
+}
+
+pub fn Nest.span(self) -> Span {
+  Span.around(@poses.flat_map(pose => @dragon.points.map(point => pose.apply(point))))
 }
 
 // The nest as it was when it had only `count` dragons.
