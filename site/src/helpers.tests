@@ -23,3 +23,7 @@ pub fn poses_within(distance: Int) -> List<Pose> {
 
   poses
 }
+
+pub fn parameter(link: Str, name: Str) -> Text {
+  link[1..].split('&').list().filter_map(part => part.strip_prefix("{name}=")).first() else ""
+}

@@ -1,8 +1,4 @@
-import ./helpers { pose_at }
-
-fn parameter(link: Str, name: Str) -> Text {
-  link[1..].split('&').list().filter_map(part => part.strip_prefix("{name}=")).first() else ""
-}
+import ./helpers { parameter, pose_at }
 
 test "any design reads back from its link" (
   wanted: Plan,

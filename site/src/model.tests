@@ -2,7 +2,7 @@
 // Pose.apply.
 import math { pi }
 import ./dragon { Dragon }
-import ./grid { Point, Pose }
+import ./grid { Point, Pose, Turn }
 import ./plane { Vector }
 import ./recipe { Recipe }
 
@@ -60,4 +60,37 @@ pub fn placed(points: [Vector], pose: Pose) -> List<Vector> {
     x: F64(pose.shift.x) + point.x * cos - point.y * sin,
     y: F64(pose.shift.y) + point.x * sin + point.y * cos,
   })
+}
+
+// The fillers for the dragons that are there `first`, in the words of the rule. Every copy that starts
+// from `low` to `high` is tried afresh for each one.
+pub fn slow_fill(recipe: Recipe, first: [Pose], low: Point, high: Point) -> List<Pose> {
+  shape = strip(recipe)
+  var copies = List<(Pose, List<Point>)>()
+  for y in low.y..=high.y {
+    for x in low.x..=high.x {
+      for turn in Turn.all {
+        pose = Pose { turn, shift: Point { x, y } }
+        points = shape.map(point => pose.apply(point))
+        if points.all(at => low.x <= at.x <= high.x and low.y <= at.y <= high.y) {
+          copies.push((pose, points))
+        }
+      }
+    }
+  }
+
+  var poses: List<Pose> = first
+  loop {
+    strips = poses.map(pose => shape.map(point => pose.apply(point)))
+    (corners, taken) = (Set.of(strips.flat_map(it => it)), Set.of(strips.flat_map(it => edges(it))))
+    copies.retain(((_, points)) => not edges(points).any(edge => taken.has(edge)))
+
+    var winner: Pose? = none, most = 0
+    for (pose, points) in copies {
+      touched = Set.of(points.filter(point => corners.has(point))).size
+      if touched > most { (winner, most) = (pose, touched) }
+    }
+
+    poses.push(winner else return poses[first.size..])
+  }
 }
