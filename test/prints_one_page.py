@@ -84,6 +84,13 @@ def check_zoomed_and_halfway(browser, site):
     assert not page.has_text
 
 
+def check_the_largest_fill(browser, site):
+    """It's printed straight away, while the fill is still being worked out."""
+    browser.visit(f"{site}/?folds=LRRRRRRR&companions=3&paper=a3&fill=on&segment=2")
+    browser.run('await button("Print")')
+    expect_true_size(print_page(browser), [297, 420], 2, bands=168 * 64)
+
+
 def check_the_screen(browser, site):
     browser.visit(f"{site}/?folds=L&companions=1&orientation=landscape")
     browser.run('await press("Nest"); await press("Fit the next one by hand")')
@@ -105,5 +112,8 @@ def check_the_button(browser, site):
 
 
 with chromium.session() as (browser, site):
-    for check in [check_each_paper, check_zoomed_and_halfway, check_the_screen, check_the_button]:
-        check(browser, site)
+    check_each_paper(browser, site)
+    check_zoomed_and_halfway(browser, site)
+    check_the_largest_fill(browser, site)
+    check_the_screen(browser, site)
+    check_the_button(browser, site)

@@ -10,9 +10,8 @@ import ./style { assign_inks }
 // The nest that a link gives once it's filled, and how many dragons it had before.
 fn filled(address: Str) -> (Nest, Int) {
   nest = link.read_plan(name => parameter(address, name)).arrange().nest
-  layout = link.read_paper(name => parameter(address, name)).layout()
-  length = parameter(address, "segment").to_int() else 3
-  chosen = Site(nest, layout).field(length) else panic("no length suits")
+  stock = link.read_paper(name => parameter(address, name))
+  chosen = Site(nest, stock.layout()).field(stock.segment) else panic("no length suits")
   (fill(nest, chosen.points), nest.poses.size)
 }
 

@@ -69,8 +69,10 @@ pub data Span { low: Point, high: Point }
 pub fn Span.around(points: [Point]) -> Span {
   require not points.is_empty()
   claim every point in points { result.has(point) }
-  claim points.any(point => point.x == result.low.x) and points.any(point => point.x == result.high.x)
-  claim points.any(point => point.y == result.low.y) and points.any(point => point.y == result.high.y)
+  claim points.any(point => point.x == result.low.x)
+    and points.any(point => point.x == result.high.x)
+  claim points.any(point => point.y == result.low.y)
+    and points.any(point => point.y == result.high.y)
 
   var low = points[0], high = points[0]
   for point in points {

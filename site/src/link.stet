@@ -1,6 +1,7 @@
 // Keeps a whole design in the page's address, so that it survives a reload and can be shared.
 // A link may have been edited by hand, so each part that makes no sense gets its usual value.
 // So does one that's left out, which is why changing a usual value would change shared prints.
+import ./field { SegmentLength }
 import ./grid { Point, Pose, Turn }
 import ./paper { Format, Orientation, Paper }
 import ./plan { CompanionCount, CompanionNumber, Entry, Plan }
@@ -24,8 +25,8 @@ pub fn address(wanted: Plan, look: Style, motion: Motion, stock: Paper) -> Href 
     .map((number, pose) => "{number}.{Int(pose.turn)}.{pose.shift.x}.{pose.shift.y}")
     .join("_")
   (format, orientation) = (stock.format.name, stock.orientation.name)
-  caption = switch_name(stock.has_caption)
-  "?folds={folds}&companions={count}&reach={reach}&hand={hand}&theme={theme}&color={color}&round={round}&width={width}&motion={motion.name}&paper={format}&orientation={orientation}&caption={caption}"
+  (caption, fill) = (switch_name(stock.has_caption), switch_name(stock.has_fill))
+  "?folds={folds}&companions={count}&reach={reach}&hand={hand}&theme={theme}&color={color}&round={round}&width={width}&motion={motion.name}&paper={format}&orientation={orientation}&caption={caption}&fill={fill}&segment={stock.segment}"
 }
 
 // `query` gives the text of the address's parameter that has a name.
@@ -56,6 +57,8 @@ pub fn read_paper(query: fn(Str) -> Text) -> Paper {
     format: Format.from_name(query("paper")) else usual_paper.format,
     orientation: Orientation.from_name(query("orientation")) else usual_paper.orientation,
     has_caption: read_switch(query("caption")) else usual_paper.has_caption,
+    has_fill: read_switch(query("fill")) else usual_paper.has_fill,
+    segment: read_segment(query("segment")) else usual_paper.segment,
   }
 }
 
@@ -81,3 +84,5 @@ fn read_count(text: Str) -> CompanionCount? { CompanionCount.of(try text.to_int(
 fn read_rounding(text: Str) -> Rounding? { Rounding.of(try text.to_int()) }
 
 fn read_width(text: Str) -> Width? { Width.of(try text.to_int()) }
+
+fn read_segment(text: Str) -> SegmentLength? { SegmentLength.of(try text.to_int()) }

@@ -62,8 +62,8 @@ pub fn placed(points: [Vector], pose: Pose) -> List<Vector> {
   })
 }
 
-// The fillers for the dragons that are there `first`, in the words of the rule. Every copy that starts
-// from `low` to `high` is tried afresh for each one.
+// The fillers for the dragons that are there `first`, in the words of the rule. Every copy that
+// starts from `low` to `high` is tried afresh for each one.
 pub fn slow_fill(recipe: Recipe, first: [Pose], low: Point, high: Point) -> List<Pose> {
   shape = strip(recipe)
   var copies = List<(Pose, List<Point>)>()

@@ -1,4 +1,5 @@
 // The paper that a print is for. Real paper is laid out in tenths of a millimeter.
+import ./field { SegmentLength }
 import ./plane { Bounds, Vector }
 import ./sheet { Caption, Layout, units_per_mm }
 
@@ -29,6 +30,8 @@ pub data Paper {
   format: Format = :screen,
   orientation: Orientation = :portrait,
   has_caption: Bool = true,
+  has_fill: Bool = false,
+  segment: SegmentLength = 3,
 }
 
 pub fn Paper.layout(self) -> Layout {

@@ -1,4 +1,5 @@
 // The controls for the paper.
+import ./field { Misfit, Site, longest, shortest, squares_per_segment }
 import ./paper { Format, Orientation }
 import ./sheet { units_per_mm }
 import ./studio
@@ -39,6 +40,24 @@ pub view PaperPanel() {
     is_on={@stock.has_caption}
     on.change={studio.change_paper(it => it.has_caption = value)}
   />
+  <Switch
+    label="Fill the sheet"
+    is_on={@stock.has_fill}
+    on.change={studio.change_paper(it => it.has_fill = value)}
+  />
+  <div class="setting">
+    <h2>"Segment length" <output>"{@stock.segment} mm"</output></h2>
+    <input
+      type="range"
+      aria-label="Segment length"
+      min={shortest}
+      max={longest}
+      value={@stock.segment}
+      disabled={@is_screen}
+      on.input={studio.change_paper(it => it.segment = value)}
+    />
+    <p class="hint">"Filling draws the nest at this length, and adds copies until no more fit."</p>
+  </div>
   <Report/>
 }
 
@@ -63,6 +82,38 @@ view Report() {
       <p class="muted">"Screen ignores the other settings. Choose real paper to use them."</p>
     } else {
       <p>"A segment is {@length.to_fixed(1)} mm long."</p>
+      if studio.fill_site is some(site) { <FillReport site={site}/> }
     }
   </div>
+}
+
+view FillReport(site: Site) {
+  if studio.fill_field is some(chosen) {
+    if site.misfit(@stock.segment) is some(misfit) {
+      reason = match misfit {
+        :nest_too_large => "The nest doesn't fit at {@stock.segment} mm"
+        :too_many_squares => "At {@stock.segment} mm {too_many_squares(site)}"
+      }
+
+      <p class="warning">"{reason}, so {chosen.length} mm is used."</p>
+    }
+    if studio.is_busy {
+      <p class="muted">"Filling…"</p>
+    } else {
+      <p>"The sheet is full: {studio.art.fillers.with_noun("filler", "fillers")}."</p>
+    }
+  } else {
+    reason = if site.misfit(shortest) == Misfit.nest_too_large {
+      "The nest doesn't fit this paper, even at {shortest} mm"
+    } else {
+      "At every length that the nest fits, {too_many_squares(site)}"
+    }
+
+    <p class="warning">"{reason}, so the print is left unfilled."</p>
+  }
+}
+
+fn too_many_squares(site: Site) -> Text {
+  most = (squares_per_segment * site.segments).with_commas()
+  "the field would have over {most} squares, which is too many for this strip"
 }

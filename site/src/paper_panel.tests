@@ -1,11 +1,19 @@
 import test_tabs { BrowserTab, css, open_tab, wait }
+import ./artwork { Artwork }
 import ./drawing
+import ./helpers { parameter }
+import ./link
+import ./model
+import ./plane { Vector }
+import ./style { Style }
+import ./svg_file
 
 with test_tabs
 
 fn open_paper(query: Str) -> BrowserTab {
   tab = open_tab("/?{query}")
   tab.click("Paper")
+  wait(100ms)
   tab
 }
 
@@ -72,11 +80,13 @@ test "all four edges of real paper are in sight, and the longest caption is in i
 }
 
 test "Screen ignores the other settings, and remembers them" {
-  tab = open_paper("folds=LLL&paper=napkin&orientation=landscape&caption=off")
+  tab = open_paper("folds=LLL&paper=napkin&orientation=landscape&caption=off&fill=on&segment=99")
   expect saved(tab) == saved(open_tab("/?folds=LLL", browser: "plain"))
   expect tab.is_disabled("Portrait") and tab.is_disabled("Caption") and tab.count(css(".desk")) == 0
   tab.click("Copy link")
-  expect (tab.copied() else "").contains("&paper=screen&orientation=landscape&caption=off")
+  expect (tab.copied() else "").ends_with(
+    "&paper=screen&orientation=landscape&caption=off&fill=on&segment=3"
+  )
 
   tab.click("Letter")
   wait(1s)
@@ -88,11 +98,203 @@ test "the paper is outside Undo, and leaves a held copy alone" {
   tab = open_tab("/?folds=LLL&companions=1&paper=a4")
   for control in ["Nest", "Fit the next one by hand"] { tab.click(control) }
   before = (tab.attribute(css(".held"), "transform"), tab.attribute(css(".framed"), "transform"))
-  for control in ["Paper", "A3", "Landscape", "Caption"] { tab.click(control) }
+  for control in ["Paper", "A3", "Landscape", "Caption", "Fill the sheet"] { tab.click(control) }
   wait(1s)
   expect (tab.attribute(css(".held"), "transform"), tab.attribute(css(".framed"), "transform"))
     == before
   expect not tab.is_visible("Undo")
   tab.click("Nest")
   expect tab.is_disabled("Undo")
+}
+
+// Where a dragon lies, as a link would give it.
+fn place(tab: BrowserTab, dragon: Int) -> Text {
+  transform = drawing.attribute(tab, ".dragon:nth-child({dragon + 1})", "transform")
+  [x, y, degrees] = transform
+      .replace("translate(", "")
+      .replace(") rotate(", " ")
+      .replace(")", "")
+      .words()
+      .list()
+      .filter_map(word => word.to_int())
+    else panic("not a shift and a turn")
+  "{degrees / 90}.{x / 1000}.{y / 1000}"
+}
+
+test "a full sheet is counted in the tab and the caption, and its field is centered" {
+  tab = open_paper("folds=LLL&companions=0&paper=a4&fill=on&segment=20")
+  expect report(tab) == ["A segment is 20.0 mm long.", "The sheet is full: 17 fillers."]
+  expect tab.texts(css(".print text")) == ["LLL · 18 dragons of 8 segments"]
+  expect [1, 2, 3, 17].map(i => place(tab, i)) == ["2.-2.-2", "2.-2.-4", "0.0.-2", "0.3.5"]
+
+  file = saved(tab)
+  expect file.contains(">LLL · 18 dragons of 8 segments<")
+  expect drawing.in_file(file) == drawing.on_screen(tab)
+  for (x, y, across, down) in [(0.0, 0.0, 105.0, 163.5), (4.0, -7.0, 185.0, 23.5)] {
+    at = drawing.on_paper(Vector { x, y }, file)
+    expect at.x.is_near(across, 0.001) and at.y.is_near(down, 0.001)
+  }
+
+  tab.click("Landscape")
+  wait(100ms)
+  expect report(tab)[1] == "The sheet is full: 17 fillers." and place(tab, 17) == "0.-4.3"
+}
+
+test "fillers are whole, inside the margins and on their own edges, and leave the nest as it was" {
+  set_time_limit(120s)
+  (query, segments, foot, fillers, last) = each(
+    ("folds=LLLLLL&paper=a4&segment=4", 64, 20.0, 76, "2.20.-20"),
+    (
+      "folds=LLLLLL&paper=letter&orientation=landscape&caption=off&segment=4",
+      64,
+      10.0,
+      72,
+      "3.-20.20",
+    ),
+  )
+
+  tab = open_tab("/?{query}")
+  tab.click("Nest")
+  (nest, rows) = (drawing.in_file(saved(tab)), tab.texts(css("tbody tr")))
+  for control in ["Paper", "Fill the sheet", "Nest"] { tab.click(control) }
+  wait(1s)
+  expect tab.texts(css("tbody tr")) == rows and rows.size == 3
+  expect place(tab, 3 + fillers) == last
+
+  file = saved(tab)
+  dragons = drawing.in_file(file)
+  expect dragons.size == 4 + fillers and dragons[..4] == nest
+  strips = dragons.map(dragon => dragon.corners())
+  expect strips.all(strip => strip.size == segments + 1)
+  expect Set.of(strips.flat_map(strip => model.edges(strip))).size == strips.size * segments
+
+  (size, ink) = (drawing.paper_size(file), drawing.widest_ink(file))
+  expect min(ink.low.x, ink.low.y) > 9.999
+  expect ink.high.x < size.x - 9.999 and ink.high.y < size.y - foot + 0.001
+
+  tab.reload()
+  wait(100ms)
+  expect saved(tab) == file
+}
+
+test "the fill follows the nest and Undo, and stays out of the workbench" {
+  tab = open_tab(
+    "/?folds=LLL&companions=3&reach=tips&hand=1.1.-2.1_2.3.-1.-2_3.2.-3.-1&paper=a4&fill=on&segment=15"
+  )
+
+  tab.click("Nest")
+  for (control, yours, fillers, first) in [
+    ("Nest", 3, 33, "2.-3.-5"),
+    ("Nearby", 0, 32, "0.2.-1"),
+    ("Undo", 3, 33, "2.-3.-5"),
+  ] {
+    tab.click(control)
+    wait(100ms)
+    expect tab.count(css(".badge")) == yours and tab.count(css(".lost p")) == 3 - yours
+    expect tab.count(css(".dragon")) == 4 + fillers and place(tab, 4) == first
+  }
+
+  for control in ["Fit the next one by hand", "Paper", "A3"] {
+    tab.click(control)
+    wait(100ms)
+    expect tab.count(css(".dragon")) == 4 and tab.count(css(".held")) == 1
+  }
+}
+
+test "if my length doesn't suit, the nearest is used and mine is remembered" {
+  set_time_limit(120s)
+  tab = open_paper("paper=a4&fill=on")
+  expect report(tab) == [
+    "A segment is 2.0 mm long.",
+    "The nest doesn't fit at 3 mm, so 2 mm is used.",
+    "The sheet is full: 10 fillers.",
+  ]
+  expect tab.address().ends_with("&segment=3") and tab.value("Segment length") == "3"
+
+  for control in ["Landscape", "Caption"] { tab.click(control) }
+  wait(100ms)
+  expect report(tab) == ["A segment is 3.0 mm long.", "The sheet is full: 2 fillers."]
+}
+
+test "a short strip gets a longer segment" {
+  expect report(open_paper("folds=L&companions=0&paper=a4&fill=on")) == [
+    "A segment is 12.0 mm long.",
+    "At 3 mm the field would have over 400 squares, which is too many for this strip, so 12 mm is used.",
+    "The sheet is full: 304 fillers.",
+  ]
+}
+
+test "a nest that fits at no length is left unfilled, until there's a larger sheet" {
+  set_time_limit(120s)
+  tab = open_paper("companions=15&paper=a4")
+  plain = saved(tab)
+  tab.click("Fill the sheet")
+  expect saved(tab) == plain
+  expect report(tab)[1..]
+    == ["The nest doesn't fit this paper, even at 2 mm, so the print is left unfilled."]
+
+  tab.click("A3")
+  wait(100ms)
+  expect report(tab)[1..]
+    == ["The nest doesn't fit at 3 mm, so 2 mm is used.", "The sheet is full: 16 fillers."]
+  expect place(tab, 16) == "1.80.-16"
+}
+
+// The hooks make a staircase that's 17 points wide. That needs 11 mm, which gives 408 squares.
+test "a long nest of short strips is left unfilled, for a different reason" {
+  steps = List.filled_by(15, i => "{i + 1}.0.{i + 1}.{-i - 1}").join("_")
+  expect report(open_paper("folds=L&companions=15&reach=tips&hand={steps}&paper=a4&fill=on"))[1..]
+    == [
+      "At every length that the nest fits, the field would have over 400 squares, which is too many for this strip, so the print is left unfilled.",
+    ]
+}
+
+test "until the fill is ready, the sheet isn't called full, and can't be saved or printed" {
+  tab = open_paper("folds=LL&companions=1&paper=a4&fill=on&segment=20")
+  for control in each("Letter", "Caption", "Fold/Fold 1: left/Paper").split('/') {
+    tab.click(control)
+  }
+
+  expect tab.is_disabled("Save SVG")
+    and tab.is_disabled("Print")
+    and report(tab)[1..] == ["Filling…"]
+  wait(100ms)
+  expect tab.is_enabled("Save SVG") and tab.is_enabled("Print")
+  expect report(tab)[1].starts_with("The sheet is full")
+}
+
+type Change = format | turn | caption | switch | segment | flip | undo | pause
+type Changes = List<Change> where it.size <= 6
+
+// Without a pause, each change comes while the work for the one before is still going on.
+test "however the changes overlap, the print ends up as its link gives it" (changes: Changes) {
+  tab = open_paper("folds=LLLL&companions=1&paper=a4&fill=on&segment=20")
+  for i, change in changes {
+    match change {
+      :format => tab.click(if i % 2 == 0 { "Letter" } else { "A4" })
+      :turn => tab.click(if i % 2 == 0 { "Landscape" } else { "Portrait" })
+      :caption => tab.click("Caption")
+      :switch => tab.click("Fill the sheet")
+      :segment => tab.type("Segment length", "{19 - i}")
+      :flip => for control in ["Fold", css(".round:first-child"), "Paper"] { tab.click(control) }
+      :undo => {
+        tab.click("Fold")
+        if tab.is_enabled("Undo") { tab.click("Undo") }
+        tab.click("Paper")
+      }
+      :pause => wait(10ms)
+    }
+  }
+
+  wait(1s)
+  address = tab.address()
+  nest = link.read_plan(name => parameter(address[1..], name)).arrange().nest
+  asked = link.read_paper(name => parameter(address[1..], name))
+  art = if asked.has_fill and Site(nest, asked.layout()).field(asked.segment) is some(chosen) {
+    Artwork.filled(nest, asked.layout(), chosen)
+  } else {
+    Artwork(nest, asked.layout())
+  }
+
+  expect saved(tab) == svg_file.write(art, Style {})
 }

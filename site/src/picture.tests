@@ -88,7 +88,14 @@ test "while they unfold, the dragons keep their creases, places and inks" {
 test "the place that a copy is heading for is faintly outlined, just while it opens" {
   tab = open_print(Plan { recipe: recipe_of("LRL"), companions: 3 }, Style {})
   places = drawing.on_screen(tab).map(dragon => dragon.corners())
-  for (step, opening) in [(60, List<Int>()), (110, [1]), (130, [1, 2]), (160, [2, 3]), (199, [3]), (200, [])] {
+  for (step, opening) in [
+    (60, List<Int>()),
+    (110, [1]),
+    (130, [1, 2]),
+    (160, [2, 3]),
+    (199, [3]),
+    (200, []),
+  ] {
     tab.type("How far unfolded", "{step}")
     expect drawing.destinations(tab) == opening.map(copy_number => places[copy_number])
   }

@@ -31,3 +31,11 @@ test "the Print button waits for a search, and the browser's Print finishes it" 
   tab.set_printing(false)
   expect tab.is_enabled("Print")
 }
+
+test "the browser's Print finishes a fill" {
+  tab = open_tab("/?folds=LLL&companions=0&paper=a4&segment=20")
+  for control in ["Paper", "Fill the sheet"] { tab.click(control) }
+  expect tab.is_disabled("Print")
+  tab.set_printing(true)
+  expect tab.count(css(".printout .dragon")) == 18
+}

@@ -73,6 +73,11 @@ pub fn Layout.widened(self, bounds: Bounds, inked: Bounds) -> Bounds {
 
   if square == @square_size(bounds) { return bounds }
 
+  @showing(middle, square)
+}
+
+// The bounds that put `middle` in the middle of the picture, with grid squares of this size.
+pub fn Layout.showing(self, middle: Vector, square: F64) -> Bounds {
   half = (@picture.extent() / square - Vector { x: 1.0, y: 1.0 }) / 2.0
   Bounds { low: middle - half, high: middle + half }
 }

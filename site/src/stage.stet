@@ -60,7 +60,11 @@ pub view Stage() {
           <picture.Print/>
         </Zoomable>
       }
-      if studio.is_searching { <p class="searching">"Finding companions…"</p> }
+      if studio.is_searching {
+        <p class="searching">"Finding companions…"</p>
+      } else if studio.is_filling and hand.held is none {
+        <p class="searching">"Filling the sheet…"</p>
+      }
     </div>
     if hand.held is some(held) { <WorkbenchBar held={held}/> } else { <PrintBar/> }
   </section>
@@ -71,10 +75,10 @@ view PrintBar() {
     <Player/>
     <div class="buttons">
       <button on.click={copy_link()}><Icon name={icons.link}/>"Copy link"</button>
-      <button disabled={studio.is_searching} on.click={save_print()}>
+      <button disabled={studio.is_busy} on.click={save_print()}>
         <Icon name={icons.download}/>"Save SVG"
       </button>
-      <button disabled={studio.is_searching} on.click={printout.print()}>
+      <button disabled={studio.is_busy} on.click={printout.print()}>
         <Icon name={icons.printer}/>"Print"
       </button>
     </div>

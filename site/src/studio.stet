@@ -4,10 +4,13 @@ import worker
 import extra/undo
 import widgets/toasts
 import ./artwork { Artwork }
+import ./field { Field, Site }
 import ./link
+import ./nest { Nest }
 import ./paper { Paper }
 import ./plan { Arrangement, CompanionCount, Plan }
 import ./recipe { Recipe }
+import ./sheet { Layout }
 import ./style { Style }
 import ./unfolding { Motion }
 
@@ -27,7 +30,37 @@ pub var spotlight: Int? = none
 var before_slide: (Plan, undo.History<Plan>)? = none
 
 pub live is_searching = @arrangement.plan != @wanted
-pub live art = Artwork(@arrangement.nest, @stock.layout())
+
+live layout = @stock.layout()
+
+// These are none unless real paper is to be filled. The field is also none if no length suits.
+pub live fill_site = if @stock.has_fill and @layout.is_real {
+  Site(@arrangement.nest, @layout)
+} else {
+  none
+}
+
+pub live fill_field = @fill_site?.field(@stock.segment)
+
+// All that a fill depends on. One is only shown while that's still so.
+data Order { plan: Plan, layout: Layout, chosen: Field }
+
+fn Order.fill(self, nest: Nest) -> Artwork { Artwork.filled(nest, @layout, @chosen) }
+
+live order = @fill_field.map(chosen => Order { plan: @arrangement.plan, layout: @layout, chosen })
+var last_fill: (Order, Artwork)? = none
+
+pub live is_filling = @order is not none and @order != @last_fill.map(done => done.0)
+pub live is_busy = @is_searching or @is_filling
+
+pub live art = match @fill_field {
+  none => Artwork(@arrangement.nest, @layout)
+  some(chosen) => if not @is_filling and @last_fill is some((_, full)) {
+    full
+  } else {
+    Artwork.in_field(@arrangement.nest, @layout, chosen)
+  }
+}
 
 // The largest plans take about a second, so a worker keeps the controls responsive.
 task search {
@@ -38,9 +71,19 @@ task search {
   show(await worker.run(() => asked.arrange()) else asked.arrange())
 }
 
+task fill {
+  run while @is_filling and not @is_searching
+  restart on @order
+
+  asked = @order else return
+  nest = @arrangement.nest
+  @last_fill = (asked, await worker.run(() => asked.fill(nest)) else asked.fill(nest))
+}
+
 // The browser's own Print can't wait for a worker.
 pub fn catch_up() {
   if @is_searching { show(@wanted.arrange()) }
+  if @is_filling and @order is some(asked) { @last_fill = (asked, asked.fill(@arrangement.nest)) }
 }
 
 fn show(found: Arrangement) {

@@ -1,6 +1,6 @@
-// Keeps score for every copy with one turn that lies wholly in a field. Counting each copy's corners
-// afresh for each filler would take minutes, so each corner that's reached adds one to the copies
-// that have it.
+// Keeps score for every copy with one turn that lies wholly in a field. Counting each copy's
+// corners afresh for each filler would take minutes, so each corner that's reached adds one to the
+// copies that have it.
 import ./dragon { Dragon }
 import ./grid { Point, Pose, Span, Turn }
 import ./nest { Nest }
@@ -59,7 +59,11 @@ pub fn Tally.best(edit self, nest: Nest) -> (Pose, Int)? {
     for column, score in scores {
       if score <= most or @is_refused[row][column] { continue }
 
-      pose = Pose { turn: @turn, shift: Point { x: @starts.low.x + column, y: @starts.low.y + row } }
+      pose = Pose {
+        turn: @turn,
+        shift: Point { x: @starts.low.x + column, y: @starts.low.y + row },
+      }
+
       if nest.accepts(pose) {
         (best, most) = (pose, score)
       } else {
