@@ -10,14 +10,14 @@ import ./style { assign_inks }
 import ./unfolding { Timeline }
 
 // `bounds` is the part of the grid that's fitted to the picture. The last `fillers` of the poses
-// aren't the nest's.
+// aren't the nest's, and that's none if there's no field.
 pub data Artwork {
   layout: Layout,
   bounds: Bounds,
   dragon: Dragon,
   poses: List<Pose>,
   inks: List<Int>,
-  fillers: Int = 0,
+  fillers: Int? = none,
 }
 
 pub fn Artwork.new(nest: Nest, layout: Layout) -> Artwork {
@@ -34,7 +34,7 @@ pub fn Artwork.new(nest: Nest, layout: Layout) -> Artwork {
 pub fn Artwork.in_field(nest: Nest, layout: Layout, chosen: Field) -> Artwork {
   middle = Vector.of(chosen.points.low).toward(Vector.of(chosen.points.high), 0.5)
   bounds = layout.showing(middle, F64(chosen.length * units_per_mm))
-  Artwork { ..Artwork(nest, layout), bounds }
+  Artwork { ..Artwork(nest, layout), bounds, fillers: 0 }
 }
 
 pub fn Artwork.filled(nest: Nest, layout: Layout, chosen: Field) -> Artwork {
@@ -48,5 +48,6 @@ pub fn Artwork.caption(self) -> Text {
 }
 
 pub fn Artwork.timeline(self) -> Timeline {
-  Timeline { folds: @dragon.recipe.folds.size, companions: @poses.size - 1 }
+  companions = @poses.size - 1 - (@fillers else 0)
+  Timeline { folds: @dragon.recipe.folds.size, companions, fillers: @fillers }
 }

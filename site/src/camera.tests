@@ -1,5 +1,6 @@
 import ./artwork { Artwork }
 import ./drawing
+import ./field { Site }
 import ./helpers { numbered_recipe, recipe_of }
 import ./model
 import ./paper { Format, Orientation, Paper }
@@ -9,7 +10,12 @@ import ./search { Reach }
 type Folds = Int where 1 <= it <= 6
 
 fn art_of(wanted: Plan, stock: Paper = Paper {}) -> Artwork {
-  Artwork(wanted.arrange().nest, stock.layout())
+  (nest, layout) = (wanted.arrange().nest, stock.layout())
+  if stock.has_fill and layout.is_real and Site(nest, layout).field(stock.segment) is some(chosen) {
+    return Artwork.filled(nest, layout, chosen)
+  }
+
+  Artwork(nest, layout)
 }
 
 fn size_of(art: Artwork) -> Vector {
@@ -17,10 +23,11 @@ fn size_of(art: Artwork) -> Vector {
 }
 
 fn expect_all_on_the_sheet(art: Artwork, motion: Motion, steps: Int) {
+  camera = Camera(art, motion)
   outline = art.dragon.points.map(Vector.of)
   for step in 0..=steps {
     position = F64(step) / F64(steps)
-    framing = art.layout.framing(shot(art, motion, position))
+    framing = art.layout.framing(camera.shot(position))
     for i, pose in art.poses {
       progress = art.timeline().progress(i, position)
       if i > 0 and progress == 0.0 { continue }
@@ -69,14 +76,15 @@ fn movement(art: Artwork, from: Bounds, to: Bounds) -> F64 {
 // The quickest pull back moves the picture by some 3 of the sheet's 1,200 units in a millisecond.
 fn expect_no_jump(art: Artwork, motion: Motion) {
   steps = (art.timeline().seconds() * 500.0).to_int() else panic("not a time")
-  var last = shot(art, motion, 0.0)
+  camera = Camera(art, motion)
+  var last = camera.shot(0.0)
   for step in 1..=steps {
-    next = shot(art, motion, F64(step) / F64(steps))
+    next = camera.shot(F64(step) / F64(steps))
     expect movement(art, last, next) < 8.0
     last = next
   }
 
-  expect movement(art, last, Bounds.around_copies(art.dragon.points, art.poses)) < 0.05
+  expect movement(art, last, art.bounds) < 0.05
 }
 
 test "the view never jumps, from the first moment to the finished print" (
@@ -106,8 +114,37 @@ test "on real paper, the smallest prints stay on the sheet, and the view doesn't
 test "until a companion is about to appear, the view stays close to the first dragon" {
   art = art_of(Plan { recipe: recipe_of("LRLRLRRL"), companions: 15 })
   motion = each(Motion.all)
+  camera = Camera(art, motion)
   for position in [0.0, 0.1, 0.2] {
     strip = unfolding.strip(art.dragon.recipe, motion, art.timeline().progress(0, position))
-    expect movement(art, shot(art, motion, position), Bounds.around(strip)) < 0.05
+    expect movement(art, camera.shot(position), Bounds.around(strip)) < 0.05
+  }
+}
+
+test "the fullest sheets, and one with no room for a filler, are never cut off and never jump" {
+  set_time_limit(120s)
+  (letters, companions, format, segment, fillers) = each(
+    ("LLLLLL", 3, Format.a4, 4, 76),
+    ("LRRRRRRR", 3, :a3, 2, 164),
+    ("LLLLLLLLLLLL", 0, :a3, 2, 6),
+    ("L", 0, :a4, 3, 304),
+    ("LLLLLLL", 0, :a4, 20, 0),
+  )
+
+  stock = Paper { format, has_fill: true, segment }
+  art = art_of(Plan { recipe: recipe_of(letters), companions }, stock: stock)
+  expect art.fillers == fillers
+  motion = each(Motion.all)
+  expect_all_on_the_sheet(art, motion, 200)
+  if letters.size <= 7 { expect_no_jump(art, motion) }
+}
+
+test "the view holds still while fillers open" {
+  stock = Paper { format: :a4, has_fill: true, segment: 4 }
+  art = art_of(Plan { recipe: recipe_of("LLLLLL"), companions: 3 }, stock: stock)
+  camera = Camera(art, each(Motion.all))
+  for step in 100..=190 {
+    expect art.timeline().caption(:by_fold, F64(step) / 200.0).starts_with("Filler")
+    expect movement(art, camera.shot(0.5), camera.shot(F64(step) / 200.0)) < 1.0
   }
 }

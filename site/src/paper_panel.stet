@@ -97,10 +97,10 @@ view FillReport(site: Site) {
 
       <p class="warning">"{reason}, so {chosen.length} mm is used."</p>
     }
-    if studio.is_busy {
-      <p class="muted">"Filling…"</p>
+    if not studio.is_busy and studio.art.fillers is some(count) {
+      <p>"The sheet is full: {count.with_noun("filler", "fillers")}."</p>
     } else {
-      <p>"The sheet is full: {studio.art.fillers.with_noun("filler", "fillers")}."</p>
+      <p class="muted">"Filling…"</p>
     }
   } else {
     reason = if site.misfit(shortest) == Misfit.nest_too_large {

@@ -1,5 +1,5 @@
 // Draws the print.
-import ./camera
+import ./camera { Camera }
 import ./grid { Point, Pose }
 import ./plane { Bounds, Vector }
 import ./player
@@ -85,6 +85,7 @@ view Unfolding() {
       player.timeline.progress(0, player.position),
     )
   )
+  live camera = Camera(@art, studio.motion)
   live opened = Bounds.around(@nest.dragon.points.map(Vector.of))
 
   // From close up, a strip at its full width would hide its own folds.
@@ -92,7 +93,7 @@ view Unfolding() {
 
   <Framed
     layout={@art.layout}
-    bounds={camera.shot(@art, studio.motion, player.position)}
+    bounds={@camera.shot(player.position)}
     thickness={@thickness}
   >
     <g stroke-opacity="0.2">
@@ -114,8 +115,11 @@ view Unfolding() {
 }
 
 view OpeningStrip(progress: F64, pose: Pose, ink: Int) {
-  live bands =
+  live bands = if progress == 1.0 {
+    @open_bands
+  } else {
     ribbon.bands(unfolding.strip(@nest.dragon.recipe, studio.motion, progress), @rounding)
+  }
 
   <Strip bands={@bands} pose={pose} ink={ink}/>
 }

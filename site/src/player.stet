@@ -27,9 +27,9 @@ task play {
   @is_playing = false
 }
 
-// Someone who changes the plan or picks a companion wants to see the result.
+// Someone who changes the plan or the fill, or picks a companion, wants to see the result.
 task skip_to_the_print {
-  restart on studio.wanted
+  restart on studio.wanted, studio.fill_field, studio.is_filling
 
   seek(slider_steps)
 }

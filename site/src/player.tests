@@ -1,4 +1,5 @@
 import test_tabs { css, open_tab, wait }
+import ./drawing
 
 with test_tabs
 
@@ -113,4 +114,30 @@ test "a link with no motion, or an unknown one, unfolds fold by fold" {
   wait(1s)
   expect tab.value("How the creases open") == "by_fold"
   expect tab.address().contains("&motion=by_fold")
+}
+
+test "fillers unfold after the companions, each with its outline, and end as the print" {
+  tab = open_tab("/?folds=LLL&companions=0&paper=a4&fill=on&segment=20")
+  tab.set_frame_rate(4)
+  wait(100ms)
+  finished = drawing.on_screen(tab)
+
+  tab.click("Unfold")
+  wait(4s)
+  expect tab.count(css(".dragon")) == 1 and tab.is_visible("The nest is complete")
+  wait(3.5s)
+  expect tab.is_visible("Filler 3 of 17 joins in")
+  expect drawing.on_screen(tab)[..2] == finished[..2] and tab.count(css(".dragon")) == 4
+  expect drawing.destinations(tab) == finished[2..4].map(dragon => dragon.corners())
+  wait(14s)
+  expect tab.is_visible("Unfold") and drawing.on_screen(tab) == finished
+}
+
+test "new paper lets the unfolding go on, but a new fill shows its print" {
+  tab = open_tab("/?folds=LLL&companions=0&segment=20")
+  for control in ["Unfold", "Paper", "A4"] { tab.click(control) }
+  expect tab.is_visible("Pause")
+  tab.click("Fill the sheet")
+  wait(100ms)
+  expect tab.is_visible("LLL · 18 dragons of 8 segments") and tab.is_visible("Unfold")
 }

@@ -47,10 +47,20 @@ fn ease(progress: F64) -> F64 {
 }
 
 // The first dragon opens slowly, by itself. Then the view pulls back, and each companion opens in
-// its place, starting when the one before is half done. A `position` runs from 0 to 1.
-pub data Timeline { folds: Int, companions: Int }
+// its place, starting when the one before is half done. If there's a field, the view then draws
+// back for its fillers, which open in order, and settles on the finished print. A `position` runs
+// from 0 to 1.
+pub data Timeline { folds: Int, companions: Int, fillers: Int? = none }
 
 const pull_back_seconds = 1.2
+const draw_back_seconds = 2.5
+const settle_seconds = 1.2
+
+// The whole may take 30 seconds, and this leaves one for slow frames.
+const most_seconds = 29.0
+
+// A filler that opened any faster would only flicker.
+const least_filler_seconds = 0.8
 
 fn Timeline.solo_seconds(self) -> F64 { 1.0 + 0.65 * F64(@folds) }
 
@@ -59,16 +69,39 @@ fn Timeline.companion_seconds(self) -> F64 {
   min(@solo_seconds() / 2.0, 30.0 / F64(@companions + 1))
 }
 
-pub fn Timeline.seconds(self) -> F64 {
+fn Timeline.nest_seconds(self) -> F64 {
   if @companions == 0 { return @solo_seconds() }
 
   @solo_seconds() + F64(@companions + 1) * @companion_seconds() / 2.0
+}
+
+fn Timeline.fill_begins(self) -> F64 { @nest_seconds() + draw_back_seconds }
+
+// How long a filler takes to open, and how long after it the next one starts. Like companions, they
+// go two at a time, unless there are too many for that.
+fn Timeline.filler_pace(self, count: Int) -> (F64, F64) {
+  available = most_seconds - @fill_begins() - settle_seconds
+  opening = (2.0 * available / F64(count + 1)).clamp(least_filler_seconds, @solo_seconds() / 2.0)
+  (opening, min(opening / 2.0, (available - opening) / F64(max(count - 1, 1))))
+}
+
+pub fn Timeline.seconds(self) -> F64 {
+  count = @fillers else return @nest_seconds()
+  if count == 0 { return @fill_begins() }
+
+  (opening, gap) = @filler_pace(count)
+  @fill_begins() + F64(count - 1) * gap + opening + settle_seconds
 }
 
 // How far one dragon has opened, from 0 to 1.
 pub fn Timeline.progress(self, dragon: Int, position: F64) -> F64 {
   now = position * @seconds()
   if dragon == 0 { return min(now / @solo_seconds(), 1.0) }
+  if dragon > @companions and @fillers is some(count) {
+    (opening, gap) = @filler_pace(count)
+    appears = @fill_begins() + F64(dragon - @companions - 1) * gap
+    return ((now - appears) / opening).clamp(0.0, 1.0)
+  }
 
   ((now - @solo_seconds()) / @companion_seconds() - F64(dragon - 1) / 2.0).clamp(0.0, 1.0)
 }
@@ -84,7 +117,29 @@ pub fn Timeline.pull_back(self, position: F64) -> F64 {
   ease((position * @seconds() - @solo_seconds()) / min(pull_back_seconds, @companion_seconds()))
 }
 
+// How far it has moved on from the finished nest, to make room for the fillers.
+pub fn Timeline.draw_back(self, position: F64) -> F64 {
+  ease((position * @seconds() - @nest_seconds()) / draw_back_seconds)
+}
+
+// How far it has come in again, after the last of them.
+pub fn Timeline.settle(self, position: F64) -> F64 {
+  if (@fillers else 0) == 0 { return 0.0 }
+
+  ease(1.0 - (1.0 - position) * @seconds() / settle_seconds)
+}
+
 pub fn Timeline.caption(self, motion: Motion, position: F64) -> Text {
+  if @fillers is some(count) and @draw_back(position) > 0.0 {
+    for filler in reverse 1..=count {
+      if @progress(@companions + filler, position) > 0.0 {
+        return "Filler {filler} of {count} joins in"
+      }
+    }
+
+    return "The nest is complete"
+  }
+
   for companion in reverse 1..=@companions {
     if @progress(companion, position) > 0.0 {
       return "Companion {companion} of {@companions} joins in"

@@ -43,3 +43,31 @@ test "no segment slants by more than it's said to" (recipe: Recipe, motion: Moti
     expect distance(points[i] - points[i - 1], opened[i] - opened[i - 1]) <= most + 1e-9
   }
 }
+
+type Folds = Int where 1 <= it <= 12
+type Companions = Int where 0 <= it <= 15
+
+// A field has at most 400 edges for each segment of a strip.
+type Fillers = Int where 0 <= it <= 400
+
+test "fillers open after the companions, in order, and all within 30 seconds" (
+  folds: Folds,
+  companions: Companions,
+  fillers: Fillers,
+  step: u8,
+) {
+  timeline = Timeline { folds, companions, fillers }
+  expect timeline.seconds() <= 30.0
+
+  position = F64(step) / 255.0
+  for dragon in companions + 1..=companions + fillers {
+    expect timeline.progress(dragon, 1.0) == 1.0
+    progress = timeline.progress(dragon, position)
+    if progress == 0.0 { continue }
+
+    before = timeline.progress(dragon - 1, position)
+    expect timeline.progress(companions, position) == 1.0 and (before > progress or before == 1.0)
+    expect timeline.draw_back(position) == 1.0
+    if progress < 1.0 { expect timeline.settle(position) < 1e-9 }
+  }
+}
