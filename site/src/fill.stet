@@ -1,28 +1,131 @@
 // Fills a field with copies of a nest's dragon.
+import ./dragon { Dragon }
 import ./grid { Pose, Span, Turn }
-import ./nest { Nest }
-import ./tally { Tally }
+import ./nest { Nest, fits }
+import ./tally { Candidate, Tally, is_open, is_reached, touched }
+
+// The most corners win. A tie goes to the highest start, then the leftmost, then the least turn.
+spec fn goes_first(dragon: Dragon, placed: [Pose], a: Pose, b: Pose) -> Bool {
+  (-touched(dragon, placed, a), a.shift.y, a.shift.x, a.turn.degrees)
+    <= (-touched(dragon, placed, b), b.shift.y, b.shift.x, b.turn.degrees)
+}
+
+// Whether `winner` is the filler that the rule picks, after the dragons that are `placed`.
+spec fn is_next(dragon: Dragon, placed: [Pose], field: Span, winner: Pose) -> Bool {
+  is_open(dragon, placed, field, winner) and every pose: Pose {
+    if is_open(dragon, placed, field, pose) { goes_first(dragon, placed, winner, pose) }
+  }
+}
 
 // The nest, with fillers after its own dragons.
 pub fn fill(start: Nest, field: Span) -> Nest {
+  // No dragon of the nest is moved or displaced.
+  claim result.dragon == start.dragon
+    and result.poses.size >= start.poses.size
+    and result.poses[..start.poses.size] == start.poses
+
+  // Each filler lies wholly in the field, and won its place by the rule.
+  claim every i in start.poses.size..result.poses.size {
+    result.dragon.lies_in(field, result.poses[i])
+      and is_next(result.dragon, result.poses[..i], field, result.poses[i])
+  }
+
+  // The sheet is full: no further copy could lie in the field, touch a dragon and share no edge.
+  claim every pose: Pose {
+    if start.dragon.lies_in(field, pose) and fits(start.dragon, result.poses, pose) {
+      every point in start.dragon.points {
+        not is_reached(start.dragon, result.poses, pose.exactly(point))
+      }
+    }
+  }
+
   var nest = copy start
-  var tallies = Turn.all.map(turn => Tally(nest.dragon, turn, field))
-  var counted = 0
+  var tallies = Turn.all.map(turn => tally_of(start, turn, field))
   loop {
-    for pose in nest.poses[counted..] {
-      for edit tally in tallies {
-        for point in nest.dragon.points { tally.reach(pose.apply(point)) }
+    invariant are_for(tallies, nest, field) and nest.dragon == start.dragon
+    invariant nest.poses.size >= start.poses.size and nest.poses[..start.poses.size] == start.poses
+    invariant every i in start.poses.size..nest.poses.size {
+      is_next(nest.dragon, nest.poses[..i], field, nest.poses[i])
+    }
+
+    winner = next(edit tallies, nest, field) else return nest
+    _ = nest.add_companion([winner]) else panic("a winner is accepted")
+    add_to_each(edit tallies, winner)
+  }
+}
+
+fn add_to_each(edit tallies: List<Tally>, pose: Pose) {
+  claim tallies.size == (old tallies).size
+  claim every i, was in old tallies { is_same_but_for(tallies[i], was, was.placed + [pose]) }
+
+  for done, edit tally in tallies {
+    invariant tallies.size == (old tallies).size
+    invariant every i, was in old tallies {
+      is_same_but_for(tallies[i], was, if i < done { was.placed + [pose] } else { was.placed })
+    }
+
+    tally.add(pose)
+  }
+}
+
+spec fn is_same_but_for(tally: Tally, was: Tally, placed: [Pose]) -> Bool {
+  tally.turn == was.turn
+    and tally.dragon == was.dragon
+    and tally.field == was.field
+    and tally.placed == placed
+}
+
+spec fn are_for(tallies: [Tally], nest: Nest, field: Span) -> Bool {
+  tallies.size == 4 and every i, tally in tallies {
+    Int(tally.turn) == i
+      and tally.dragon == nest.dragon
+      and tally.field == field
+      and tally.placed == nest.poses
+  }
+}
+
+fn tally_of(nest: Nest, turn: Turn, field: Span) -> Tally {
+  claim result.turn == turn
+    and result.dragon == nest.dragon
+    and result.field == field
+    and result.placed == nest.poses
+
+  var tally = Tally(nest.dragon, turn, field)
+  for pose in nest.poses { tally.add(pose) }
+  tally
+}
+
+fn next(edit tallies: List<Tally>, nest: Nest, field: Span) -> Pose? {
+  proved require are_for(tallies, nest, field)
+  claim are_for(tallies, nest, field)
+  claim match result {
+    some(winner) => is_next(nest.dragon, nest.poses, field, winner)
+    none => every pose: Pose { not is_open(nest.dragon, nest.poses, field, pose) }
+  }
+
+  var best: Candidate? = none
+  for done, edit tally in tallies {
+    invariant are_for(tallies, nest, field)
+    invariant if best is some(it) {
+      Int(it.pose.turn) < done
+        and is_open(nest.dragon, nest.poses, field, it.pose)
+        and it.corners == touched(nest.dragon, nest.poses, it.pose)
+    }
+
+    invariant every pose: Pose {
+      if Int(pose.turn) < done and is_open(nest.dragon, nest.poses, field, pose) {
+        best is some(it) and goes_first(nest.dragon, nest.poses, it.pose, pose)
       }
     }
 
-    counted = nest.poses.size
-    var finalists = List<(Pose, Int)>()
-    for edit tally in tallies {
-      if tally.best(nest) is some(found) { finalists.push(found) }
-    }
-
-    (winner, _) =
-      finalists.min_by(((pose, corners)) => (-corners, pose.shift.y, pose.shift.x)) else return nest
-    _ = nest.add_companion([winner])
+    found = tally.best(nest) else continue
+    if best is some(leader) and rank(leader) <= rank(found) { continue }
+    best = found
   }
+
+  best?.pose
+}
+
+fn rank(candidate: Candidate) -> (Int, Int, Int) {
+  (-candidate.corners, candidate.pose.shift.y, candidate.pose.shift.x)
 }

@@ -39,7 +39,21 @@ pub fn Turn.apply(self, point: Point) -> Point {
 // Where a copy of a dragon lies. It's turned about its start, and then shifted.
 pub data Pose { turn: Turn = :unturned, shift: Point = Point {} }
 
+// Where a pose puts a point, for proofs about every shift, however large.
+pub spec fn Pose.exactly(self, point: Point) -> (Int, Int) {
+  (x, y) = match @turn {
+    :unturned => (point.x, point.y)
+    :quarter => (-point.y, point.x)
+    :half => (-point.x, -point.y)
+    :three_quarters => (point.y, -point.x)
+  }
+
+  (x + @shift.x, y + @shift.y)
+}
+
 pub fn Pose.apply(self, point: Point) -> Point {
+  claim (result.x, result.y) == @exactly(point)
+
   turned = @turn.apply(point)
   Point { x: turned.x + @shift.x, y: turned.y + @shift.y }
 }

@@ -21,11 +21,14 @@ spec fn is_under_a_dragon(edge: Edge, dragon: Dragon, poses: [Pose]) -> Bool {
   }
 }
 
+// What `Nest.accepts` says, for any dragons that are `placed`.
+pub spec fn fits(dragon: Dragon, placed: [Pose], pose: Pose) -> Bool {
+  every other in placed { not share_an_edge(dragon, pose, other) }
+}
+
 pub type Nest {
   pub readonly dragon: Dragon,
   pub readonly poses: List<Pose>,
-  // A strip comes to many corners twice, and this has each of them once.
-  own_corners: List<Point>,
   taken_edges: Set<Edge>,
   taken_corners: Set<Point>,
 }
@@ -42,9 +45,6 @@ pub type Nest {
   claim every corner: Point {
     @taken_corners.has(corner) == is_on_a_dragon(corner, @dragon, @poses)
   }
-  claim @own_corners == Set.of(@dragon.points).keys()
-  claim @own_corners.all_distinct(corner => corner)
-  claim every corner: Point { @own_corners.has(corner) == @dragon.points.has(corner) }
 
 // How a companion was chosen. Of the poses that were `tried`, `refused` shared an edge.
 pub data Choice { pose: Pose, corners: Int, tried: Int, refused: Int }
@@ -55,7 +55,7 @@ pub fn Nest.new(dragon: Dragon) -> Nest {
 
   taken_edges = Set.of(List.filled_by(dragon.segment_count(), i => dragon.edge(Pose {}, i)))
   taken_corners = Set.of(dragon.points)
-  Nest { dragon, poses: [Pose {}], own_corners: taken_corners.keys(), taken_edges, taken_corners }
+  Nest { dragon, poses: [Pose {}], taken_edges, taken_corners }
 }
 
 pub fn Nest.accepts(self, pose: Pose) -> Bool {
@@ -84,7 +84,7 @@ fn Nest.reaches(self, corner: Point) -> Bool {
 pub fn Nest.corners_touched(self, pose: Pose) -> Int {
   claim result == Set.of(@dragon.points).keys().count(corner => @reaches(pose.apply(corner)))
 
-  @own_corners.count(corner => @reaches(pose.apply(corner)))
+  @dragon.corners.count(corner => @reaches(pose.apply(corner)))
 }
 
 // Where those corners are: each one that's on both the copy and the nest, once.
@@ -97,10 +97,10 @@ pub fn Nest.touches(self, pose: Pose) -> List<Point> {
 
   claim result.all_distinct(corner => corner)
 
-  touching = @own_corners.filter(corner => @reaches(pose.apply(corner)))
+  touching = @dragon.corners.filter(corner => @reaches(pose.apply(corner)))
   prove touching.all_distinct(corner => corner)
   prove every point in touching { @dragon.points.has(point) }
-  prove every point in @dragon.points { @own_corners.has(point) }
+  prove every point in @dragon.points { @dragon.corners.has(point) }
   prove every point in @dragon.points {
     if @reaches(pose.apply(point)) { touching.has(point) }
   }
@@ -127,6 +127,8 @@ pub fn Nest.shared_edges(self, pose: Pose) -> List<Edge> {
 }
 
 pub fn Nest.span(self) -> Span {
+  claim every pose in @poses { @dragon.lies_in(result, pose) }
+
   Span.around(@poses.flat_map(pose => @dragon.points.map(point => pose.apply(point))))
 }
 

@@ -91,11 +91,7 @@ view Unfolding() {
   // From close up, a strip at its full width would hide its own folds.
   live thickness = min((@first.diagonal() / @opened.diagonal()).pow(0.4), 1.0)
 
-  <Framed
-    layout={@art.layout}
-    bounds={@camera.shot(player.position)}
-    thickness={@thickness}
-  >
+  <Framed layout={@art.layout} bounds={@camera.shot(player.position)} thickness={@thickness}>
     <g stroke-opacity="0.2">
       for i in 1..@art.poses.size {
         if 0.0 < player.timeline.progress(i, player.position) < 1.0 {

@@ -113,11 +113,10 @@ fn mix(from: F64, to: F64, part: F64) -> F64 { from + (to - from) * part }
 // Gives each dragon the ink that it touches least, so that neighbors can be told apart. Among
 // those, it gets the one that's been used least.
 pub fn assign_inks(nest: Nest) -> List<Int> {
-  own_corners = Set.of(nest.dragon.points).keys()
   var inks_at = Map<Point, List<Int>>()
   var assigned = List<Int>()
   for pose in nest.poses {
-    corners = own_corners.map(corner => pose.apply(corner))
+    corners = nest.dragon.corners.map(corner => pose.apply(corner))
     var touches = List.filled(inks_per_theme, 0)
     for corner in corners {
       met = inks_at.get(corner) else continue

@@ -1,77 +1,237 @@
-// Keeps score for every copy with one turn that lies wholly in a field. Counting each copy's
-// corners afresh for each filler would take minutes, so each corner that's reached adds one to the
-// copies that have it.
+// Finds the best filler among the copies that have one turn.
 import ./dragon { Dragon }
 import ./grid { Point, Pose, Span, Turn }
-import ./nest { Nest }
+import ./nest { Nest, fits }
+import ./scores { Scores, count_at, is_among }
 
-pub type Tally {
-  pub readonly turn: Turn,
-  // Where such a copy can start.
-  starts: Span,
-  // The corners of one that starts at the origin, each once.
-  own_corners: List<Point>,
-  reached: Set<Point>,
-  // These have a row for each row of `starts`.
-  scores: List<List<Int>>,
-  is_refused: List<List<Bool>>,
+// Whether one of the dragons that are `placed` reaches this corner of the grid.
+pub spec fn is_reached(dragon: Dragon, placed: [Pose], corner: (Int, Int)) -> Bool {
+  any other in placed {
+    any point in dragon.points { other.exactly(point) == corner }
+  }
 }
 
+// The number of corners at which a copy touches them.
+pub spec fn touched(dragon: Dragon, placed: [Pose], pose: Pose) -> Int {
+  dragon.corners.count(own => is_reached(dragon, placed, pose.exactly(own)))
+}
+
+spec fn are_among(corners: Set<Point>, points: [Point], pose: Pose) -> Bool {
+  every point in points {
+    is_among(corners, pose.exactly(point).0, pose.exactly(point).1)
+  }
+}
+
+// It scores every copy with its turn that lies wholly in `field`, against the `placed` dragons.
+pub type Tally {
+  pub readonly dragon: Dragon,
+  pub readonly turn: Turn,
+  pub readonly field: Span,
+  pub readonly placed: List<Pose>,
+  scores: Scores,
+  // A nest only grows, so a copy that it has once refused needn't be tried again.
+  is_refused: List<List<Bool>>,
+}
+  claim @scores.shape.size == @dragon.corners.size
+  claim every i, own in @scores.shape {
+    (own.x, own.y) == Pose { turn: @turn }.exactly(@dragon.corners[i])
+  }
+  claim every shift: Point {
+    @scores.starts.has(shift) == @dragon.lies_in(@field, Pose { turn: @turn, shift })
+  }
+  claim every corner in @scores.reached { is_reached(@dragon, @placed, (corner.x, corner.y)) }
+  claim every pose in @placed { are_among(@scores.reached, @dragon.points, pose) }
+  claim @is_refused.size == @scores.rows.size
+  claim every row in @is_refused { row.size == max(@scores.starts.columns(), 0) }
+  claim every shift: Point {
+    if @scores.starts.has(shift)
+        and @is_refused[shift.y - @scores.starts.low.y][shift.x - @scores.starts.low.x] {
+      not fits(@dragon, @placed, Pose { turn: @turn, shift })
+    }
+  }
+
 pub fn Tally.new(dragon: Dragon, turn: Turn, field: Span) -> Tally {
-  own_corners = Set.of(dragon.points).keys().map(corner => turn.apply(corner))
-  own = Span.around(own_corners)
+  claim result.dragon == dragon and result.turn == turn and result.field == field
+  claim result.placed.is_empty()
+
+  shape = dragon.corners.map(corner => turn.apply(corner))
+  turned = dragon.points.map(point => turn.apply(point))
+  own = Span.around(turned)
   starts = Span {
     low: Point { x: field.low.x - own.low.x, y: field.low.y - own.low.y },
     high: Point { x: field.high.x - own.high.x, y: field.high.y - own.high.y },
   }
 
-  // Turned this way, the dragon may be too wide or too tall for the field.
-  (columns, rows) = (max(starts.columns(), 0), max(starts.rows(), 0))
-  Tally {
-    turn,
-    starts,
-    own_corners,
-    reached: Set(),
-    scores: List.filled(rows, List.filled(columns, 0)),
-    is_refused: List.filled(rows, List.filled(columns, false)),
+  prove every shift: Point {
+    if dragon.lies_in(field, Pose { turn, shift }) { starts.has(shift) }
+  } by {
+    prove every corner in turned {
+      field.low.x <= corner.x + shift.x <= field.high.x
+        and field.low.y <= corner.y + shift.y <= field.high.y
+    }
+  }
+
+  is_refused = List.filled(max(starts.rows(), 0), List.filled(max(starts.columns(), 0), false))
+  Tally { dragon, turn, field, placed: [], scores: Scores(shape, starts), is_refused }
+}
+
+pub fn Tally.add(edit self, pose: Pose) {
+  claim @dragon == old @dragon and @turn == old @turn and @field == old @field
+  claim @placed == old @placed + [pose]
+
+  for done, point in @dragon.points {
+    invariant @scores.shape == old @scores.shape and @scores.starts == old @scores.starts
+    invariant every corner in old @scores.reached { @scores.reached.has(corner) }
+    invariant every corner in @scores.reached {
+      (old @scores.reached).has(corner)
+        or any own in @dragon.points { pose.exactly(own) == (corner.x, corner.y) }
+    }
+
+    invariant are_among(@scores.reached, @dragon.points[..done], pose)
+
+    @scores.reach(pose.apply(point))
+  }
+
+  @placed.push(pose)
+}
+
+// A copy that could be the next filler.
+pub data Candidate { pose: Pose, corners: Int }
+
+pub spec fn is_open(dragon: Dragon, placed: [Pose], field: Span, pose: Pose) -> Bool {
+  dragon.lies_in(field, pose) and fits(dragon, placed, pose) and touched(dragon, placed, pose) > 0
+}
+
+// Whether `best` is at least as good as the copy at `pose`, which has the same turn.
+pub spec fn is_no_worse(best: Candidate, corners: Int, shift: Point) -> Bool {
+  (-best.corners, best.pose.shift.y, best.pose.shift.x) <= (-corners, shift.y, shift.x)
+}
+
+proof fn scores_are_corners(tally: Tally, shift: Point) {
+  require tally.scores.starts.has(shift)
+  claim tally.scores.at(shift)
+    == touched(tally.dragon, tally.placed, Pose { turn: tally.turn, shift })
+
+  counts_agree(tally.dragon.corners, tally.scores.shape, tally, Pose { turn: tally.turn, shift })
+}
+
+proof fn counts_agree(corners: [Point], shape: [Point], tally: Tally, pose: Pose) {
+  require shape.size == corners.size
+  require every i, own in shape {
+    (own.x + pose.shift.x, own.y + pose.shift.y) == pose.exactly(corners[i])
+  }
+
+  claim count_at(shape, tally.scores.reached, pose.shift.x, pose.shift.y)
+    == corners.count(point => is_reached(tally.dragon, tally.placed, pose.exactly(point)))
+
+  if corners.size > 0 {
+    last = corners.size - 1
+    counts_agree(corners[..last], shape[..last], tally, pose)
+    prove is_among(tally.scores.reached, shape[last].x + pose.shift.x, shape[last].y + pose.shift.y)
+      == is_reached(tally.dragon, tally.placed, pose.exactly(corners[last]))
   }
 }
 
-pub fn Tally.reach(edit self, corner: Point) {
-  if @reached.has(corner) { return }
-
-  (columns, rows) = (@starts.columns(), @starts.rows())
-  (across, down) = (corner.x - @starts.low.x, corner.y - @starts.low.y)
-  for own in @own_corners {
-    (column, row) = (across - own.x, down - own.y)
-    if 0 <= column < columns and 0 <= row < rows { @scores[row][column] += 1 }
+pub fn Tally.best(edit self, nest: Nest) -> Candidate? {
+  proved require nest.dragon == @dragon and nest.poses == @placed
+  claim @dragon == old @dragon
+    and @turn == old @turn
+    and @field == old @field
+    and @placed == old @placed
+  claim if result is some(best) {
+    best.pose.turn == @turn
+      and is_open(@dragon, @placed, @field, best.pose)
+      and best.corners == touched(@dragon, @placed, best.pose)
   }
 
-  @reached.add(corner)
+  claim every pose: Pose {
+    if pose.turn == @turn and is_open(@dragon, @placed, @field, pose) {
+      result is some(best) and is_no_worse(best, touched(@dragon, @placed, pose), pose.shift)
+    }
+  }
+
+  prove every shift: Point {
+    if @scores.starts.has(shift) {
+      @scores.at(shift) == touched(@dragon, @placed, Pose { turn: @turn, shift })
+    }
+  } by {
+    if @scores.starts.has(shift) { scores_are_corners(self, shift) }
+  }
+
+  highest(@scores, edit @is_refused, nest, @turn)
 }
 
-// The accepted copy that touches the most corners, with their number. Of those that tie, it's the
-// one that starts highest, and then leftmost.
-pub fn Tally.best(edit self, nest: Nest) -> (Pose, Int)? {
-  var best: Pose? = none
-  var most = 0
-  for row, scores in @scores {
-    for column, score in scores {
-      if score <= most or @is_refused[row][column] { continue }
-
-      pose = Pose {
-        turn: @turn,
-        shift: Point { x: @starts.low.x + column, y: @starts.low.y + row },
+spec fn are_refused(marks: [List<Bool>], starts: Span, nest: Nest, turn: Turn) -> Bool {
+  marks.size == max(starts.rows(), 0)
+    and (every row in marks { row.size == max(starts.columns(), 0) })
+    and every shift: Point {
+      if starts.has(shift) and marks[shift.y - starts.low.y][shift.x - starts.low.x] {
+        not fits(nest.dragon, nest.poses, Pose { turn, shift })
       }
+    }
+}
 
+// Whether `best` is the accepted copy with the highest score, of those that start before `row` and
+// `column`.
+spec fn leads(
+  best: Candidate?,
+  scores: Scores,
+  nest: Nest,
+  turn: Turn,
+  row: Int,
+  column: Int,
+) -> Bool {
+  (y, x) = (scores.starts.low.y + row, scores.starts.low.x + column)
+  is_sound = if best is some(it) {
+    it.pose.turn == turn
+      and scores.starts.has(it.pose.shift)
+      and fits(nest.dragon, nest.poses, it.pose)
+      and it.corners == scores.at(it.pose.shift)
+      and it.corners > 0
+      and (it.pose.shift.y, it.pose.shift.x) < (y, x)
+  }
+
+  is_sound and every shift: Point {
+    if scores.starts.has(shift)
+        and (shift.y, shift.x) < (y, x)
+        and scores.at(shift) > 0
+        and fits(nest.dragon, nest.poses, Pose { turn, shift }) {
+      best is some(it) and is_no_worse(it, scores.at(shift), shift)
+    }
+  }
+}
+
+fn highest(
+  scores: Scores,
+  edit is_refused: List<List<Bool>>,
+  nest: Nest,
+  turn: Turn,
+) -> Candidate? {
+  proved require are_refused(is_refused, scores.starts, nest, turn)
+  claim are_refused(is_refused, scores.starts, nest, turn)
+  claim leads(result, scores, nest, turn, scores.rows.size, 0)
+
+  var best: Candidate? = none
+  var most = 0
+  low = scores.starts.low
+  for row, counts in scores.rows {
+    invariant are_refused(is_refused, scores.starts, nest, turn)
+    invariant leads(best, scores, nest, turn, row, 0) and most == (best?.corners else 0)
+
+    for column, corners in counts {
+      invariant are_refused(is_refused, scores.starts, nest, turn)
+      invariant leads(best, scores, nest, turn, row, column) and most == (best?.corners else 0)
+
+      if corners <= most or is_refused[row][column] { continue }
+
+      pose = Pose { turn, shift: Point { x: low.x + column, y: low.y + row } }
       if nest.accepts(pose) {
-        (best, most) = (pose, score)
+        (best, most) = (Candidate { pose, corners }, corners)
       } else {
-        // A nest only grows, so it will never accept this one.
-        @is_refused[row][column] = true
+        is_refused[row][column] = true
       }
     }
   }
 
-  (try best, most)
+  best
 }
