@@ -50,31 +50,11 @@ pub fn fill(start: Nest, field: Span) -> Nest {
 
     winner = next(edit tallies, nest, field) else return nest
     _ = nest.add_companion([winner]) else panic("a winner is accepted")
-    add_to_each(edit tallies, winner)
+    for edit tally in tallies { tally.add(winner) }
   }
 }
 
-fn add_to_each(edit tallies: List<Tally>, pose: Pose) {
-  claim tallies.size == (old tallies).size
-  claim every i, was in old tallies { is_same_but_for(tallies[i], was, was.placed + [pose]) }
-
-  for done, edit tally in tallies {
-    invariant tallies.size == (old tallies).size
-    invariant every i, was in old tallies {
-      is_same_but_for(tallies[i], was, if i < done { was.placed + [pose] } else { was.placed })
-    }
-
-    tally.add(pose)
-  }
-}
-
-spec fn is_same_but_for(tally: Tally, was: Tally, placed: [Pose]) -> Bool {
-  tally.turn == was.turn
-    and tally.dragon == was.dragon
-    and tally.field == was.field
-    and tally.placed == placed
-}
-
+// Whether there is a tally for each turn, in order, and all are up to date with `nest`.
 spec fn are_for(tallies: [Tally], nest: Nest, field: Span) -> Bool {
   tallies.size == 4 and every i, tally in tallies {
     Int(tally.turn) == i
@@ -95,6 +75,7 @@ fn tally_of(nest: Nest, turn: Turn, field: Span) -> Tally {
   tally
 }
 
+// The best of the four turns' best. They're in order, so a tie goes to the least.
 fn next(edit tallies: List<Tally>, nest: Nest, field: Span) -> Pose? {
   proved require are_for(tallies, nest, field)
   claim are_for(tallies, nest, field)

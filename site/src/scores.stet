@@ -6,10 +6,12 @@ pub spec fn is_among(corners: Set<Point>, x: Int, y: Int) -> Bool {
   any corner in corners { corner.x == x and corner.y == y }
 }
 
+// How many points of `shape` are on reached corners, when it starts at `x` and `y`.
 pub spec fn count_at(shape: [Point], reached: Set<Point>, x: Int, y: Int) -> Int {
   shape.count(own => is_among(reached, own.x + x, own.y + y))
 }
 
+// A new corner adds just the points that land on it.
 proof fn one_more_corner(
   shape: [Point],
   before: Set<Point>,
@@ -32,6 +34,7 @@ spec fn landing(shape: [Point], x: Int, y: Int) -> Int {
   shape.count(own => own.x == x and own.y == y)
 }
 
+// `rows` has that count for each point of `starts`, from its top left.
 pub type Scores {
   pub readonly shape: List<Point>,
   pub readonly starts: Span,
@@ -55,14 +58,7 @@ pub fn Scores.new(shape: [Point], starts: Span) -> Scores {
   claim result.shape == shape and result.starts == starts and result.reached.is_empty()
 
   rows = List.filled(max(starts.rows(), 0), List.filled(max(starts.columns(), 0), 0))
-  reached = Set<Point>()
-  prove every x: Int {
-    every y: Int { count_at(shape, reached, x, y) == 0 }
-  } by {
-    count_range(shape, own => is_among(reached, own.x + x, own.y + y))
-  }
-
-  Scores { shape, starts, reached, rows }
+  Scores { shape, starts, reached: Set(), rows }
 }
 
 pub fn Scores.reach(edit self, corner: Point) {

@@ -32,6 +32,7 @@ pub type Tally {
   // A nest only grows, so a copy that it has once refused needn't be tried again.
   is_refused: List<List<Bool>>,
 }
+  // The scores are of the turned dragon, for just the starts that keep it in the field.
   claim @scores.shape.size == @dragon.corners.size
   claim every i, own in @scores.shape {
     (own.x, own.y) == Pose { turn: @turn }.exactly(@dragon.corners[i])
@@ -39,8 +40,10 @@ pub type Tally {
   claim every shift: Point {
     @scores.starts.has(shift) == @dragon.lies_in(@field, Pose { turn: @turn, shift })
   }
+  // They count just the corners that the placed dragons reach.
   claim every corner in @scores.reached { is_reached(@dragon, @placed, (corner.x, corner.y)) }
   claim every pose in @placed { are_among(@scores.reached, @dragon.points, pose) }
+  // A copy is only marked as refused if it does share an edge.
   claim @is_refused.size == @scores.rows.size
   claim every row in @is_refused { row.size == max(@scores.starts.columns(), 0) }
   claim every shift: Point {
@@ -55,20 +58,10 @@ pub fn Tally.new(dragon: Dragon, turn: Turn, field: Span) -> Tally {
   claim result.placed.is_empty()
 
   shape = dragon.corners.map(corner => turn.apply(corner))
-  turned = dragon.points.map(point => turn.apply(point))
-  own = Span.around(turned)
+  own = Span.around(dragon.points.map(point => turn.apply(point)))
   starts = Span {
     low: Point { x: field.low.x - own.low.x, y: field.low.y - own.low.y },
     high: Point { x: field.high.x - own.high.x, y: field.high.y - own.high.y },
-  }
-
-  prove every shift: Point {
-    if dragon.lies_in(field, Pose { turn, shift }) { starts.has(shift) }
-  } by {
-    prove every corner in turned {
-      field.low.x <= corner.x + shift.x <= field.high.x
-        and field.low.y <= corner.y + shift.y <= field.high.y
-    }
   }
 
   is_refused = List.filled(max(starts.rows(), 0), List.filled(max(starts.columns(), 0), false))
@@ -80,13 +73,7 @@ pub fn Tally.add(edit self, pose: Pose) {
   claim @placed == old @placed + [pose]
 
   for done, point in @dragon.points {
-    invariant @scores.shape == old @scores.shape and @scores.starts == old @scores.starts
     invariant every corner in old @scores.reached { @scores.reached.has(corner) }
-    invariant every corner in @scores.reached {
-      (old @scores.reached).has(corner)
-        or any own in @dragon.points { pose.exactly(own) == (corner.x, corner.y) }
-    }
-
     invariant are_among(@scores.reached, @dragon.points[..done], pose)
 
     @scores.reach(pose.apply(point))
@@ -98,15 +85,17 @@ pub fn Tally.add(edit self, pose: Pose) {
 // A copy that could be the next filler.
 pub data Candidate { pose: Pose, corners: Int }
 
+// Whether a copy lies wholly in the field, shares no edge and touches a dragon.
 pub spec fn is_open(dragon: Dragon, placed: [Pose], field: Span, pose: Pose) -> Bool {
   dragon.lies_in(field, pose) and fits(dragon, placed, pose) and touched(dragon, placed, pose) > 0
 }
 
-// Whether `best` is at least as good as the copy at `pose`, which has the same turn.
-pub spec fn is_no_worse(best: Candidate, corners: Int, shift: Point) -> Bool {
+// Whether `best` is at least as good as a copy with the same turn that starts at `shift`.
+spec fn is_no_worse(best: Candidate, corners: Int, shift: Point) -> Bool {
   (-best.corners, best.pose.shift.y, best.pose.shift.x) <= (-corners, shift.y, shift.x)
 }
 
+// The running score of a copy is the number of corners that the rule would count.
 proof fn scores_are_corners(tally: Tally, shift: Point) {
   require tally.scores.starts.has(shift)
   claim tally.scores.at(shift)
@@ -127,11 +116,10 @@ proof fn counts_agree(corners: [Point], shape: [Point], tally: Tally, pose: Pose
   if corners.size > 0 {
     last = corners.size - 1
     counts_agree(corners[..last], shape[..last], tally, pose)
-    prove is_among(tally.scores.reached, shape[last].x + pose.shift.x, shape[last].y + pose.shift.y)
-      == is_reached(tally.dragon, tally.placed, pose.exactly(corners[last]))
   }
 }
 
+// Of the copies that are open, the one that touches the most corners, if there is one.
 pub fn Tally.best(edit self, nest: Nest) -> Candidate? {
   proved require nest.dragon == @dragon and nest.poses == @placed
   claim @dragon == old @dragon
@@ -201,6 +189,7 @@ spec fn leads(
   }
 }
 
+// Only a copy that would take the lead is checked for shared edges.
 fn highest(
   scores: Scores,
   edit is_refused: List<List<Bool>>,
