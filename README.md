@@ -8,7 +8,7 @@ Chromium.
     stet run                            # serves the page
     stet prove --thorough               # proves its claims
     stet test --thorough --scripts      # runs its tests, some of them in Chromium
-    slow/plant_mistakes.py              # sees that the checks catch known mistakes, in 30 minutes
+    slow/plant_mistakes.py              # sees that the checks catch known mistakes, in 45 minutes
     stet release                        # writes the site to site/dist
 
 ## Using it
@@ -24,10 +24,10 @@ Chromium.
   **Print** prints it. The address holds the whole design, with the motion and the paper, and **Copy
   link** shares it. In a run of quick changes the address may be 350 ms behind, but a copied link
   never is.
-- **No dragon is cut off by the sheet's edge,** on any paper, unless you've zoomed in. The view makes
-  room for a copy and its outline before they appear, draws back while one swings wide, and never
-  jumps. The workbench shows all of every place that a copy can be moved to, and its instructions
-  are ordinary text below it.
+- **No dragon is cut off by the sheet's edge,** on any paper, unless you've zoomed in. The view
+  makes room for a copy and its outline before they appear, draws back while one swings wide, and
+  never jumps. The workbench shows all of every place that a copy can be moved to, and its
+  instructions are ordinary text below it.
 - **Undo** takes back a change to the recipe or the nest. A drag of the companions' slider is one
   step, and so is a run of keys on it.
 
@@ -61,9 +61,9 @@ Chromium.
 
 ## Filling the sheet
 
-1. **The field** is as many whole squares of the segment's length, 2 to 20 mm, as fit across and down
-   the picture. It's centered there, with a grid point in the middle of each square. The nest goes
-   in its middle, with any odd spare column on the right and any odd spare row below.
+1. **The field** is as many whole squares of the segment's length, 2 to 20 mm, as fit across and
+   down the picture. It's centered there, with a grid point in the middle of each square. The nest
+   goes in its middle, with any odd spare column on the right and any odd spare row below.
 2. **A length suits** if the nest fits the field, and that has at most 200 squares for each segment
    of one strip. If yours doesn't, the nearest that does is used, the tab says so, and yours is
    remembered. If none does, the print is unfilled, and the tab says why.
@@ -113,6 +113,14 @@ These are proved for every recipe, in calls that return.
    kept copy has won its place, or shares an edge with an earlier dragon, or shares none and touches
    the number of corners given, which is fewer than the winner's. It's given just one of those, and
    a place with no kept copy is given none. Putting that into rows and lines is only tested.
+7. **The field is the one that the rules give.** Its length is the nearest that suits, and there's
+   none just when no length does. It has as many whole squares as fit in the picture, with the nest
+   in its middle. Measuring the picture and the nest, and drawing the field in the picture's middle,
+   are only tested.
+8. **A filled field is full:** no further copy could lie wholly in it, touch a dragon and share no
+   edge. Each filler is a whole dragon in the field that shares no edge, and beat every other such
+   copy by its corners and then by the rule for ties. The nest's own dragons keep their places and
+   their order. That they keep their inks, and that the page shows this fill, are only tested.
 
 The brief leaves a few things open, which are settled like this.
 
@@ -128,8 +136,8 @@ The brief leaves a few things open, which are settled like this.
 
 ## What's only tested
 
-The proofs start from a plan and the places that the search proposes, and stop at an arrangement and
-its marks, as points on the grid. What lies on either side of that is tested.
+The proofs start from a plan and the places that the search proposes, and stop at an arrangement,
+its marks and its fill, as points on the grid. What lies on either side of that is tested.
 
 - **Which way each crease turns,** and that a strip never runs along its own edge twice, for all
   8,190 recipes.
@@ -143,12 +151,20 @@ its marks, as points on the grid. What lies on either side of that is tested.
   its count of shared edges, are compared with the dragons that are drawn.
 - **That the print is of the plan that was asked for,** in generated sessions whose changes, undos
   and searches overlap. Others test that the address keeps up, and what may stop the unfolding.
-- **That a link gives the same print.** site/src/shared_prints.txt records the saved files of 58
-  links, with every theme, coloring and search, and the screen is compared with each. The places and
-  inks of every recipe of up to six folds are recorded too. Never change a record to pass a test.
+- **That a link gives the same print.** site/src/shared_prints.txt records the saved files of 73
+  links, with every theme, coloring, search and paper, and the screen is compared with each. The
+  places and inks of every recipe of up to six folds are recorded too. Never change a record to pass
+  a test.
 - **That no dragon is cut off,** at hundreds of moments in the unfolding of generated plans, and at
   the workbench's corners, and that the view never jumps. While dragons unfold they're off the grid,
   and may pass over each other.
+- **That fillers are inside the margins,** read back from saved files in millimeters. The fill is
+  also compared with a slow search, on small fields. In generated sessions whose changes overlap the
+  work, the saved file is the one that the link gives.
+- **That the unfolding takes at most 30 seconds,** for generated numbers of dragons. It's timed to
+  take 29 at most, and would run over on a device that draws under four frames a second.
+- **That a printout is one page at true size.** A script in test/ prints each paper to PDF and
+  measures it, and another fills the largest sheets.
 - **What's said of copies fitted by hand.** The rows that say "yours" and the lines about lost
   places are compared with the dragons that are drawn. The two warnings are tested by examples.
 - The colors, the controls, dragging, reading links, and the layout and the focus on a phone. A
@@ -163,11 +179,11 @@ It's all in site/src, and a file's tests and styles are beside it.
 
 | Part | Files |
 |-|-|
-| The rules, and their claims | recipe, grid, dragon, nest, plan |
+| The rules, and their claims | recipe, grid, dragon, nest, plan, field, fill, tally, scores |
 | Proposing copies | search, trial |
-| Geometry, color and formats | plane, ribbon, unfolding, camera, style, sheet, svg_file, link |
+| Geometry, color and formats | plane, ribbon, unfolding, camera, style, paper, sheet, artwork, svg_file, link |
 | State | studio, hand, player |
-| Views | app, stage, picture, workbench, fold_panel, nest_panel, color_panel |
+| Views | app, stage, picture, printout, workbench, fold_panel, nest_panel, color_panel, paper_panel |
 | Shared by the tests | helpers, model (plain versions of the rules), drawing (reads SVG back) |
 
 The page uses Stet's look, icons, tabs, toasts, tooltips, shortcuts, data_table, zoomable and undo.

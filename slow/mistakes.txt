@@ -8,8 +8,8 @@ picture.stet, caught by picture.tests
 
 Companion 1 is saved on top of the first dragon
 svg_file.stet, caught by picture.tests
-- nest.poses[i]
-+ nest.poses[if i == 1 { 0 } else { i }]
+- art.poses[i]
++ art.poses[if i == 1 { 0 } else { i }]
 
 Only the first four folds are lined up
 search.stet, caught by search.tests
@@ -66,13 +66,13 @@ nest.stet, caught by prove first
 
 The legend has another ink
 color_panel.stet, caught by color_panel.tests
-- studio.inks[0]
-+ studio.inks[0] + 1
+- studio.art.inks[0]
++ studio.art.inks[0] + 1
 
 A row's swatch has the ink of the dragon before
 nest_panel.stet, caught by color_panel.tests
-- studio.inks.get(number)
-+ studio.inks.get(number - 1)
+- studio.art.inks.get(number)
++ studio.art.inks.get(number - 1)
 
 Companions unfold unturned
 picture.stet, caught by player.tests
@@ -118,8 +118,8 @@ picture.stet, caught by picture.tests
 
 The file's sheet is on its side
 svg_file.stet, caught by picture.tests
-- viewBox="0 0 {sheet.width} {sheet.height}"
-+ viewBox="0 0 {sheet.height} {sheet.width}"
+- viewBox="0 0 {layout.width} {layout.height}"
++ viewBox="0 0 {layout.height} {layout.width}"
 
 The file's last tag isn't closed
 svg_file.stet, caught by picture.tests
@@ -269,8 +269,8 @@ picture.stet, caught by shared_prints.tests
 
 The view doesn't follow a strip that swings wide
 sheet.stet, caught by camera.tests
-- if square == square_size(bounds) {
-+ if square <= square_size(bounds) {
+- if square == @square_size(bounds) {
++ if square <= @square_size(bounds) {
 
 The view jumps when a companion appears
 unfolding.stet, caught by camera.tests
@@ -291,3 +291,55 @@ Only the copies in the print are counted as dropped
 studio.stet, caught by studio.tests
 - tell_of_dropped(kept)
 + tell_of_dropped(min(kept, @wanted.companions))
+
+# These spoil a sheet of real paper, or its fill.
+
+The margins are narrower
+paper.stet, caught by shared_prints.tests
+- margin = 10 *
++ margin = 9 *
+
+The field is drawn half a square off center
+artwork.stet, caught by shared_prints.tests
+- layout.showing(middle,
++ layout.showing(middle + Vector { x: 0.5 },
+
+The odd spare column goes on the left
+field.stet, caught by prove Site.field
+- (columns - @nest.columns()) / 2
++ (columns - @nest.columns() + 1) / 2
+
+A copy that touches at one corner is never a filler
+tally.stet, caught by prove highest
+- corners <= most or
++ corners <= max(most, 1) or
+
+A tie between turns goes to the greatest
+fill.stet, caught by fill.tests
+- rank(leader) <= rank(found)
++ rank(leader) < rank(found)
+
+A fill is kept for another sheet
+studio.stet, caught by paper_panel.tests
+- @order != @last_fill.map(done => done.0)
++ @last_fill is none
+
+The browser's Print gets an unfinished print
+printout.stet, caught by printout.tests
+-   studio.catch_up()
++   if studio.is_busy and not studio.is_filling { studio.catch_up() }
+
+The view jumps at the end of a small print on real paper
+sheet.stet, caught by camera.tests
+- min(0.5 + slant, corner_reach)
++ min(0.71 + slant, corner_reach)
+
+The view stays drawn back after the last filler
+camera.stet, caught by camera.tests
+- timeline.settle(position)
++ 0.0
+
+The fillers take too long
+unfolding.stet, caught by unfolding.tests
+- most_seconds = 29.0
++ most_seconds = 31.0

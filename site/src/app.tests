@@ -34,6 +34,14 @@ test "no run of clicks, keys and reloads breaks the page" {
   tab.run_random_steps(80)
 }
 
+test "nor does one that starts on a full sheet" {
+  set_time_limit(5m)
+  tab = open_tab("/?folds=LRL&companions=2&paper=a4&fill=on&segment=20")
+  tab.set_frame_rate(4)
+  tab.click("Paper")
+  tab.run_random_steps(80)
+}
+
 test "a reload straight after a change keeps that change" {
   tab = open_tab("/?folds=LLL&companions=1")
   wait(1s)
@@ -59,7 +67,7 @@ test "whichever way Tab goes, the print never covers the control that it reaches
   tab = open_tab("/?folds=LLRLRLLRL&companions=6")
   (width, height) = each((340, 610), (500, 610))
   tab.resize(width, height)
-  tab.click(each("Fold", "Nest", "Color"))
+  for control in each("Fold", "Nest", "Color", "Paper A4").words() { tab.click(control) }
 
   control = css(":is(.controls, .stage-bar) :is(button, input, select):focus")
   for key in ["tab", "shift+tab"] {

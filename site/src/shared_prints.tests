@@ -1,7 +1,7 @@
 // Links have been shared, so each has to go on giving the print that it gives today.
 import codec
 import sha256
-import test_tabs { open_tab }
+import test_tabs { open_tab, wait }
 import ./drawing
 import ./helpers { numbered_recipe }
 import ./plan { Plan }
@@ -34,6 +34,7 @@ test "each recorded link gives the same print, in the file and on the screen" wi
   line = each(recorded.lines().filter(line => not line.is_blank() and not line.starts_with("#")))
   [expected, link] = line.words().list() else panic("not a fingerprint and a link")
   tab = open_tab("/{link}")
+  if link.contains("fill=on") { wait(100ms) }
   tab.click("Save SVG")
   file = tab.downloads()[0].text()
   expect fingerprint(file) == expected

@@ -66,3 +66,24 @@ a3e504e384fb ?folds=L&companions=1&reach=tips&hand=1.2.1.-1
 a66befb21a78 ?folds=LLL&companions=15&reach=tips&hand=1.1.-2.1_2.3.-1.-2_3.2.-3.-1
 b08185afa543 ?folds=LLL&companions=3&reach=nearby&hand=1.1.-2.1_2.3.-1.-2_3.2.-3.-1
 ca084cf186ea ?folds=LLL&companions=5&reach=anywhere&hand=1.1.-2.1_2.3.-1.-2_3.2.-3.-1
+
+# Each paper, both ways round.
+032b0eef598f ?folds=LLRL&paper=a4
+90917775d7f9 ?folds=LLRL&paper=a4&orientation=landscape&caption=off&theme=woodblock
+759b8d797db1 ?folds=RRL&companions=9&paper=a3&caption=off
+84025e90fe00 ?folds=RRL&companions=9&paper=a3&orientation=landscape&color=rainbow
+f2b39afc1b84 ?folds=L&companions=0&paper=letter
+fb53a86ff82e ?folds=LRL&paper=letter&orientation=landscape&fill=off&segment=7
+
+# Fills, with two whose length doesn't suit.
+adbdbb6e96ef ?folds=LLL&companions=0&paper=a4&fill=on&segment=20
+c49cd2a29fbf ?folds=LLL&companions=0&paper=a4&orientation=landscape&fill=on&segment=20&theme=lagoon
+94ab65840a6d ?folds=LLL&companions=3&reach=tips&hand=1.1.-2.1_2.3.-1.-2_3.2.-3.-1&paper=a4&fill=on&segment=15
+cda24b3642df ?folds=LRRL&companions=1&paper=letter&orientation=landscape&caption=off&fill=on&segment=17
+d055f5c94b6d ?folds=RLL&companions=1&paper=a3&fill=on&segment=20&color=flat
+dc12eb4ac0e3 ?folds=L&companions=0&paper=a4&fill=on
+5ceeef78f6bd ?folds=LLLLL&companions=7&paper=a4&fill=on&segment=20
+
+# Screen ignores the paper's other parts, and a senseless one gets its usual value.
+b08185afa543 ?folds=LLL&paper=napkin&orientation=landscape&caption=off&fill=on&segment=99
+54c50581fb2c ?folds=LLL&paper=a4&orientation=sideways&caption=no&fill=yes&segment=1
