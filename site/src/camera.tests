@@ -148,3 +148,10 @@ test "the view holds still while fillers open" {
     expect movement(art, camera.shot(0.5), camera.shot(F64(step) / 200.0)) < 1.0
   }
 }
+
+test "the view doesn't jump for a long strip either, whose outline needs much more room" {
+  set_time_limit(120s)
+  stock = Paper { format: each(Format.screen, :a3), has_fill: true }
+  wanted = Plan { recipe: recipe_of("LRRRRRRRR"), companions: each(1, 15), reach: :tips }
+  expect_no_jump(art_of(wanted, stock: stock), each(Motion.all))
+}
