@@ -15,8 +15,8 @@ Chromium.
 
 - **Fold.** Press a fold to flip it, add or remove folds (1 to 12), or try a preset.
 - **Nest.** Ask for up to 15 companions, and choose where to look for them. Pick a row of the table
-  to see the corners that it won with. Or fit the next one by hand: drag and turn a copy until it
-  does as well as the search.
+  to see the corners that it won with, or to turn it down. Or fit the next one by hand: drag and
+  turn a copy until it does as well as the search.
 - **Color.** Choose the inks and how they run along the strip, round the corners, and set the width.
 - **Paper.** Choose the Screen's sheet or real paper, and fill that with dragons.
 - **Unfold** plays the animation, and its slider stops it anywhere. While a copy opens, the place
@@ -45,6 +45,26 @@ Chromium.
 4. **A held copy outlasts a look at another tab,** with its hint, and follows changes of color. Keep
    it and Give up work from any tab. A change to the recipe or the nest puts the copy down, and so
    does a reload.
+
+## Places that are ruled out
+
+1. **Not this one rules out the picked companion's place,** its turn and shift, and the nest is
+   found again. The row stays picked. A row that says "yours" has no such button. It's disabled once
+   ten places are ruled out, and while a nest is being found.
+2. **The search doesn't try such a place for any companion,** so it counts as neither tried nor
+   refused. A copy fitted by hand is tried wherever it lies, and so is a filler.
+3. **The Nest tab says how many there are,** and Allow them again clears them all. A press of either
+   button is a change to the nest, and one step of Undo. The places outlast a change of the
+   companions or the places to try. A new recipe clears them, with no notice.
+4. ***Nearby* still counts such a place among its eight.** If all eight are ruled out, the companion
+   just touches the nest's right side.
+
+The ticket left two things open. They're settled like this, and links will depend on both.
+
+- **A tip has no room if all its free places are ruled out,** so *Tip to tip* goes on to the next.
+  Otherwise one press would send the rest of the companions off in a line to the right.
+- **If the place on the right side is ruled out too,** the search takes the next that isn't: the
+  other turns there, and then the other sides. So a plan still gets all its companions.
 
 ## Paper
 
@@ -90,6 +110,10 @@ new one needs a new name in the link.
 The paper's parts are `paper=screen|a4|a3|letter`, `orientation=portrait|landscape`,
 `caption=on|off`, `fill=off|on` and `segment=2…20`. A missing or senseless value means the first one
 listed, or 3 for the segment.
+
+The places that are ruled out are `out=TURN.X.Y_TURN.X.Y…`, in the order that they were ruled out,
+with turns and shifts as in `hand=`. If it's missing, there are none. Senseless entries and repeats
+are skipped, and the first ten of the rest are used.
 
 ## The rules
 
