@@ -38,7 +38,7 @@ pub fn begin() {
   if @held is not none { return }
 
   nest = studio.arrangement.nest
-  @rival = nest.choose(search.candidates(nest, studio.wanted.reach))
+  @rival = nest.choose(search.candidates(nest, studio.wanted.reach, studio.wanted.ruled_out))
   @shows_hint = false
   @held = Trial(nest)
   studio.set_spotlight(none)

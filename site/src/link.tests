@@ -24,3 +24,18 @@ test "entries that are broken, or out of all reach, are dropped" {
   entries = read_plan(name => parameter(link, name)).entries
   expect entries.keys() == [1] and entries.get(1) == pose_at(:half, -3, 4)
 }
+
+fn ruled_out(places: Str) -> List<Pose> {
+  read_plan(name => parameter("?out={places}", name)).ruled_out
+}
+
+test "ruled-out places keep their order, and senseless ones and repeats are skipped" {
+  expect ruled_out("").is_empty() and read_plan(_ => "").ruled_out.is_empty()
+  expect ruled_out("4.0.0_3.-1.2_x__0.2_1.1.1.1_-1.0.0_0.9007199254740991.0_0.2.2_3.-1.02")
+    == [pose_at(:three_quarters, -1, 2), pose_at(:unturned, 2, 2)]
+}
+
+test "of the rest, the first ten are used" {
+  places = List.filled_by(12, i => "x_1.{-i}.0_1.0.0").join("_")
+  expect ruled_out(places) == List.filled_by(10, i => pose_at(:quarter, -i, 0))
+}

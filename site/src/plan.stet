@@ -18,12 +18,18 @@ const max_shift = (max_companions + 2) * (1 << max_folds)
 pub type Entry = Pose
   where -max_shift <= it.shift.x <= max_shift and -max_shift <= it.shift.y <= max_shift
 
+pub const max_ruled_out = 10
+
+// The places that the search is to leave out, in the order that they were ruled out.
+pub type RuledOut = List<Entry> where it.size <= max_ruled_out and Set.of(it).size == it.size
+
 // `entries` has the poses that were found by hand, by the number of the companion that they're for.
 pub data Plan {
   recipe: Recipe,
   companions: CompanionCount,
   reach: Reach = :nearby,
   entries: Map<CompanionNumber, Entry> = Map(),
+  ruled_out: RuledOut = [],
 }
 
 spec fn Plan.entry(self, companion: Int) -> Entry? {
@@ -32,7 +38,7 @@ spec fn Plan.entry(self, companion: Int) -> Entry? {
 
 // The poses that compete to be a nest's next companion: the hand's entry, and then the search's.
 spec fn Plan.contenders(self, nest: Nest) -> [Pose] {
-  found = search.candidates(nest, @reach)
+  found = search.candidates(nest, @reach, @ruled_out)
   if @entry(nest.poses.size) is some(entry) { [entry] + found } else { found }
 }
 
@@ -66,6 +72,10 @@ pub type Arrangement {
   claim @nest.dragon == Dragon(@plan.recipe) and @choices.size == @plan.companions
   // No companion lies apart from the dragons before it.
   claim every choice in @choices { choice.corners > 0 }
+  // The search never puts a companion in a place that's ruled out. Only a hand can.
+  claim every i, choice in @choices {
+    if @plan.ruled_out.has(choice.pose) { @plan.entry(i + 1) == choice.pose }
+  }
   // Each companion won against all its contenders, in the nest of the dragons before it.
   claim @nests_before.size == @choices.size
   claim every i, before in @nests_before {
@@ -91,7 +101,7 @@ pub fn Plan.arrange(self) -> Arrangement {
   spec var nests_before: List<Nest> = []
   for number in 1..=@companions {
     // An entry is only one more pose to try. It goes first, and so it wins a tie.
-    var tried = search.candidates(nest, @reach)
+    var tried = search.candidates(nest, @reach, @ruled_out)
     var if_it_loses = Fate.no_entry
     if @entries.get(number) is some(entry) {
       tried.insert(0, entry)

@@ -125,3 +125,34 @@ test "every companion can be fitted by hand, and an entry beyond the last one wa
   wanted.companions = 4
   expect wanted.arrange().nest.poses == poses[..5]
 }
+
+test "however often a winner is ruled out, every companion is placed, touches and keeps clear" {
+  set_time_limit(120s)
+  (folds, reach) = (each(1..=4), each(Reach.all))
+  (companions, turned_down) = each((1, 1), (6, 1), (6, 4))
+  for number in 0..(1 << folds) {
+    var plan = Plan { recipe: numbered_recipe(folds, number), companions, reach }
+    var found = plan.arrange()
+    for _ in 0..10 {
+      earlier = found.choices[..turned_down - 1].map(choice => choice.pose)
+      plan.ruled_out = plan.ruled_out + [found.choices[turned_down - 1].pose]
+      found = plan.arrange()
+
+      poses = found.nest.poses
+      expect poses.size == companions + 1 and poses[1..turned_down] == earlier
+      for i in 1..poses.size {
+        expect not plan.ruled_out.has(poses[i])
+        expect slow_score(found.nest.dragon, poses[..i], poses[i]) is some(1..)
+      }
+    }
+  }
+}
+
+test "an entry is tried in a place that's ruled out, and the search's try there isn't counted" {
+  var plan = Plan { recipe: recipe_of("LLLL"), companions: 1, reach: each(Reach.all) }
+  usual = plan.arrange().choices[0]
+  plan.ruled_out = [usual.pose]
+  plan.entries[1] = usual.pose
+  found = plan.arrange()
+  expect found.choices == [usual] and found.is_by_hand(1)
+}

@@ -17,19 +17,22 @@ pub table Reach | label: Str   | note: Str {
   tips          | "Tip to tip" | "Copies turned about a dragon's tip, which makes pinwheels."
 }
 
-pub fn candidates(nest: Nest, reach: Reach) -> List<Pose> {
+pub fn candidates(nest: Nest, reach: Reach, ruled_out: [Pose]) -> List<Pose> {
   claim has_room(nest, result)
+  claim every pose in result { not ruled_out.has(pose) }
 
   var poses = match reach {
     :nearby => nearest(nest)
     :anywhere => crease_to_crease(nest)
-    :tips => tip_to_tip(nest) else nearest(nest)
+    :tips => tip_to_tip(nest, ruled_out) else nearest(nest)
   }
 
-  // Copies that were fitted by hand can lie anywhere, and so might block every place that's tried.
+  poses.retain(pose => not ruled_out.has(pose))
+
+  // Every place that fits may have been ruled out, or blocked by copies that were fitted by hand.
   if has_room(nest, poses) { return poses }
 
-  poses.push(alongside(nest))
+  poses.push(alongside(nest, ruled_out) else panic("too many places are ruled out"))
   if not has_room(nest, poses) { panic("there's always room alongside a nest") }
   poses
 }
@@ -40,12 +43,31 @@ fn has_room(nest: Nest, poses: [Pose]) -> Bool {
 
 // Reading the grid column by column, this copy begins where the nest ends. So they meet at just
 // that corner, and can't share an edge.
-fn alongside(nest: Nest) -> Pose {
+//
+// The same goes for any turn of the copy, and for reading toward any side, with its lines read
+// either way. Each turn has at least three such places, so ten that are ruled out leave some over.
+fn alongside(nest: Nest, ruled_out: [Pose]) -> Pose? {
   points = nest.dragon.points
   placed = nest.poses.flat_map(pose => points.map(point => pose.apply(point)))
-  first = points.min_by(point => (point.x, point.y)) else panic("a dragon has points")
-  last = placed.max_by(point => (point.x, point.y)) else panic("a nest has a dragon")
-  Pose.pinning(:unturned, first, last)
+  for side in Turn.all {
+    for way in [1, -1] {
+      last = placed.max_by(point => reading_order(point, side, way)) else panic("a nest has points")
+      for turn in Turn.all {
+        first = points.min_by(point => reading_order(turn.apply(point), side, way))
+          else panic("a dragon has points")
+        pose = Pose.pinning(turn, first, last)
+        if not ruled_out.has(pose) { return pose }
+      }
+    }
+  }
+
+  none
+}
+
+// `side` turns the side that's read last to the right, and `way` is 1 to read down its columns.
+fn reading_order(point: Point, side: Turn, way: Int) -> (Int, Int) {
+  turned = side.apply(point)
+  (turned.x, turned.y * way)
 }
 
 fn nearest(nest: Nest) -> List<Pose> {
@@ -59,13 +81,14 @@ fn nearest(nest: Nest) -> List<Pose> {
   poses
 }
 
-// The four turns about the earliest tip that still has room for a copy, if any has.
-fn tip_to_tip(nest: Nest) -> List<Pose>? {
+// The four turns about the earliest tip that still has room for a copy, if any has. A place that's
+// ruled out isn't room, or the search would never get past its tip.
+fn tip_to_tip(nest: Nest, ruled_out: [Pose]) -> List<Pose>? {
   points = nest.dragon.points
   for placed in nest.poses {
     for tip in [points[0], points[points.size - 1]] {
       poses = Turn.all.map(turn => Pose.pinning(turn, tip, placed.apply(tip)))
-      if poses.any(pose => nest.accepts(pose)) { return poses }
+      if poses.any(pose => not ruled_out.has(pose) and nest.accepts(pose)) { return poses }
     }
   }
 

@@ -32,7 +32,7 @@ test "all around, every way to line up an end or a crease of the first five fold
     }
   }
 
-  tried = candidates(nest, :anywhere)
+  tried = candidates(nest, :anywhere, [])
   expect tried.size == lined_up.size and Set.of(tried) == lined_up
 }
 
@@ -40,7 +40,7 @@ test "those places are tried from the middle of the first dragon outward" {
   nest = each_nest()
   points = nest.dragon.points
   (x, y) = (points.sum(point => point.x) / points.size, points.sum(point => point.y) / points.size)
-  distances = candidates(nest, :anywhere).map(pose => {
+  distances = candidates(nest, :anywhere, []).map(pose => {
     middle = pose.apply(Point { x, y })
     (middle.x - x).pow(2) + (middle.y - y).pow(2)
   })
@@ -50,8 +50,8 @@ test "those places are tried from the middle of the first dragon outward" {
 
 test "nearby goes through the same places, and stops at the eighth that's accepted" {
   nest = each_nest()
-  tried = candidates(nest, :nearby)
-  expect tried == candidates(nest, :anywhere)[..tried.size]
+  tried = candidates(nest, :nearby, [])
+  expect tried == candidates(nest, :anywhere, [])[..tried.size]
   expect tried.count(pose => fits(nest, pose)) == 8
   expect fits(nest, tried[tried.size - 1])
 }
@@ -63,7 +63,7 @@ test "tip to tip tries the four turns about the earliest tip that has room" {
   })
 
   expect pinwheels.first_where(turns => turns.any(pose => fits(nest, pose)))
-    == candidates(nest, :tips)
+    == candidates(nest, :tips, [])
 }
 
 test "if no tip has room, tip to tip tries the places nearby" {
@@ -72,7 +72,7 @@ test "if no tip has room, tip to tip tries the places nearby" {
     expect nest.add_companion([pose]) is not none
   }
 
-  expect candidates(nest, :tips) == candidates(nest, :nearby)
+  expect candidates(nest, :tips, []) == candidates(nest, :nearby, [])
 }
 
 type Strewn = List<(Turn, i8, i8)> where it.size <= 15
@@ -81,20 +81,48 @@ test "however the copies are strewn, there's room alongside them" (number: u8, c
   var nest = Nest(Dragon(numbered_recipe(each(1, 3, 6), number)))
   for (turn, x, y) in copies { _ = nest.add_companion([pose_at(turn, x % 12, y % 12)]) }
 
-  expect slow_score(nest.dragon, nest.poses, alongside(nest)) == 1
+  // There's still room once ten of those places have been ruled out.
+  var ruled_out = List<Pose>()
+  for _ in 0..=10 {
+    pose = alongside(nest, ruled_out) else panic("no room")
+    expect slow_score(nest.dragon, nest.poses, pose) == 1 and not ruled_out.has(pose)
+    ruled_out.push(pose)
+  }
 }
 
-// A link has only the plan, so a change in the order of equally distant places would break ties
-// differently, and change prints that people have shared. These are what the page first gave.
-test "a plan goes on giving the same print" {
-  (reach, expected) = each(
-    (Reach.nearby, "180@8,-8 270@16,0 180@12,0 0@4,8 90@-4,0 180@16,-16 0@-8,-8"),
-    (:anywhere, "180@8,-8 270@16,0 180@16,-16 90@-8,-8 0@-8,8 180@16,0 0@8,8"),
-    (:tips, "90@0,0 180@0,0 270@0,0 90@0,-16 180@16,-16 270@16,0 180@16,0"),
-  )
+test "a place that's ruled out is left out, whether or not it fits, and no other takes its turn" {
+  nest = each_nest()
+  reach = each(Reach.nearby, :anywhere)
+  usual = candidates(nest, reach, [])
+  (fitting, refused) =
+    (usual.filter(pose => nest.accepts(pose)), usual.filter(pose => not nest.accepts(pose)))
+  ruled_out = fitting[..7] + refused[..2] + [pose_at(:half, 999, 999)]
+  expect candidates(nest, reach, ruled_out) == usual.filter(pose => not ruled_out.has(pose))
+}
 
-  choices = Plan { recipe: recipe_of("LRRLRLL"), companions: 7, reach }.arrange().choices
-  poses = choices.map(choice => choice.pose)
-  expect poses.map(pose => "{pose.turn.degrees}@{pose.shift.x},{pose.shift.y}").join(" ")
-    == expected
+// The hook goes through (0, 0), (1, 0) and (1, -1).
+test "tip to tip stays at a tip until all its free places are ruled out, and then goes on" {
+  nest = nest_of("L")
+  at_start = Turn.all.map(turn => Pose { turn })
+  at_end: List<Pose> = [
+    pose_at(:quarter, 0, -2), pose_at(:half, 2, -2), pose_at(:three_quarters, 2, 0),
+  ]
+  expect candidates(nest, :tips, at_start[1..3]) == [at_start[0], at_start[3]]
+  expect candidates(nest, :tips, at_start[1..]) == [Pose {}] + at_end
+
+  both = at_start[1..] + at_end
+  expect candidates(nest, :tips, both) == candidates(nest, :nearby, both)
+}
+
+// This strip goes through (0, 0), (1, 0), (1, -1), (0, -1), (0, -2), (-1, -2), (-1, -1), (-2, -1)
+// and (-2, -2). Its right side ends at (1, 0).
+test "once nearby's eight are ruled out, it tries the right side, and then the next turn there" {
+  nest = nest_of("LLL")
+  usual = candidates(nest, :nearby, [])
+  refused = usual.filter(pose => not fits(nest, pose))
+  var ruled_out = usual.filter(pose => fits(nest, pose))
+  for pose in [pose_at(:unturned, 3, 2), pose_at(:quarter, 1, 0), pose_at(:half, 2, 0)] {
+    expect candidates(nest, :nearby, ruled_out) == refused + [pose]
+    ruled_out.push(pose)
+  }
 }

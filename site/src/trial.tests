@@ -11,7 +11,7 @@ fn held_in(nest: Nest, pose: Pose) -> Trial {
 
 test "a hand can reach every pose that the search can" {
   nest = nest_of(each("L", "LLL", "LRRLR"))
-  for pose in search.candidates(nest, :anywhere) { expect held_in(nest, pose).pose() == pose }
+  for pose in search.candidates(nest, :anywhere, []) { expect held_in(nest, pose).pose() == pose }
 }
 
 test "a copy can't be dragged off the sheet" {
@@ -22,7 +22,7 @@ test "a copy can't be dragged off the sheet" {
 
 test "a copy that's let go near a close fit snaps into it, and one that's far away stays" {
   nest = nest_of("LLLLLLLL")
-  best = nest.choose(search.candidates(nest, :anywhere)) else panic("no fit")
+  best = nest.choose(search.candidates(nest, :anywhere, [])) else panic("no fit")
   var trial = held_in(nest, best.pose)
   trial.move_to(Vector.of(trial.at) + Vector { x: 2.0, y: -1.0 })
   trial.snap(nest)
