@@ -83,7 +83,6 @@
   gap: 1rem;
   margin: 0;
   padding: 1rem var(--gutter);
-  overflow-y: auto;
 }
 
 .setting {
@@ -118,6 +117,7 @@
     border-left: 1px solid var(--border);
   }
   .paper { max-height: none; aspect-ratio: auto }
+  .panel { --scroller-padding: 1rem; overflow-y: auto }
 }
 
 /* A printout is one page, with nothing on it but the print. */

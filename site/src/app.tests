@@ -79,3 +79,28 @@ test "whichever way Tab goes, the print never covers the control that it reaches
     }
   }
 }
+
+test "in a long table, Not this one stays in view, and covers no row that Tab reaches" {
+  tab = open_tab("/?folds=LLL&companions=15&out=0.9.9")
+  (width, height) = each((340, 700), (1280, 720))
+  tab.resize(width, height)
+  for control in ["Nest", "Copy 1"] { tab.click(control) }
+  for number in 2..=15 {
+    tab.press("tab")
+    (row, button) = (tab.bounding_box("Copy {number}"), tab.bounding_box("Not this one"))
+    expect tab.is_focused("Copy {number}") and row.y + row.height <= button.y
+    expect button.y + button.height <= F64(height)
+  }
+
+  expect not tab.overflows_horizontally(css("html"))
+}
+
+test "the focus stays in the tab when its button goes or is disabled" {
+  nine = List.filled_by(9, i => "0.9.{i}").join("_")
+  tab = open_tab("/?folds=LLL&out={nine}")
+  tab.resize(1280, 720)
+  for control in ["Nest", "Copy 1"] { tab.click(control) }
+  tab.press_in(each("Not this one", "Allow them again"), "enter")
+  wait(1s)
+  expect tab.count(css(".controls :focus")) == 1
+}

@@ -54,6 +54,20 @@ pub fn DrawnDragon.corners(self) -> List<Point> {
   corners_along(@bands.map(part => part.path).join(""), @transform)
 }
 
+// Where a dragon lies, as a link would give it.
+pub fn place(tab: BrowserTab, dragon: Int) -> Text {
+  transform = attribute(tab, ".dragon:nth-child({dragon + 1})", "transform")
+  [x, y, degrees] = transform
+      .replace("translate(", "")
+      .replace(") rotate(", " ")
+      .replace(")", "")
+      .words()
+      .list()
+      .filter_map(word => word.to_int())
+    else panic("not a shift and a turn")
+  "{degrees / 90}.{x / 1000}.{y / 1000}"
+}
+
 // The corners along each place that's outlined for a copy to unfold into.
 pub fn destinations(tab: BrowserTab) -> List<List<Point>> {
   List.filled_by(tab.count(css(".destination")), i => {

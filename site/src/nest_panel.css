@@ -11,3 +11,20 @@
 .lost p { margin: 0 }
 /* An empty row would double the gap. */
 .lost:empty { position: absolute }
+
+/* The button stays in view under a long table, and a focused row stays clear of it. */
+.winners { display: flex; flex-direction: column }
+.turn-down {
+  position: sticky;
+  bottom: calc(-1 * var(--scroller-padding, 0px));
+  z-index: 3;
+  display: grid;
+  margin: -0.5rem -0.625rem;
+  padding: 0.5rem 0.625rem;
+  background: var(--background);
+}
+.winners:has(.turn-down) .row-link { scroll-margin-bottom: 4rem }
+
+.ruled-out { display: flex; align-items: center; justify-content: space-between; gap: 0.5rem }
+.ruled-out p { margin: 0; font-size: 0.8125rem }
+.ruled-out:not(:has(button)) { position: absolute }

@@ -3,7 +3,7 @@ import fields
 import icons { Icon }
 import extra/data_table
 import ./hand
-import ./plan { max_companions }
+import ./plan { max_companions, max_ruled_out }
 import ./search { Reach }
 import ./studio
 
@@ -53,6 +53,7 @@ pub view NestPanel() {
   </button>
   <LostPlaces/>
   <Winners/>
+  <RuledOutPlaces/>
 }
 
 // This is drawn even when it's empty, so that a screen reader announces the first line.
@@ -118,6 +119,39 @@ view Winners() {
         }
       }
     </data_table.Table>
+    if studio.spotlight is some(number) and not studio.arrangement.is_by_hand(number) {
+      <TurnDown number={number}/>
+    }
+  </div>
+}
+
+// During a search it's only marked as disabled, so that it keeps the focus for the next press.
+view TurnDown(number: Int) {
+  live is_spent = studio.wanted.ruled_out.size == max_ruled_out
+
+  fn turn_down() {
+    studio.turn_down(number)
+    if @is_spent { Window.focus("turn-down") }
+  }
+
+  <div id="turn-down" class="turn-down" tabindex="-1">
+    <button disabled={@is_spent} aria-disabled={not studio.can_turn_down} on.click={turn_down()}>
+      <Icon name={icons.ban}/>"Not this one"
+    </button>
+  </div>
+}
+
+// The status is drawn even when it's empty, like that of the lost places.
+view RuledOutPlaces() {
+  live count = studio.wanted.ruled_out.size
+
+  <div class="ruled-out">
+    <p role="status">
+      if @count > 0 { "{@count.with_noun("place is", "places are")} ruled out." }
+    </p>
+    if @count > 0 {
+      <button on.click={studio.allow_all_places()}>"Allow them again"</button>
+    }
   </div>
 }
 

@@ -1,6 +1,6 @@
 import test_tabs { BrowserTab, css, open_tab, wait }
 import ./artwork { Artwork }
-import ./drawing
+import ./drawing { place }
 import ./helpers { parameter }
 import ./link
 import ./model
@@ -105,20 +105,6 @@ test "the paper is outside Undo, and leaves a held copy alone" {
   expect not tab.is_visible("Undo")
   tab.click("Nest")
   expect tab.is_disabled("Undo")
-}
-
-// Where a dragon lies, as a link would give it.
-fn place(tab: BrowserTab, dragon: Int) -> Text {
-  transform = drawing.attribute(tab, ".dragon:nth-child({dragon + 1})", "transform")
-  [x, y, degrees] = transform
-      .replace("translate(", "")
-      .replace(") rotate(", " ")
-      .replace(")", "")
-      .words()
-      .list()
-      .filter_map(word => word.to_int())
-    else panic("not a shift and a turn")
-  "{degrees / 90}.{x / 1000}.{y / 1000}"
 }
 
 test "a full sheet is counted in the tab and the caption, and its field is centered" {

@@ -8,7 +8,7 @@ import ./field { Field, Site }
 import ./link
 import ./nest { Nest }
 import ./paper { Paper }
-import ./plan { Arrangement, CompanionCount, Plan }
+import ./plan { Arrangement, CompanionCount, Entry, Plan, max_ruled_out }
 import ./recipe { Recipe }
 import ./sheet { Layout }
 import ./style { Style }
@@ -26,10 +26,16 @@ pub var arrangement = @wanted.arrange()
 // The companion whose corners are marked. The first companion is 1.
 pub var spotlight: Int? = none
 
+// The plan that came of turning that companion down. Any other's arrangement ends the spotlight.
+var keeps_spotlight: Plan? = none
+
 // How things stood before the slide of the companions' slider that's going on, if there is one.
 var before_slide: (Plan, undo.History<Plan>)? = none
 
 pub live is_searching = @arrangement.plan != @wanted
+
+// While a search is running, the winners that are shown are those of an earlier plan.
+pub live can_turn_down = not @is_searching and @wanted.ruled_out.size < max_ruled_out
 
 live layout = @stock.layout()
 
@@ -88,7 +94,7 @@ pub fn catch_up() {
 
 fn show(found: Arrangement) {
   @arrangement = found
-  @spotlight = none
+  if @keeps_spotlight != found.plan { (@spotlight, @keeps_spotlight) = (none, none) }
 }
 
 // Browsers limit how often the address may change, so it rests after each time.
@@ -126,8 +132,11 @@ pub fn change_recipe(change: fn(edit Recipe)) {
     before = it.recipe
     change(edit it.recipe)
 
-    // Copies that were fitted by hand were shaped for the old dragon.
-    if it.recipe != before { it.entries.clear() }
+    // Copies that were fitted by hand, and places that were ruled out, were for the old dragon.
+    if it.recipe != before {
+      it.entries.clear()
+      it.ruled_out = []
+    }
   })
 
   if @wanted.entries.size < kept { tell_of_dropped(kept) }
@@ -141,6 +150,16 @@ action tell_of_dropped(count: Int) {
   text = "The new recipe dropped {copies} fitted by hand. Undo brings {them} back."
   _ = await toasts.show_with_button(text, "OK", kind: :warning)
 }
+
+pub fn turn_down(companion: Int) {
+  if not @can_turn_down { return }
+
+  place = Entry.of(@arrangement.nest.poses[companion]) else panic("the companion is out of reach")
+  change_plan(it => it.ruled_out = it.ruled_out + [place])
+  @keeps_spotlight = @wanted
+}
+
+pub fn allow_all_places() { change_plan(it => it.ruled_out = []) }
 
 // A slider passes through every number on its way, so each replaces the one before it.
 pub fn slide_companions(count: CompanionCount) {
