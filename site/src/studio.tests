@@ -10,7 +10,7 @@ with test_tabs
 // it's made with the keys, coming from another control.
 data Slide { counts: List<CompanionCount>, comes_back: Bool, is_drag: Bool } where counts.size <= 3
 
-type Step = flip | slide(Slide) | look_for(Reach) | undo | redo | pick | pause
+type Step = flip | slide(Slide) | look_for(Reach) | undo | redo | pick | turn_down | allow | pause
 type Steps = List<Step> where it.size <= 12
 
 // Every plan that's been asked for, as Undo and Redo should find them.
@@ -43,6 +43,7 @@ fn Session.follow(edit self, tab: BrowserTab, step: Step) {
       @ask(it => {
         it.recipe.flip(0)
         it.entries.clear()
+        it.ruled_out = []
       })
     }
     :slide(slide) => {
@@ -59,6 +60,19 @@ fn Session.follow(edit self, tab: BrowserTab, step: Step) {
     :undo => @travel(tab, "Undo", -1)
     :redo => @travel(tab, "Redo", 1)
     :pick => if tab.count(css(".row-link")) > 0 { tab.click(css("tr:last-child .row-link")) }
+    :turn_down => {
+      if not tab.is_visible("Not this one") { @follow(tab, :pick) }
+      if not tab.is_visible("Not this one") or tab.is_disabled("Not this one") { return }
+
+      // It's always the last row that's picked.
+      tab.click("Not this one")
+      @ask(it => it.ruled_out = it.ruled_out + [it.arrange().nest.poses[it.companions]])
+    }
+    :allow => {
+      expect tab.is_visible("Allow them again") == not @plans[@at].ruled_out.is_empty()
+      if tab.is_visible("Allow them again") { tab.click("Allow them again") }
+      @ask(it => it.ruled_out = [])
+    }
     :pause => wait(1s)
   }
 }
