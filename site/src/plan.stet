@@ -36,6 +36,10 @@ spec fn Plan.entry(self, companion: Int) -> Entry? {
   @entries.get(try CompanionNumber.of(companion))
 }
 
+spec fn Plan.allows(self, companion: Int, pose: Pose) -> Bool {
+  @entry(companion) == pose or every place in @ruled_out { place != pose }
+}
+
 // The poses that compete to be a nest's next companion: the hand's entry, and then the search's.
 spec fn Plan.contenders(self, nest: Nest) -> [Pose] {
   found = search.candidates(nest, @reach, @ruled_out)
@@ -73,9 +77,7 @@ pub type Arrangement {
   // No companion lies apart from the dragons before it.
   claim every choice in @choices { choice.corners > 0 }
   // The search never puts a companion in a place that's ruled out. Only a hand can.
-  claim every i, choice in @choices {
-    if @plan.ruled_out.has(choice.pose) { @plan.entry(i + 1) == choice.pose }
-  }
+  claim every i, choice in @choices { @plan.allows(i + 1, choice.pose) }
   // Each companion won against all its contenders, in the nest of the dragons before it.
   claim @nests_before.size == @choices.size
   claim every i, before in @nests_before {
@@ -100,6 +102,9 @@ pub fn Plan.arrange(self) -> Arrangement {
   var choices = List<Choice>(), fates = List<Fate>()
   spec var nests_before: List<Nest> = []
   for number in 1..=@companions {
+    invariant choices.size == number - 1
+    invariant every i, choice in choices { @allows(i + 1, choice.pose) }
+
     // An entry is only one more pose to try. It goes first, and so it wins a tie.
     var tried = search.candidates(nest, @reach, @ruled_out)
     var if_it_loses = Fate.no_entry
@@ -114,6 +119,7 @@ pub fn Plan.arrange(self) -> Arrangement {
 
     spec before = nest
     choice = nest.add_companion(tried) else panic("a search always finds room")
+    prove @allows(number, choice.pose)
     choices.push(choice)
     fates.push(if @entries.get(number) == choice.pose { :won } else { if_it_loses })
     spec nests_before += [before]
