@@ -71,3 +71,27 @@ test "every recipe of up to six folds gives its dragons the same places and inks
 
   expect fingerprint(dragons) == expected
 }
+
+test "for every recipe of up to four folds, ten runners-up in a row give the same places as ever" {
+  set_time_limit(120s)
+  (reach, expected) =
+    each((Reach.nearby, "5fe1f0a57d31"), (:anywhere, "78b1f181931f"), (:tips, "77d0d94bba7d"))
+
+  var dragons = ""
+  for folds in 1..=4 {
+    for number in 0..(1 << folds) {
+      var plan = Plan { recipe: numbered_recipe(folds, number), companions: 4, reach }
+      loop {
+        poses = plan.arrange().nest.poses
+        for pose in poses {
+          dragons.add("{pose.turn.degrees} {pose.shift.x} {pose.shift.y}\n")
+        }
+
+        if plan.ruled_out.size == 10 { break }
+        plan.ruled_out = plan.ruled_out + [poses[1]]
+      }
+    }
+  }
+
+  expect fingerprint(dragons) == expected
+}

@@ -87,3 +87,23 @@ dc12eb4ac0e3 ?folds=L&companions=0&paper=a4&fill=on
 # Screen ignores the paper's other parts, and a senseless one gets its usual value.
 b08185afa543 ?folds=LLL&paper=napkin&orientation=landscape&caption=off&fill=on&segment=99
 54c50581fb2c ?folds=LLL&paper=a4&orientation=sideways&caption=no&fill=yes&segment=1
+
+# Places that are ruled out, with broken ones, an eleventh, and one that a hand has taken.
+b8bc015d11c8 ?out=2.32.0
+59a89c12c52f ?out=2.32.0_1.32.-32
+e5032b618a12 ?folds=LLLL&out=0.2.2
+52e1b355deb2 ?folds=LLLL&out=0.2.2&reach=anywhere
+d7fe0c8cba3f ?folds=LLLL&out=0.2.2_1.0.0
+e5032b618a12 ?folds=LLLL&out=4.0.0_0.2.2_x_0.2_0.2.2
+e337e9077a72 ?folds=LLLL&companions=2&hand=2.0.2.2&out=0.2.2
+087d0bb88d3a ?folds=LLLLL&companions=1&reach=anywhere&out=2.-4.4_1.0.0_3.0.0_2.-6.-2_2.-8.4_2.-8.0_2.-1.0_2.-1.2_2.0.-1_0.4.-4_0.-4.4
+
+# So many that one tip, both tips, Nearby's eight and then the right side have no room.
+ce8e1737ae20 ?folds=LLL&companions=7&reach=tips&out=1.0.0
+91dc8ca7533e ?folds=LLL&reach=tips&out=1.0.0_3.0.0_2.0.0_1.-4.0_3.0.-4_2.-4.-4
+f109e2b0d0fa ?folds=LLLL&out=2.-4.0_1.0.0_3.0.0_2.-1.0_2.-2.1_1.1.1_3.-1.1_2.0.0
+43176762d89d ?folds=LLLL&out=2.-4.0_1.0.0_3.0.0_2.-1.0_2.-2.1_1.1.1_3.-1.1_2.0.0_0.5.0_1.2.4
+
+# Fills round such a nest. The second has a filler in the place that's ruled out.
+85244429197d ?folds=LLLL&out=0.2.2&paper=a4&fill=on&segment=12
+adbdbb6e96ef ?folds=LLL&companions=0&out=2.-2.-2&paper=a4&fill=on&segment=20
