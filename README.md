@@ -145,6 +145,9 @@ These are proved for every recipe, in calls that return.
    edge. Each filler is a whole dragon in the field that shares no edge, and beat every other such
    copy by its corners and then by the rule for ties. The nest's own dragons keep their places and
    their order. That they keep their inks, and that the page shows this fill, are only tested.
+9. **The search never proposes a place that the plan rules out.** A companion is in such a place
+   only if the copy fitted by hand for its number is there. That the button and the link give the
+   plan the right places, and that the search leaves out no others, are only tested.
 
 The brief leaves a few things open, which are settled like this.
 
@@ -154,9 +157,9 @@ The brief leaves a few things open, which are settled like this.
 - The search doesn't try every place. *All around* tries each turn and shift that lines up an end or
   a crease of the first five folds with one on a placed dragon, from the middle outward. *Nearby*
   goes through those until eight have been accepted. *Tip to tip* tries four turns about the
-  earliest tip that has room, or the places nearby if copies fitted by hand have blocked every tip.
+  earliest tip that has room, or the places nearby if no tip has any.
 - Should none of a search's places both fit and touch, it also tries a copy that just touches the
-  nest's right side. No nest is known to need that.
+  nest's right side. Only a nest with places ruled out is known to need that.
 
 ## What's only tested
 
@@ -168,17 +171,20 @@ its marks and its fill, as points on the grid. What lies on either side of that 
 - **Which places are tried,** and in what order, against the description above. That a search finds
   room for 15 companions is tested for all recipes of up to six folds, and two of twelve. For all
   recipes of four folds, the first three companions that *All around* finds are compared with a slow
-  search of every place. That the right side has room is tested on nests of copies strewn at random.
+  search of every place. That the sides have room, with up to ten places there ruled out, is tested
+  on nests of copies strewn at random.
+- **That there's always a runner-up,** for ten presses of Not this one in a row, with each search
+  and all recipes of up to four folds. A script in test/ does the same to the largest nest.
 - **That what's drawn keeps the rules.** For prints from the smallest to the largest, every dragon
   is read back from the screen and from the saved file, to see that it has its 2ⁿ segments, lies
   where it won and shares no edge. The marks, the table's corners and the workbench's verdict, with
   its count of shared edges, are compared with the dragons that are drawn.
 - **That the print is of the plan that was asked for,** in generated sessions whose changes, undos
   and searches overlap. Others test that the address keeps up, and what may stop the unfolding.
-- **That a link gives the same print.** site/src/shared_prints.txt records the saved files of 73
+- **That a link gives the same print.** site/src/shared_prints.txt records the saved files of 87
   links, with every theme, coloring, search and paper, and the screen is compared with each. The
-  places and inks of every recipe of up to six folds are recorded too. Never change a record to pass
-  a test.
+  places and inks of every recipe of up to six folds are recorded too, and so are ten runners-up for
+  those of up to four. Never change a record to pass a test.
 - **That no dragon is cut off,** at hundreds of moments in the unfolding of generated plans, and at
   the workbench's corners, and that the view never jumps. While dragons unfold they're off the grid,
   and may pass over each other.

@@ -247,8 +247,8 @@ link.stet, caught by shared_prints.tests
 
 Places that are as far from the middle are tried in another order
 search.stet, caught by shared_prints.tests
-- for turn in Turn.all {
-+ for turn in Turn.all.reversed() {
+- poses.add(Pose.pinning(turn, crease, target))
++ poses.add(Pose.pinning(Turn.all[3 - Int(turn)], crease, target))
 
 A strip has fewer bands of color
 ribbon.stet, caught by shared_prints.tests
@@ -343,3 +343,35 @@ The fillers take too long
 unfolding.stet, caught by unfolding.tests
 - most_seconds = 29.0
 + most_seconds = 31.0
+
+# These ignore a place that's ruled out, or mishandle the press that rules it out.
+
+Only the first companion keeps clear of the places
+plan.stet, caught by prove arrange
+- var tried = search.candidates(nest, @reach, @ruled_out)
++ var tried = search.candidates(nest, @reach, if number == 1 { @ruled_out } else { [] })
+
+The right side is taken even if it's ruled out
+search.stet, caught by plan.tests
+- if not ruled_out.has(pose) { return pose }
++ if not ruled_out.has(pose) or way == 1 { return pose }
+
+Tip to tip never gets past a tip whose places are ruled out
+search.stet, caught by search.tests
+- tip_to_tip(nest, ruled_out)
++ tip_to_tip(nest, [])
+
+The workbench's rival is in a place that's ruled out
+hand.stet, caught by nest_panel.tests
+- studio.wanted.ruled_out
++ []
+
+A winner of an earlier plan can be turned down
+studio.stet, caught by nest_panel.tests
+- not @is_searching and @wanted.ruled_out
++ @wanted.ruled_out
+
+A pick outlasts its row, on Undo to a plan that once kept one
+studio.stet, caught by nest_panel.tests
+- (@spotlight, @keeps_spotlight) = (none, none)
++ @spotlight = none
