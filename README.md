@@ -64,7 +64,7 @@ The ticket left two things open. They're settled like this, and links will depen
 - **A tip has no room if all its free places are ruled out,** so *Tip to tip* goes on to the next.
   Otherwise one press would send the rest of the companions off in a line to the right.
 - **If the place on the right side is ruled out too,** the search takes the next that isn't: the
-  other turns there, and then the other sides. So a plan still gets all its companions.
+  other turns there, and then the other sides. So you still get every companion.
 
 ## Paper
 
@@ -117,37 +117,35 @@ are skipped, and the first ten of the rest are used.
 
 ## The rules
 
-These are proved for every recipe, in calls that return.
+These are proved for every recipe, about where the dragons lie on the grid. The proofs stop there.
+It's only tested that the controls and the link ask for the right nest, and that the screen, the
+table, the workbench, the saved file and the printout show it rightly. Nor is it proved that the
+work always finishes without an error.
 
 1. **After n folds, the strip has exactly 2ⁿ segments.** Each is one edge of the grid, and each
-   crease is a right angle.
+   crease is a right angle. Which way a crease turns is only tested.
 2. **No two dragons share a grid edge,** in either direction. A copy is accepted exactly when it
    shares none with those already placed. It's never stretched or mirrored.
-3. **Of the accepted copies among those tried, the one placed touches at the most corners.** If any
-   is accepted, one is placed. A tie goes to the one that was tried first.
-4. **A plan gets what it asks for.** Each companion won by those rules, against the dragons before
-   it. Those tried were the copy fitted by hand for that place, if there is one, and then all that
-   the search proposed. Its counts of corners, tried copies and refused copies are right. There are
-   just as many companions as were asked for, and each touches a dragon before it. That rests on the
-   search proposing a place that has room, which is checked on every call, and isn't proved.
-5. **The marks are exact.** The corners given for a copy are just those that it has in common with
-   the dragons already placed, each once. The edges given for a refused copy are just those that it
-   shares. A nest that's cut back to its first few dragons has just those.
-6. **The reason why a kept copy lost its place is true.** Within the number of companions, each
-   kept copy has won its place, or shares an edge with an earlier dragon, or shares none and touches
-   the number of corners given, which is fewer than the winner's. It's given just one of those, and
-   a place with no kept copy is given none. Putting that into rows and lines is only tested.
-7. **The field is the one that the rules give.** Its length is the nearest that suits, and there's
-   none just when no length does. It has as many whole squares as fit in the picture, with the nest
-   in its middle. Measuring the picture and the nest, and drawing the field in the picture's middle,
-   are only tested.
+3. **Each companion touches the most corners of the accepted copies that were tried.** A tie goes to
+   the one tried first. Your copy, if you fitted one, is tried first, and then all that the search
+   proposes. Which places it proposes is only tested, and it may miss a better one.
+4. **You get as many companions as you ask for,** and each touches an earlier dragon. Its counts of
+   corners, tried copies and refused copies are right. That the search finds a place with room isn't
+   proved, but is checked on every search.
+5. **The right corners and edges are found for marking.** They're just the corners, each once, and
+   the edges that a copy has in common with the dragons before it.
+6. **The reason why a kept copy lost its place is true.** Within the number of companions, each kept
+   copy has won, or shares an edge with an earlier dragon, or fits but touches fewer corners than
+   the winner. In that last case, its count of corners is right.
+7. **The field has the nearest segment length that suits,** and there's no field only if no length
+   does. It has as many whole squares as fit in the picture, with the nest in its middle. Measuring
+   the picture and the nest is only tested.
 8. **A filled field is full:** no further copy could lie wholly in it, touch a dragon and share no
-   edge. Each filler is a whole dragon in the field that shares no edge, and beat every other such
-   copy by its corners and then by the rule for ties. The nest's own dragons keep their places and
-   their order. That they keep their inks, and that the page shows this fill, are only tested.
-9. **The search never proposes a place that the plan rules out.** A companion is in such a place
-   only if the copy fitted by hand for its number is there. That the button and the link give the
-   plan the right places, and that the search leaves out no others, are only tested.
+   edge. Each filler was the best such copy, by its corners and then by the fillers' rule for ties.
+   The nest's own dragons keep their places and their order. That they keep their inks is only
+   tested.
+9. **The search never puts a companion in a place that's ruled out.** One is there only if you
+   fitted that companion there by hand. A filler may lie there too.
 
 The brief leaves a few things open, which are settled like this.
 
@@ -163,8 +161,7 @@ The brief leaves a few things open, which are settled like this.
 
 ## What's only tested
 
-The proofs start from a plan and the places that the search proposes, and stop at an arrangement,
-its marks and its fill, as points on the grid. What lies on either side of that is tested.
+A plan, here, is all that's chosen on the Fold and Nest tabs.
 
 - **Which way each crease turns,** and that a strip never runs along its own edge twice, for all
   8,190 recipes.
