@@ -49,3 +49,58 @@ All of it was on the built page, in Chromium.
   long unfoldings. Looking at a phone's window, a short one and a wide one.
 
 I didn't try another browser or a real printer, or measure printouts.
+
+## 2027-01-08, a second review, of 83e4ace
+
+It looked where the first didn't. Two small bugs, both in the layout. No lost work, no wrong print,
+and no break of SPEC.md's rules or the proved ones. The code is the same, so the bug above is open.
+
+### Bug: Not this one covers the row just picked, so pressing that row again turns its copy down
+
+- **Input.** In a window of 1920 × 950, open `?companions=15` and the Nest tab. Click row 11, the
+  lowest in view. A second later, click the same spot to put the marks away.
+- **Right answer.** The picked row stays in sight, and the second click ends the pick and leaves the
+  nest alone. That's what row 5 does, and what nest_panel.tests expects: "picking it again stops
+  that".
+- **What it did.** The button appeared under the pointer and hid all of row 11, so no row in view
+  looked picked. The second click changed the nest, and the address gained `out=2.48.48`. It's an
+  ordinary step of Undo. The same happened to row 4 of `?companions=8` at 1366 × 650, and to the
+  lowest row by touch at 390 × 844. A quick double click didn't rule anything out.
+
+### Bug: in a wide window the Screen's print is off to the left, and Zoom in can miss it altogether
+
+- **Input.** Open the page with no link at 844 × 390, as on a phone held sideways. Press Zoom in three
+  times.
+- **Right answer.** The print is in the middle of its frame, and zooming shows the dragons larger.
+  No rule says so, but real paper and the workbench are centered, and so is this print from top to
+  bottom in a tall window.
+- **What it did.** The print took the left 374 pixels of 844, and the rest was empty. Zoom in went
+  toward the empty part, and after the third press no dragon was in view. It's off center on a
+  desktop too: at 1920 × 950 the nest has 93 pixels to its left and 525 to its right. Printouts are
+  centered.
+
+### For the owner to decide
+
+1. **Shift+R doesn't turn a held copy,** though the workbench says "R turns it". Nor does that key on
+   a Russian layout. Plain r does, with or without Caps Lock, and so does the button.
+
+### What I tried
+
+All of it was on the built page, in Chromium. Touch and the windows' sizes were emulated.
+
+- 219 random links of 5 to 12 folds, asking for a fill at 2 or 3 mm, on each paper. A separate model
+  found no shared edge and no dragon apart from the others. The 177 that were filled, with up to 352
+  dragons, were inside their fields and full. It didn't check the fillers' order. The slowest took
+  five seconds. At eight random moments of each unfolding, no strip or outline left the sheet.
+- 17 windows, from 320 × 256 to 3840 × 2160, with three sheets. Zooming, pinching, and panning to the
+  sheet's corners. Forced colors, and reduced motion.
+- Dragging a held copy by mouse and by touch, at four pixel densities. Letting go outside the
+  workbench, and R, Escape or the right button during a drag. The workbench of the largest nests,
+  which opened within half a second. Two drags of the companions' slider by touch.
+- Leaving the page and coming Back, with and without the browser's cache of pages. Serving it from a
+  subfolder, going offline, and a worker's file that's missing.
+- Undoing 260 recipes to get a kept copy back. The notice's ten seconds, and other toasts beside it.
+- Looking at six PDFs, among them from dark mode, and on a printer's paper of another size or shape.
+  Each was one page, with the whole print.
+
+I didn't try another browser, a real phone or printer, or a screen reader.
