@@ -1,4 +1,5 @@
-import test_tabs { css, open_tab, wait }
+import test_tabs { BoundingBox, BrowserTab, css, open_blank_tab, open_tab, wait }
+import ./helpers { parameter }
 
 with test_tabs
 
@@ -103,4 +104,87 @@ test "the focus stays in the tab when its button goes or is disabled" {
   tab.press_in(each("Not this one", "Allow them again"), "enter")
   wait(1s)
   expect tab.count(css(".controls :focus")) == 1
+}
+
+// The Nest tab, in a window of some size.
+data Visit { tab: BrowserTab, height: F64, has_touch: Bool }
+
+fn Visit.new(query: Str, width: Int, height: Int, has_touch: Bool = false) -> Visit {
+  tab = open_blank_tab()
+  if has_touch { tab.add_touch_screen() }
+  tab.resize(width, height)
+  tab.visit("/?{query}")
+  tab.click("Nest")
+  Visit { tab, height: F64(height), has_touch }
+}
+
+// Presses whatever is at this point of the window, and waits a second.
+fn Visit.press(self, x: F64, y: F64) {
+  page = @tab.bounding_box(css(".studio"))
+  if @has_touch {
+    @tab.finger_down(css(".studio"), x - page.x, y - page.y)
+    @tab.finger_up()
+  } else {
+    @tab.point_at(css(".studio"), x - page.x, y - page.y)
+    @tab.pointer_down()
+    @tab.pointer_up()
+  }
+
+  wait(1s)
+}
+
+fn Visit.scroll(self, pixels: F64) {
+  @tab.point_at(css(".studio"), 8.0, @height - 8.0 - @tab.bounding_box(css(".studio")).y)
+  @tab.scroll_by(css(".panel"), 0.0, pixels)
+  wait(1s)
+}
+
+const picked_row = `.row-link[aria-pressed="true"]`
+
+fn Visit.picked(self) -> List<Text> { @tab.texts(css(picked_row)) }
+
+fn Visit.out(self) -> Text { parameter(@tab.address()[1..], "out") }
+
+fn bottom(box: BoundingBox) -> F64 { box.y + box.height }
+
+// Whether the target is in the window, with nothing that's pinned there lying over it.
+fn Visit.shows(self, target: Str) -> Bool {
+  box = @tab.bounding_box(target)
+  covers = [css(".paper"), css(".toolbar"), css(".winners h2"), "Not this one"].filter(cover => {
+    cover != target and @tab.is_visible(cover)
+  })
+
+  max(@tab.bounding_box(css(".panel")).y, 0.0) <= box.y + 1.0
+    and bottom(box) - 1.0 <= @height
+    and not covers.any(cover => @tab.bounding_box(cover).overlaps(box))
+}
+
+test "the lowest row in view stays in sight when it's picked, and the same spot ends the pick" {
+  (companions, width, height, has_touch, number) =
+    each((15, 1920, 950, false, 11), (8, 1366, 650, false, 4), (15, 390, 844, true, 4))
+  visit = Visit("companions={companions}", width, height, has_touch)
+  row = css("tbody tr:nth-child({number})")
+  if has_touch {
+    visit.scroll(bottom(visit.tab.bounding_box(row)) - visit.height)
+  }
+
+  box = visit.tab.bounding_box(row)
+  expect box.y < visit.height < bottom(box) + 2.0
+
+  (x, y) = (box.x + box.width / 2.0, box.y + box.height / 2.0)
+  visit.press(x, y)
+  expect visit.picked() == ["{number}"] and visit.shows(css(picked_row))
+  visit.press(x, y)
+  expect visit.picked().is_empty() and visit.out() == "" and visit.tab.is_disabled("Undo")
+}
+
+test "beside a long table, the same spot presses Not this one again" {
+  visit = Visit("companions=15", 1920, 950)
+  visit.tab.click("Copy 1")
+  box = visit.tab.bounding_box("Not this one")
+  for _ in 0..2 {
+    visit.press(box.x + box.width / 2.0, box.y + box.height / 2.0)
+  }
+
+  expect visit.out() == "2.32.0_1.32.-32" and visit.picked() == ["1"]
 }
