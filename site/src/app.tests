@@ -188,3 +188,84 @@ test "beside a long table, the same spot presses Not this one again" {
 
   expect visit.out() == "2.32.0_1.32.-32" and visit.picked() == ["1"]
 }
+
+// Between them, these have each layout: two columns, one with the print pinned, and one without.
+fn each_visit(query: Str) -> Visit {
+  (width, height, has_touch) = each(
+    (1920, 950, false),
+    (900, 420, false),
+    (500, 610, false),
+    (390, 844, true),
+    (844, 390, true),
+  )
+  Visit(query, width, height, has_touch)
+}
+
+// The top and bottom of the part of the window that has rows in it.
+fn Visit.rows_in_view(self) -> (F64, F64) {
+  body = @tab.bounding_box(css("tbody"))
+  var top = max(body.y, 0.0)
+  for pinned in [".paper", ".toolbar", ".winners > :first-child"] {
+    box = @tab.bounding_box(css(pinned))
+    if box.x < body.x + body.width { top = max(top, bottom(box)) }
+  }
+
+  (top, min(bottom(body), @height))
+}
+
+test "wherever a row is pressed, it's in sight with its button, and that spot only ends the pick" {
+  set_time_limit(3m)
+  visit = each_visit("folds=LLL&companions=15")
+  tab = visit.tab
+
+  // These bring the table's first rows into view, then its middle, and then its last rows.
+  visit.scroll(tab.bounding_box(css("tbody")).y + 60.0 - visit.height)
+  for distance in [0.0, 410.0, 2000.0] {
+    visit.scroll(distance)
+    for part in [0.0, 0.5, 1.0] {
+      (body, (top, foot)) = (tab.bounding_box(css("tbody")), visit.rows_in_view())
+      (x, y) = (body.x + 20.0 + part * (body.width - 40.0), top + 3.0 + part * (foot - top - 6.0))
+      for across in [x, body.x + body.width / 3.0] {
+        visit.press(across, y)
+        expect visit.picked().size == 1
+        expect visit.shows(css(picked_row)) and visit.shows("Not this one")
+        visit.press(across, y)
+        expect visit.picked().is_empty() and visit.out() == "" and tab.is_disabled("Undo")
+      }
+    }
+  }
+}
+
+test "a row that's picked by a key is in sight with its button, even if it was scrolled away" {
+  set_time_limit(2m)
+  visit = each_visit("folds=LLL&companions=15")
+  for (number, distance) in [(1, 2000.0), (9, 0.0), (15, -2000.0)] {
+    visit.tab.focus("Copy {number}")
+    visit.scroll(distance)
+    visit.tab.press("enter")
+    expect visit.picked() == ["{number}"]
+    expect visit.shows(css(picked_row)) and visit.shows("Not this one")
+    visit.tab.press("enter")
+    expect visit.picked().is_empty() and visit.tab.is_disabled("Undo")
+  }
+}
+
+// In the last of these nests, the first press adds a line about a copy that lost its place.
+test "however often Not this one is pressed, it stays put, and the picked row stays in sight" {
+  set_time_limit(3m)
+  (query, number) = each(
+    ("folds=LLL&companions=1", 1),
+    ("folds=LLL&companions=15", 12),
+    ("folds=LLLL&companions=7&reach=tips&hand=6.0.0.-3", 7),
+  )
+  visit = each_visit(query)
+  row = visit.tab.bounding_box("Copy {number}")
+  visit.scroll(bottom(row) + 10.0 - visit.height)
+  visit.tab.click("Copy {number}")
+  box = visit.tab.bounding_box("Not this one")
+  for presses in 1..=3 {
+    visit.press(box.x + box.width / 2.0, box.y + box.height / 2.0)
+    expect visit.out().split('_').list().size == presses and visit.picked() == ["{number}"]
+    expect visit.tab.bounding_box("Not this one") == box and visit.shows(css(picked_row))
+  }
+}
