@@ -28,6 +28,9 @@ Chromium.
   makes room for a copy and its outline before they appear, draws back while one swings wide, and
   never jumps. The workbench shows all of every place that a copy can be moved to, and its
   instructions are ordinary text below it.
+- **Picking a row, or ending the pick, never changes the nest.** The row that you pick stays in
+  sight, and pressing the same spot again ends the pick. Not this one appears in the table's
+  heading, which stays in view above a long table, and it stays put for repeated presses.
 - **Undo** takes back a change to the recipe or the nest. A drag of the companions' slider is one
   step, and so is a run of keys on it.
 
@@ -41,7 +44,8 @@ Chromium.
 3. **The page says when a kept copy has lost its place.** Within the number of companions, either
    its row says "yours", or a line on the Nest tab says why not: it shares an edge with an earlier
    dragon, or else it touches fewer corners than the winner. The lines are in order of number, are
-   about the print that's shown, and are no part of it.
+   about the print that's shown, and are no part of it. They're above the table, or below it for a
+   nest that came of Not this one, so that they don't push the picked row out of sight.
 4. **A held copy outlasts a look at another tab,** with its hint, and follows changes of color. Keep
    it and Give up work from any tab. A change to the recipe or the nest puts the copy down, and so
    does a reload.
@@ -194,6 +198,8 @@ A plan, here, is all that's chosen on the Fold and Nest tabs.
   measures it, and another fills the largest sheets.
 - **What's said of copies fitted by hand.** The rows that say "yours" and the lines about lost
   places are compared with the dragons that are drawn. The two warnings are tested by examples.
+- **That a pick is in sight and leaves the nest alone,** by pressing spots all over the table in five
+  windows, by mouse, touch and keys.
 - The colors, the controls, dragging, reading links, and the layout and the focus on a phone. A
   script in test/ sees that Hint looks pressed.
 

@@ -102,8 +102,12 @@
 @media (width < 32rem) and (height >= 38rem) {
   .paper { position: sticky; top: 0; z-index: 5 }
 
+  /* That's the print's height. Unlike the window's width, a container's leaves out the scroll bar. */
+  .studio { --pinned-height: calc(100cqw * 5 / 6) }
+  .controls { container-type: inline-size }
+
   /* Or the browser would take a focused control that's under the print to be in view. */
-  :is(.controls, .stage-bar) * { scroll-margin-top: calc(100vw * 5 / 6 + 0.5rem) }
+  :is(.controls, .stage-bar) * { scroll-margin-top: calc(var(--pinned-height) + 0.5rem) }
 }
 
 /* On a wide screen, the print fills all that's to the right of the controls. */

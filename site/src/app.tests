@@ -89,8 +89,8 @@ test "in a long table, Not this one stays in view, and covers no row that Tab re
   for number in 2..=15 {
     tab.press("tab")
     (row, button) = (tab.bounding_box("Copy {number}"), tab.bounding_box("Not this one"))
-    expect tab.is_focused("Copy {number}") and row.y + row.height <= button.y
-    expect button.y + button.height <= F64(height)
+    expect tab.is_focused("Copy {number}") and not row.overlaps(button)
+    expect 0.0 <= button.y and bottom(button) <= F64(height) and bottom(row) <= F64(height)
   }
 
   expect not tab.overflows_horizontally(css("html"))

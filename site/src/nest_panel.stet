@@ -51,14 +51,13 @@ pub view NestPanel() {
   <button disabled={not hand.can_begin} on.click={open_workbench()}>
     <Icon name={icons.hand}/>"Fit the next one by hand"
   </button>
-  <LostPlaces/>
   <Winners/>
   <RuledOutPlaces/>
 }
 
 // This is drawn even when it's empty, so that a screen reader announces the first line.
 view LostPlaces() {
-  <div class="lost" role="status">
+  <div class="lost" class.below={studio.has_turned_down} role="status">
     for i, fate in studio.arrangement.fates key i {
       reason = match fate {
         :no_entry | :won => continue
@@ -102,9 +101,17 @@ view Winners() {
   live table = data_table.table(@winners, winner => "{winner.number}", @columns)
 
   <div class="setting winners">
-    <h2>
-      "Winners" if @can_pick { <span>"Pick one to see where it touches"</span> }
-    </h2>
+    <div class="heading">
+      if studio.spotlight is some(number) and not studio.arrangement.is_by_hand(number) {
+        <h2>"Winners"</h2>
+        <TurnDown number={number}/>
+      } else {
+        <h2>
+          "Winners" if @can_pick { <span>"Pick one to see where it touches"</span> }
+        </h2>
+      }
+    </div>
+    <LostPlaces/>
     <data_table.Table
       table={@table}
       label="Winners"
@@ -119,9 +126,6 @@ view Winners() {
         }
       }
     </data_table.Table>
-    if studio.spotlight is some(number) and not studio.arrangement.is_by_hand(number) {
-      <TurnDown number={number}/>
-    }
   </div>
 }
 
@@ -158,12 +162,19 @@ view RuledOutPlaces() {
 view Pick(number: Int) {
   live is_picked = studio.spotlight == number
 
+  // A row that's only partly in view moves by less than its height, and so stays under the pointer.
+  fn toggle() {
+    studio.set_spotlight(if @is_picked { none } else { number })
+    Window.scroll_into_view("copy-{number}")
+  }
+
   <button
+    id="copy-{number}"
     class="plain row-link"
     aria-label="Copy {number}"
     aria-pressed={@is_picked}
     disabled={not @can_pick}
-    on.click={studio.set_spotlight(if @is_picked { none } else { number })}
+    on.click={toggle()}
   >
     // With the rainbow, no dragon has an ink of its own.
     if studio.look.coloring != :rainbow and studio.art.inks.get(number) is some(ink) {

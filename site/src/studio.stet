@@ -28,6 +28,7 @@ pub var spotlight: Int? = none
 
 // The plan that came of turning that companion down. Any other's arrangement ends the spotlight.
 var keeps_spotlight: Plan? = none
+pub live has_turned_down = @keeps_spotlight is not none
 
 // How things stood before the slide of the companions' slider that's going on, if there is one.
 var before_slide: (Plan, undo.History<Plan>)? = none
