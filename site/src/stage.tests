@@ -1,5 +1,5 @@
 import colors
-import test_tabs { BrowserTab, css, open_tab, wait }
+import test_tabs { BoundingBox, BrowserTab, css, open_tab, wait }
 import ./drawing
 import ./search { Reach }
 import ./style { Style }
@@ -98,4 +98,30 @@ test "a link's entry for companion 0 is dropped" {
   tab = open_tab("/?folds=L&companions=1&hand=0.2.1.-1")
   tab.click("Copy link")
   expect (tab.copied() else "").contains("&hand=&")
+}
+
+fn middle(box: BoundingBox) -> (F64, F64) { (box.x + box.width / 2.0, box.y + box.height / 2.0) }
+
+// Within a pixel, so that the room on two sides differs by two at most.
+fn is_centered(tab: BrowserTab) -> Bool {
+  (x, y) = middle(tab.bounding_box(css(".print rect")))
+  (frame_x, frame_y) = middle(tab.bounding_box(css(".paper")))
+  x.is_near(frame_x, 1.0) and y.is_near(frame_y, 1.0)
+}
+
+fn zoom_in(tab: BrowserTab) {
+  tab.click("Zoom in")
+  wait(1s)
+}
+
+test "the usual print is in the middle of a wide window, and Zoom in shows its dragons" {
+  set_time_limit(2m)
+  (width, height, sheet_height) = each((844, 390, 312.0), (1366, 650, 593.0), (1920, 950, 893.0))
+  tab = open_tab("/")
+  tab.resize(width, height)
+  expect tab.bounding_box(css(".print rect")).height.is_near(sheet_height, 1.0) and is_centered(tab)
+
+  for _ in 0..3 { zoom_in(tab) }
+  frame = tab.bounding_box(css(".paper"))
+  expect is_centered(tab) and tab.bounding_boxes(css(".dragon path")).any(it => it.overlaps(frame))
 }
