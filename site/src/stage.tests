@@ -125,3 +125,26 @@ test "the usual print is in the middle of a wide window, and Zoom in shows its d
   frame = tab.bounding_box(css(".paper"))
   expect is_centered(tab) and tab.bounding_boxes(css(".dragon path")).any(it => it.overlaps(frame))
 }
+
+test "in any window, every sheet is as large as fits, and in the middle however far it's zoomed" {
+  set_time_limit(2m)
+  (paper, border) = each(("screen", 0.0), ("a4", 24.0), ("letter&orientation=landscape", 24.0))
+  tab = open_tab("/?folds=LLL&paper={paper}")
+  for (width, height) in [
+    (340, 260), (390, 844), (700, 1000), (844, 390), (900, 1400), (1366, 650), (1920, 950),
+    (3440, 1000),
+  ] {
+    tab.resize(width, height)
+    (frame, sheet) = (tab.bounding_box(css(".paper")), tab.bounding_box(css(".print rect")))
+    expect min(frame.width - sheet.width, frame.height - sheet.height).is_near(border, 1.0)
+    expect is_centered(tab)
+    for presses in 1..=3 {
+      zoom_in(tab)
+      scale = tab.bounding_box(css(".print rect")).width / sheet.width
+      expect scale.is_near(F64(1 << presses), 0.01) and is_centered(tab)
+    }
+
+    tab.click("Show all")
+    wait(1s)
+  }
+}
