@@ -24,6 +24,8 @@ Chromium.
   **Print** prints it. The address holds the whole design, with the motion and the paper, and **Copy
   link** shares it. In a run of quick changes the address may be 350 ms behind, but a copied link
   never is.
+- **The sheet is in the middle of its frame** both ways, in any window, and Zoom in goes toward its
+  middle.
 - **No dragon is cut off by the sheet's edge,** on any paper, unless you've zoomed in. The view
   makes room for a copy and its outline before they appear, draws back while one swings wide, and
   never jumps. The workbench shows all of every place that a copy can be moved to, and its
@@ -200,6 +202,7 @@ A plan, here, is all that's chosen on the Fold and Nest tabs.
   places are compared with the dragons that are drawn. The two warnings are tested by examples.
 - **That a pick is in sight and leaves the nest alone,** by pressing spots all over the table in five
   windows, by mouse, touch and keys.
+- **That the sheet is centered,** zoomed in or not, for three papers in eight windows.
 - The colors, the controls, dragging, reading links, and the layout and the focus on a phone. A
   script in test/ sees that Hint looks pressed.
 

@@ -26,9 +26,12 @@
   background: var(--paper);
 }
 
+/* The zoomable centers a sheet from top to bottom, but not one that's narrower than its frame. */
+.paper .print { margin-inline: auto }
+
 /* Real paper lies on a gray that both the dark papers and the light ones stand out from. */
 .desk { background: #85807a }
-.desk .print { box-sizing: border-box; margin-inline: auto; padding: 0.75rem }
+.desk .print { box-sizing: border-box; padding: 0.75rem }
 
 /* The zoom buttons stand in a column, clear of the caption, and only show when they're of use. */
 .paper div:has(> button) { display: flex; flex-direction: column-reverse }
