@@ -118,6 +118,55 @@ test "two drags of the slider are two steps to undo" {
   }
 }
 
+// Where the slider's thumb is for this many companions. It's 16 pixels across.
+fn thumb(tab: BrowserTab, count: Int) -> (F64, F64) {
+  slider = tab.bounding_box("Companions")
+  (8.0 + (slider.width - 16.0) * F64(count) / 15.0, slider.height / 2.0)
+}
+
+fn point_at_count(tab: BrowserTab, count: Int) {
+  (x, y) = thumb(tab, count)
+  tab.point_at("Companions", x, y)
+}
+
+fn companions(tab: BrowserTab) -> Int { tab.value("Companions").to_int() else panic("no number") }
+
+fn drag_to(tab: BrowserTab, count: Int) {
+  from = companions(tab)
+  point_at_count(tab, from)
+  tab.pointer_down()
+  for passed in [(from + count) / 2, count] { point_at_count(tab, passed) }
+  tab.pointer_up()
+}
+
+// Presses Undo or Redo for as long as it can be, and gives the companions after each press.
+fn retrace(tab: BrowserTab, button: Str) -> List<Int> {
+  var counts = List<Int>()
+  while tab.is_enabled(button) {
+    tab.click(button)
+    counts.push(companions(tab))
+  }
+
+  counts
+}
+
+test "keys that are pressed after a drag are a step of their own" {
+  (key, presses, last) = each(("right", 1, 9), ("left", 5, 3))
+  tab = open_nest("folds=LLLL")
+  drag_to(tab, 8)
+  for _ in 0..presses { tab.press(key) }
+  expect companions(tab) == last
+  expect retrace(tab, "Undo") == [8, 3]
+  expect retrace(tab, "Redo") == [8, last]
+}
+
+test "a drag that comes after keys is a step of its own" {
+  tab = open_nest("folds=LLLL")
+  for _ in 0..2 { tab.press_in("Companions", "right") }
+  drag_to(tab, 8)
+  expect companions(tab) == 8 and retrace(tab, "Undo") == [5, 3]
+}
+
 fn lost_lines(tab: BrowserTab) -> List<Text> { tab.texts(css(".lost p")) }
 
 test "a line says why each kept copy lost its place, for as long as it's true of the print" {
