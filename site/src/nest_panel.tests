@@ -167,6 +167,69 @@ test "a drag that comes after keys is a step of its own" {
   expect companions(tab) == 8 and retrace(tab, "Undo") == [5, 3]
 }
 
+test "a change with no key, such as a screen reader's, doesn't join the drag before it" {
+  tab = open_nest("folds=LLLL")
+  drag_to(tab, 8)
+  tab.type("Companions", "9")
+  expect retrace(tab, "Undo") == [8, 3]
+}
+
+type Gesture = drag | click | swipe | canceled_swipe | keys | held_key | key_in_drag
+
+// Adds two companions, and gives the number that each of its steps began with.
+fn Gesture.make(self, tab: BrowserTab) -> List<Int> {
+  from = companions(tab)
+  match self {
+    :drag => drag_to(tab, from + 2)
+    :click => {
+      point_at_count(tab, from + 2)
+      tab.pointer_down()
+      tab.pointer_up()
+    }
+    :swipe | :canceled_swipe => {
+      ((start, y), (end, _)) = (thumb(tab, from), thumb(tab, from + 2))
+      tab.finger_down("Companions", start, y)
+      tab.finger_move("Companions", end, y)
+      if self == :swipe { tab.finger_up() } else { tab.cancel_touch() }
+    }
+
+    // A mouse that only passes over the slider doesn't end a run of keys.
+    :keys => for key in ["right", "up"] {
+      tab.press_in("Companions", key)
+      point_at_count(tab, companions(tab))
+    }
+    :held_key => {
+      tab.focus("Companions")
+      tab.key_down("right")
+      tab.key_repeat("right")
+      tab.key_up("right")
+    }
+    :key_in_drag => {
+      point_at_count(tab, from + 3)
+      tab.pointer_down()
+      tab.press("right")
+      point_at_count(tab, from + 2)
+      tab.pointer_up()
+    }
+  }
+
+  expect companions(tab) == from + 2
+  if self == :key_in_drag { [from, from + 3, from + 4] } else { [from] }
+}
+
+test "however the slider is moved and then moved again, Undo takes back one drag or run of keys" {
+  set_time_limit(2m)
+  first = each(Gesture.all)
+  tab = open_nest("folds=L")
+  for second in Gesture.all {
+    var steps = first.make(tab)
+    later = second.make(tab)
+    is_one_run = [first, second].all(gesture => gesture is :keys | :held_key)
+    if not is_one_run { steps.append(later) }
+    expect (second, retrace(tab, "Undo")) == (second, steps.reversed())
+  }
+}
+
 fn lost_lines(tab: BrowserTab) -> List<Text> { tab.texts(css(".lost p")) }
 
 test "a line says why each kept copy lost its place, for as long as it's true of the print" {
