@@ -34,7 +34,7 @@ Chromium.
   sight, and pressing the same spot again ends the pick. Not this one appears in the table's
   heading, which stays in view above a long table, and it stays put for repeated presses.
 - **Undo** takes back a change to the recipe or the nest. A drag of the companions' slider is one
-  step, and so is a run of keys on it.
+  step, and a run of keys on it is another, in either order. Undo never takes back more than one.
 
 ## Copies fitted by hand
 
@@ -203,6 +203,7 @@ A plan, here, is all that's chosen on the Fold and Nest tabs.
 - **That a pick is in sight and leaves the nest alone,** by pressing spots all over the table in five
   windows, by mouse, touch and keys.
 - **That the sheet is centered,** zoomed in or not, for three papers in eight windows.
+- **That Undo takes back one drag or one run of keys,** for every pair of ways to move the slider.
 - The colors, the controls, dragging, reading links, and the layout and the focus on a phone. A
   script in test/ sees that Hint looks pressed.
 

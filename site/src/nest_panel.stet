@@ -18,22 +18,7 @@ fn open_workbench() {
 pub view NestPanel() {
   live wanted = studio.wanted
 
-  <div class="setting">
-    <h2>"Companions" <output>"{@wanted.companions}"</output></h2>
-    <input
-      type="range"
-      aria-label="Companions"
-      min="0"
-      max={max_companions}
-      value={@wanted.companions}
-      on.input={studio.slide_companions(value)}
-      on.pointerdown={studio.end_slide()}
-      on.blur={studio.end_slide()}
-    />
-    <p class="hint">
-      "Each is a turned and shifted copy. It's refused if it shares a grid edge with a dragon that's already there. Of the rest, the one that touches the most corners wins."
-    </p>
-  </div>
+  <Companions/>
   <div class="setting">
     <h2 id="reach">"Places to try"</h2>
     <div class="segmented" role="group" aria-labelledby="reach">
@@ -53,6 +38,34 @@ pub view NestPanel() {
   </button>
   <Winners/>
   <RuledOutPlaces/>
+}
+
+view Companions() {
+  // An input doesn't say what made it, but it comes straight after the event that did.
+  var means = studio.Means.pointer
+
+  // On the slider itself, on.pointermove would capture the pointer, and could upset its dragging.
+  <div class="setting" on.pointermove={@means = :pointer}>
+    <h2>"Companions" <output>"{studio.wanted.companions}"</output></h2>
+    <input
+      type="range"
+      aria-label="Companions"
+      min="0"
+      max={max_companions}
+      value={studio.wanted.companions}
+      on.input={studio.slide_companions(value, @means)}
+      on.keydown={@means = :keys}
+      on.pointerdown={
+        @means = :pointer
+        studio.end_slide()
+      }
+      on.pointerup={studio.end_slide()}
+      on.blur={studio.end_slide()}
+    />
+    <p class="hint">
+      "Each is a turned and shifted copy. It's refused if it shares a grid edge with a dragon that's already there. Of the rest, the one that touches the most corners wins."
+    </p>
+  </div>
 }
 
 // This is drawn even when it's empty, so that a screen reader announces the first line.

@@ -30,8 +30,12 @@ pub var spotlight: Int? = none
 var keeps_spotlight: Plan? = none
 pub live has_turned_down = @keeps_spotlight is not none
 
-// How things stood before the slide of the companions' slider that's going on, if there is one.
-var before_slide: (Plan, undo.History<Plan>)? = none
+// A slide of the companions' slider is one drag or one run of keys.
+pub type Means = pointer | keys
+data SlideStart { means: Means, plan: Plan, history: undo.History<Plan> }
+
+// How the slide that's going on began, if there is one.
+var slide_start: SlideStart? = none
 
 pub live is_searching = @arrangement.plan != @wanted
 
@@ -163,14 +167,15 @@ pub fn turn_down(companion: Int) {
 pub fn allow_all_places() { change_plan(it => it.ruled_out = []) }
 
 // A slider passes through every number on its way, so each replaces the one before it.
-pub fn slide_companions(count: CompanionCount) {
-  before = @before_slide else (@wanted, @history)
-  (@wanted, @history) = before
+pub fn slide_companions(count: CompanionCount, means: Means) {
+  if @slide_start?.means != means { end_slide() }
+  start = @slide_start else SlideStart { means, plan: @wanted, history: @history }
+  (@wanted, @history) = (start.plan, start.history)
   @history.change(edit @wanted, it => it.companions = count)
-  @before_slide = before
+  @slide_start = start
 }
 
-pub fn end_slide() { @before_slide = none }
+pub fn end_slide() { @slide_start = none }
 
 pub fn shuffle() {
   // At least one bit is set, so the recipe always changes.
