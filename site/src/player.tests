@@ -1,4 +1,4 @@
-import test_tabs { css, open_tab, wait }
+import test_tabs { BrowserTab, css, open_tab, wait }
 import ./drawing
 
 with test_tabs
@@ -140,4 +140,40 @@ test "new paper lets the unfolding go on, but a new fill shows its print" {
   tab.click("Fill the sheet")
   wait(100ms)
   expect tab.is_visible("LLL · 18 dragons of 8 segments") and tab.is_visible("Unfold")
+}
+
+// This unfolding is planned to take 29 seconds, and each of its frames takes half of one.
+fn unfold_slowly() -> BrowserTab {
+  tab = open_tab("/?folds=LRLRLR&companions=15&paper=a4&fill=on&segment=2")
+  tab.set_frame_rate(2)
+  wait(1s)
+  tab.click("Unfold")
+  tab
+}
+
+// From 0 to 200.
+fn how_far(tab: BrowserTab) -> Int {
+  tab.value("How far unfolded").to_int() else panic("no number")
+}
+
+test "a dense sheet unfolds on time, even at two frames a second" {
+  tab = unfold_slowly()
+  wait(28.9s)
+  expect tab.is_visible("Pause")
+  wait(0.7s)
+  expect tab.is_visible("Unfold") and how_far(tab) == 200
+}
+
+test "after a minute that's hidden or paused, it goes on from where it was" {
+  tab = unfold_slowly()
+  is_hidden = each(true, false)
+  wait(5s)
+  if is_hidden { tab.hide() } else { tab.click("Pause") }
+  wait(1m)
+  if is_hidden { tab.show() } else { tab.click("Unfold") }
+
+  // Five and six seconds are 34 and 41 of the 200, and the slider may be a frame behind.
+  expect 31 <= how_far(tab) <= 35
+  wait(1s)
+  expect 38 <= how_far(tab) <= 42
 }
