@@ -177,3 +177,40 @@ test "after a minute that's hidden or paused, it goes on from where it was" {
   wait(1s)
   expect 38 <= how_far(tab) <= 42
 }
+
+type FrameRate = Int where 1 <= it <= 12
+type Tenths = Int where 0 <= it <= 25
+
+// After the stretch has been played, the page is left for a while in one of these ways.
+type Break = hidden | paused | paused_and_hidden
+data Stretch { frame_rate: FrameRate, played: Tenths, then: Break?, away: Tenths }
+type Stretches = List<Stretch> where it.size <= 5
+
+test "at any frame rate, the unfolding is as far on as the time that it's been played in view" (
+  stretches: Stretches,
+) {
+  // Two folds and two companions take 4.025 seconds.
+  tab = open_tab("/?folds=LR&companions=2")
+  tab.set_frame_rate(1)
+  tab.click("Unfold")
+  var seconds = 0.0
+  for stretch in stretches {
+    tab.set_frame_rate(stretch.frame_rate)
+    wait(100ms * stretch.played)
+    seconds += F64(stretch.played) / 10.0
+    if not tab.is_visible("Pause") { break }
+
+    then = stretch.then else continue
+    if then != :hidden { tab.click("Pause") }
+    if then != :paused { tab.hide() }
+    wait(1s * stretch.away)
+    if then != :paused { tab.show() }
+    if how_far(tab) == 200 { break }
+    if then != :hidden { tab.click("Unfold") }
+  }
+
+  // However slow the earlier frames were, one that comes now has caught up with the clock.
+  tab.set_frame_rate(50)
+  wait(1s)
+  expect F64(how_far(tab)).is_near(200.0 * min((seconds + 1.0) / 4.025, 1.0), 2.0)
+}
