@@ -24,6 +24,10 @@ Chromium.
   **Print** prints it. The address holds the whole design, with the motion and the paper, and **Copy
   link** shares it. In a run of quick changes the address may be 350 ms behind, but a copied link
   never is.
+- **The unfolding keeps to the clock,** and skips ahead after a slow frame. Time spent paused or
+  hidden doesn't count. It's planned to take 29 seconds at most, and can be late only by the time
+  that its last two frames take to draw: the one that's under way when the time is up, and the
+  finished print. So it's over within 30 seconds unless those two take more than a second.
 - **The sheet is in the middle of its frame** both ways, in any window, and Zoom in goes toward its
   middle.
 - **No dragon is cut off by the sheet's edge,** on any paper, unless you've zoomed in. The view
@@ -100,8 +104,8 @@ The ticket left two things open. They're settled like this, and links will depen
 4. **Filling never moves, recolors or displaces a companion.** Fillers take their inks after the
    companions, by the same rule, and the caption counts them. They don't count toward the 15
    companions, and stay out of the Winners table and the workbench.
-5. **They unfold after the companions,** in order, and the whole unfolding takes at most 30 seconds.
-   A new fill shows the finished print, as a new nest does.
+5. **They unfold after the companions,** in order, and within the unfolding's 29 seconds. A new fill
+   shows the finished print, as a new nest does.
 6. **The fill follows every change** to the recipe, the nest or the paper. Until it's ready, the
    nest is shown alone in its field, and Save SVG and Print are disabled. The browser's own Print
    can't be made to wait, so it holds up the page while the fill is finished.
@@ -194,8 +198,9 @@ A plan, here, is all that's chosen on the Fold and Nest tabs.
 - **That fillers are inside the margins,** read back from saved files in millimeters. The fill is
   also compared with a slow search, on small fields. In generated sessions whose changes overlap the
   work, the saved file is the one that the link gives.
-- **That the unfolding takes at most 30 seconds,** for generated numbers of dragons. It's timed to
-  take 29 at most, and would run over on a device that draws under four frames a second.
+- **That the unfolding is on time.** Its planned length is checked for generated numbers of dragons.
+  It's compared with a simulated clock at generated frame rates, down to one a second, with pauses
+  and while the page is hidden.
 - **That a printout is one page at true size.** A script in test/ prints each paper to PDF and
   measures it, and another fills the largest sheets.
 - **What's said of copies fitted by hand.** The rows that say "yours" and the lines about lost

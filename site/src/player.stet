@@ -1,5 +1,6 @@
 // Plays the unfolding, and has its controls.
 import icons { Icon }
+import tab
 import ./studio
 import ./unfolding { Motion }
 
@@ -11,20 +12,33 @@ var is_playing = false
 
 pub live timeline = studio.art.timeline()
 
+// The time up to which `position` has been counted. It's none while that time doesn't count.
+var counted_until: MonotonicTime? = none
+
+// Moves the unfolding on by all the time that it has been playing in view, however slow the frames.
+fn keep_time() {
+  now = Clock.monotonic()
+  if @counted_until is some(then) {
+    @position = min(@position + (now - then).float_seconds() / @timeline.seconds(), 1.0)
+  }
+
+  if @position == 1.0 { @is_playing = false }
+  @counted_until = if @is_playing and tab.visible { now } else { none }
+}
+
 task play {
   run while @is_playing
 
-  var last_frame = await Window.next_frame()
-  while @position < 1.0 {
-    now = await Window.next_frame()
-
-    // A hidden tab gets no frames, so a long gap counts as a short one.
-    seconds = min(now - last_frame, 250.0) / 1000.0
-    @position = min(@position + seconds / @timeline.seconds(), 1.0)
-    last_frame = now
+  loop {
+    _ = await Window.next_frame()
+    keep_time()
   }
+}
 
-  @is_playing = false
+task stop_the_clock_while_hidden {
+  restart on tab.visible
+
+  keep_time()
 }
 
 // Someone who changes the plan or the fill, or picks a companion, wants to see the result.
@@ -43,11 +57,12 @@ task skip_to_the_marks {
 fn play_or_pause() {
   if @position == 1.0 { @position = 0.0 }
   @is_playing = not @is_playing
+  keep_time()
 }
 
 fn seek(step: Int) {
   @position = F64(step) / F64(slider_steps)
-  @is_playing = false
+  (@is_playing, @counted_until) = (false, none)
 }
 
 pub view Player() {

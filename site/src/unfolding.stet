@@ -56,7 +56,7 @@ const pull_back_seconds = 1.2
 const draw_back_seconds = 2.5
 const settle_seconds = 1.2
 
-// The whole may take 30 seconds, and this leaves one for slow frames.
+// The whole may take 30 seconds, and this leaves one for drawing the last two frames.
 const most_seconds = 29.0
 
 // A filler that opened any faster would only flicker.
