@@ -388,3 +388,16 @@ test "on a phone, the instructions are ordinary text, in sight and off the sheet
   expect not box.overlaps(tab.bounding_box(css(".paper"))) and box.y + box.height < 700.0
   expect box.height >= tab.bounding_box(css(".verdict strong")).height
 }
+
+// The held copy and its verdict, after these keys on a workbench that's just been opened.
+fn after_keys(keys: [Str]) -> (Text?, List<Text>) {
+  tab = open_tab("/?folds=LLLL&companions=1")
+  for opener in ["Nest", "Fit the next one by hand"] { tab.click(opener) }
+  for key in keys { tab.press(key) }
+  (held_pose(tab), tab.texts(css(".verdict")))
+}
+
+test "Shift+R turns the copy just as r does" {
+  turned = after_keys(["r"])
+  expect turned != after_keys([]) and after_keys(["shift+r"]) == turned
+}
