@@ -55,6 +55,8 @@ Chromium.
 4. **A held copy outlasts a look at another tab,** with its hint, and follows changes of color. Keep
    it and Give up work from any tab. A change to the recipe or the nest puts the copy down, and so
    does a reload.
+5. **R turns a held copy,** with or without Shift or Caps Lock. With Ctrl, Alt or Command, the key
+   is left to the browser. On a keyboard that has no R, use Turn it.
 
 ## Places that are ruled out
 
@@ -209,8 +211,8 @@ A plan, here, is all that's chosen on the Fold and Nest tabs.
   windows, by mouse, touch and keys.
 - **That the sheet is centered,** zoomed in or not, for three papers in eight windows.
 - **That Undo takes back one drag or one run of keys,** for every pair of ways to move the slider.
-- The colors, the controls, dragging, reading links, and the layout and the focus on a phone. A
-  script in test/ sees that Hint looks pressed.
+- The colors, the controls, dragging, reading links, and the layout and the focus on a phone.
+  Scripts in test/ see that Hint looks pressed, and try R with every set of modifiers.
 
 It isn't proved that the page never panics. Arithmetic, indexes and limits such as 1 to 12 folds are
 checked at run time, wherever the compiler hasn't proved them.

@@ -60,6 +60,7 @@ const commands: List<Command<Move>> = [
   Command { id: Move.up, label: "Move up", keys: "up" },
   Command { id: Move.down, label: "Move down", keys: "down" },
   Command { id: Move.turn, label: "Turn it", keys: "r" },
+  Command { id: Move.turn, label: "Turn it", keys: "shift+r" },
   Command { id: Move.give_up, label: "Give up", keys: "escape" },
 ]
 
