@@ -126,3 +126,17 @@ test "once nearby's eight are ruled out, it tries the right side, and then the n
     ruled_out.push(pose)
   }
 }
+
+// A link has only the plan, so a change in the order of equally distant places would break ties
+// differently, and change prints that people have shared. These are what the page first gave.
+test "a seven-fold nest keeps its places with each search" {
+  (reach, expected) = each(
+    (Reach.nearby, "2.8.-8 3.16.0 2.12.0 0.4.8 1.-4.0 2.16.-16 0.-8.-8"),
+    (:anywhere, "2.8.-8 3.16.0 2.16.-16 1.-8.-8 0.-8.8 2.16.0 0.8.8"),
+    (:tips, "1.0.0 2.0.0 3.0.0 1.0.-16 2.16.-16 3.16.0 2.16.0"),
+  )
+
+  choices = Plan { recipe: recipe_of("LRRLRLL"), companions: 7, reach }.arrange().choices
+  poses = choices.map(choice => choice.pose)
+  expect poses.map(pose => "{Int(pose.turn)}.{pose.shift.x}.{pose.shift.y}").join(" ") == expected
+}
