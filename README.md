@@ -64,19 +64,17 @@ Chromium.
    found again. The row stays picked. A row that says "yours" has no such button. It's disabled once
    ten places are ruled out, and while a nest is being found.
 2. **The search doesn't try such a place for any companion,** so it counts as neither tried nor
-   refused. A copy fitted by hand is tried wherever it lies, and so is a filler.
+   refused. A copy fitted by hand is tried wherever it lies.
 3. **The Nest tab says how many there are,** and Allow them again clears them all. A press of either
    button is a change to the nest, and one step of Undo. The places outlast a change of the
    companions or the places to try. A new recipe clears them, with no notice.
-4. ***Nearby* still counts such a place among its eight.** If all eight are ruled out, the companion
-   just touches the nest's right side.
-
-The ticket left two things open. They're settled like this, and links will depend on both.
-
-- **A tip has no room if all its free places are ruled out,** so *Tip to tip* goes on to the next.
-  Otherwise one press would send the rest of the companions off in a line to the right.
-- **If the place on the right side is ruled out too,** the search takes the next that isn't: the
-  other turns there, and then the other sides. So you still get every companion.
+4. ***Nearby* counts such places among its eight,** even when that leaves poor runners-up. If all
+   eight are ruled out, the companion just touches the nest's right side.
+5. **A ruled-out place on the right side gives way** to the other turns there, and then to the other
+   sides. So you still get every companion.
+6. **A tip whose free places are all ruled out has no room,** so *Tip to tip* goes on to the next.
+   That's so even if an earlier copy that you fitted then loses its place.
+7. **A filler may lie in a ruled-out place.**
 
 ## Paper
 

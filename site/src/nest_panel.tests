@@ -495,3 +495,17 @@ test "Allow them again puts a held copy down" {
   press(tab, "Allow them again")
   expect tab.count(css(".held")) == 0
 }
+
+test "a tip whose free places are ruled out has no room, even if a kept copy then loses its place" {
+  tab = open_nest("folds=LLLL&companions=7&reach=tips&hand=6.0.0.-3")
+  expect tab.has_text("Copy 6", "yours")
+  for control in ["Copy 7", "Not this one"] { press(tab, control) }
+  expect out(tab) == "3.-4.-4"
+  expect lost_lines(tab)
+    == ["Your copy 6 lost its place: it touches 5 corners, and the winner touches 6."]
+}
+
+test "a filler may lie in a place that's ruled out" {
+  tab = open_nest("folds=LLLL&companions=1&out=2.-4.0&paper=a4&fill=on&segment=12")
+  expect places(tab) == ["1.0.0"] and drawing.place(tab, 2) == "2.-4.0"
+}
