@@ -1,6 +1,5 @@
 // Plays the unfolding, and has its controls.
 import icons { Icon }
-import tab
 import ./studio
 import ./unfolding { Motion }
 
@@ -23,7 +22,7 @@ fn keep_time() {
   }
 
   if @position == 1.0 { @is_playing = false }
-  @counted_until = if @is_playing and tab.visible { now } else { none }
+  @counted_until = if @is_playing and Window.is_visible() { now } else { none }
 }
 
 task play {
@@ -36,9 +35,10 @@ task play {
 }
 
 task stop_the_clock_while_hidden {
-  restart on tab.visible
-
-  keep_time()
+  loop {
+    await Window.wait_for(["visibilitychange"])
+    keep_time()
+  }
 }
 
 // Someone who changes the plan or the fill, or picks a companion, wants to see the result.
