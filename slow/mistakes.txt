@@ -375,3 +375,30 @@ A pick outlasts its row, on Undo to a plan that once kept one
 studio.stet, caught by nest_panel.tests
 - (@spotlight, @keeps_spotlight) = (none, none)
 + @spotlight = none
+
+# These hide a picked row, merge two steps of Undo, or lose the unfolding's time.
+
+A row that's partly out of view is left so when it's picked
+nest_panel.stet, caught by app.tests
+- Window.scroll_into_view("copy-{number}")
++ Window.focus("copy-{number}")
+
+A new line about a lost place pushes the picked row down
+nest_panel.stet, caught by app.tests
+- class.below={studio.has_turned_down}
++ class.below={studio.has_turned_down and studio.is_searching}
+
+The rest of a drag joins a key that was pressed during it
+nest_panel.stet, caught by nest_panel.tests
+-  on.pointermove={@means = :pointer}>
++ >
+
+The unfolding goes on while the page is hidden
+player.stet, caught by player.tests
+- @is_playing and Window.is_visible()
++ @is_playing
+
+The time between the last frame and Pause isn't counted
+player.stet, caught by player.tests
+- @is_playing = not @is_playing
++ (@is_playing, @counted_until) = (not @is_playing, none)
