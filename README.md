@@ -8,7 +8,7 @@ Chromium.
     stet run                            # serves the page
     stet prove --thorough               # proves its claims
     stet test --thorough --scripts      # runs its tests, some of them in Chromium
-    slow/plant_mistakes.py              # sees that the checks catch known mistakes, in 45 minutes
+    slow/plant_mistakes.py              # sees that the checks catch known mistakes, in about an hour
     stet release                        # writes the site to site/dist
 
 ## Using it
@@ -200,7 +200,7 @@ A plan, here, is all that's chosen on the Fold and Nest tabs.
   work, the saved file is the one that the link gives.
 - **That the unfolding is on time.** Its planned length is checked for generated numbers of dragons.
   It's compared with a simulated clock at generated frame rates, down to one a second, with pauses
-  and while the page is hidden.
+  and while the page is hidden. A script in test/ pauses it between frames, on the real clock.
 - **That a printout is one page at true size.** A script in test/ prints each paper to PDF and
   measures it, and another fills the largest sheets.
 - **What's said of copies fitted by hand.** The rows that say "yours" and the lines about lost

@@ -399,6 +399,6 @@ player.stet, caught by player.tests
 + @is_playing
 
 The time between the last frame and Pause isn't counted
-player.stet, caught by player.tests
+player.stet, caught by test --scripts
 - @is_playing = not @is_playing
 + (@is_playing, @counted_until) = (not @is_playing, none)
