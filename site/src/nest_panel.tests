@@ -505,6 +505,33 @@ test "a tip whose free places are ruled out has no room, even if a kept copy the
     == ["Your copy 6 lost its place: it touches 5 corners, and the winner touches 6."]
 }
 
+fn is_line_below_table(tab: BrowserTab) -> Bool {
+  expect tab.has_text(css(".lost p"), "Your copy 6 lost its place")
+  tab.bounding_box(css(".lost p")).y > tab.bounding_box(css("table")).y
+}
+
+test "the lines are below the table just for a nest that came of Not this one" {
+  tab = open_nest("folds=LLLL&companions=7&reach=tips&hand=6.0.0.-3")
+  for control in ["Copy 7", "Not this one"] { press(tab, control) }
+  expect is_line_below_table(tab) and tab.count(css(".touches")) == 1
+  press(tab, "Copy 7")
+  expect is_line_below_table(tab) and tab.count(css(".touches")) == 0
+
+  for control in ["Copy 7", "Undo", "Redo"] { press(tab, control) }
+  expect not is_line_below_table(tab) and tab.count(css(`.row-link[aria-pressed="true"]`)) == 0
+  tab.reload()
+  tab.click("Nest")
+  expect not is_line_below_table(tab)
+}
+
+test "on a full sheet, a pick marks no corner that only a filler touches, and dims the fillers" {
+  tab = open_nest("folds=LLL&companions=1&paper=a4&fill=on&segment=20")
+  tab.click("Copy 1")
+  expect drawing.touches(tab).map(corner => (corner.x, corner.y)).sorted()
+    == [(-2, -2), (-2, -1), (-1, -1), (0, -1), (0, 0)]
+  expect [".dragon", ".earlier", ".later"].map(part => tab.count(css(part))) == [20, 1, 18]
+}
+
 test "a filler may lie in a place that's ruled out" {
   tab = open_nest("folds=LLLL&companions=1&out=2.-4.0&paper=a4&fill=on&segment=12")
   expect places(tab) == ["1.0.0"] and drawing.place(tab, 2) == "2.-4.0"

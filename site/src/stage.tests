@@ -48,6 +48,22 @@ test "a link that's copied straight after a change has that change" {
   expect friend.texts(css(".print text")) == ["RLL · 1 dragon of 8 segments"]
 }
 
+test "new inks or a new nest leave the zoom alone, but new paper shows the whole sheet" {
+  tab = open_tab("/?folds=LLL")
+  whole = tab.bounding_box(css(".print rect")).width
+  zoom_in(tab)
+  for control in ["Color", "Sorbet", "Nest", "Tip to tip"] {
+    tab.click(control)
+    wait(1s)
+    expect tab.bounding_box(css(".print rect")).width.is_near(2.0 * whole, 1.0)
+  }
+
+  for control in ["Paper", "A4"] { tab.click(control) }
+  wait(1s)
+  (frame, sheet) = (tab.bounding_box(css(".paper")), tab.bounding_box(css(".print rect")))
+  expect sheet.width < frame.width and sheet.height < frame.height and is_centered(tab)
+}
+
 test "unfolding, or flipping a fold, zooms back out" {
   tab = open_tab("/?folds=LLL")
   whole = tab.bounding_box(css(".print")).width
@@ -92,6 +108,22 @@ test "whatever is chosen, the link shows a friend the same unfolding and the sam
   link = tab.copied() else tab.address()
   friend = open_tab("/?{link.cut('?').1 else ""}", browser: "friend")
   expect showing(friend) == showing(tab)
+}
+
+test "a link's folds may be in either case, and are copied as capitals" {
+  tab = open_tab("/?folds=llRl&companions=2")
+  expect tab.texts(css(".print text")) == ["LLRL · 3 dragons of 16 segments"]
+  tab.click("Copy link")
+  expect (tab.copied() else "").contains("?folds=LLRL&")
+}
+
+test "if a link names a companion twice, the later copy is used" {
+  (earlier, later, row) =
+    each(("1.2.1.-1", "1.0.-1.0", "0° 5 1 1"), ("1.0.-1.0", "1.2.1.-1", "180° 5 1 2"))
+  tab = open_tab("/?folds=L&companions=1&reach=tips&hand={earlier}_{later}")
+  for control in ["Nest", "Copy link"] { tab.click(control) }
+  expect tab.texts(css("tbody td:not(:first-child)")).join(" ") == row
+  expect tab.has_text("Copy 1", "yours") and (tab.copied() else "").contains("&hand={later}&")
 }
 
 test "a link's entry for companion 0 is dropped" {

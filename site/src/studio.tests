@@ -147,6 +147,19 @@ test "dropped copies are counted even if they aren't in the print, and Undo and 
   expect [1, 2, 3].all(number => tab.has_text("Copy {number}", "yours"))
 }
 
+test "OK takes the notice down, and Undo still brings the copies back" {
+  tab = open_tab(three_copies)
+  tab.click("Fold 1: left")
+  expect notices(tab) == ["The new recipe dropped 3 copies fitted by hand. Undo brings them back."]
+  tab.click("OK")
+  wait(1s)
+  expect notices(tab).is_empty()
+
+  for control in ["Undo", "Nest"] { tab.click(control) }
+  wait(1s)
+  expect [1, 2, 3].all(number => tab.has_text("Copy {number}", "yours"))
+}
+
 test "a second change of recipe neither repeats the notice nor cuts it short" {
   tab = open_tab(three_copies)
   for _ in 0..2 { tab.click("One fold more") }
