@@ -21,15 +21,15 @@ search.stet, caught by search.tests
 - nearby_fits = 8
 + nearby_fits = 5
 
-Every companion reads entry 1
+Every companion reads kept copy 1
 plan.stet, caught by plan.tests
-- @entries.get(number) is some(entry)
-+ @entries.get(min(number, 1)) is some(entry)
+- @kept.get(number) is some(place)
++ @kept.get(min(number, 1)) is some(place)
 
-Every companion reads entry 1, for the prover
+Every companion reads kept copy 1, for the prover
 plan.stet, caught by prove arrange
-- @entries.get(number) is some(entry)
-+ @entries.get(min(number, 1)) is some(entry)
+- @kept.get(number) is some(place)
++ @kept.get(min(number, 1)) is some(place)
 
 No companion is placed
 plan.stet, caught by prove arrange
@@ -41,10 +41,10 @@ plan.stet, caught by prove arrange
 - add_companion(tried)
 + add_companion(tried[..min(tried.size, 4)])
 
-The arrangement forgets its plan's entries
+The arrangement forgets its plan's kept copies
 plan.stet, caught by prove arrange
 - plan: self
-+ plan: Plan { ..self, entries: Map() }
++ plan: Plan { ..self, kept: Map() }
 
 The dots aren't moved to the copy's place
 nest.stet, caught by prove touches
@@ -178,10 +178,10 @@ search.stet, caught by search.tests
 - placed.max_by
 + placed.min_by
 
-An entry that lost is called yours
+A kept copy that lost is called yours
 plan.stet, caught by plan.tests
 - == Fate.won
-+ != Fate.no_entry
++ != Fate.none_kept
 
 The workbench lets a copy win with one corner too few
 workbench.stet, caught by workbench.tests
@@ -289,8 +289,8 @@ nest_panel.stet, caught by nest_panel.tests
 
 Only the copies in the print are counted as dropped
 studio.stet, caught by studio.tests
-- tell_of_dropped(kept)
-+ tell_of_dropped(min(kept, @wanted.companions))
+- tell_of_dropped(kept_before)
++ tell_of_dropped(min(kept_before, @wanted.companions))
 
 # These spoil a sheet of real paper, or its fill.
 

@@ -1,6 +1,6 @@
 // The state of the copy that's being fitted by hand, if there is one.
 import ./nest { Choice }
-import ./plan { CompanionNumber, Entry, max_companions }
+import ./plan { CompanionNumber, Place, max_companions }
 import ./plane { Vector }
 import ./search
 import ./studio
@@ -10,12 +10,12 @@ pub var held: Trial? = none
 
 pub live can_begin = not studio.is_searching and studio.arrangement.choices.size < max_companions
 
-// The place that the copy is being fitted for. There's none after the last companion.
-live place = CompanionNumber.of(studio.arrangement.choices.size + 1)
+// The companion that the copy would become. There's none after the last.
+live next_number = CompanionNumber.of(studio.arrangement.choices.size + 1)
 
 // The number of the kept copy that this one would replace, if there is one.
-pub live replaces = if @place is some(place) and studio.wanted.entries.has(place) {
-  place
+pub live replaces = if @next_number is some(number) and studio.wanted.kept.has(number) {
+  number
 } else {
   none
 }
@@ -55,12 +55,12 @@ pub fn adjust(change: fn(edit Trial)) {
 pub fn nudge(x: F64, y: F64) { adjust(it => it.move_to(Vector.of(it.at) + Vector { x, y })) }
 
 // Asks for one more companion, with the held copy among the poses to try.
-pub fn enter() {
+pub fn keep() {
   held_copy = @held.take() else return
-  number = @place else panic("the nest is full")
-  entry = Entry.of(held_copy.pose()) else panic("the copy is off the sheet")
+  number = @next_number else panic("the nest is full")
+  place = Place.of(held_copy.pose()) else panic("the copy is off the sheet")
   studio.change_plan(it => {
     it.companions = number
-    it.entries[number] = entry
+    it.kept[number] = place
   })
 }

@@ -4,7 +4,7 @@
 import ./field { SegmentLength }
 import ./grid { Point, Pose, Turn }
 import ./paper { Format, Orientation, Paper }
-import ./plan { CompanionCount, CompanionNumber, Entry, Plan, RuledOut, max_ruled_out }
+import ./plan { CompanionCount, CompanionNumber, Place, Plan, RuledOut, max_ruled_out }
 import ./recipe { Recipe, Side }
 import ./search { Reach }
 import ./style { Coloring, Rounding, Style, Theme, Width }
@@ -21,8 +21,8 @@ const usual_paper = Paper {}
 pub fn address(wanted: Plan, look: Style, motion: Motion, stock: Paper) -> Href {
   (folds, count, reach) = (wanted.recipe.letters(), wanted.companions, wanted.reach.name)
   (theme, color, round, width) = (look.theme.name, look.coloring.name, look.rounding, look.width)
-  hand = wanted.entries.map((number, pose) => "{number}.{place_name(pose)}").join("_")
-  out = wanted.ruled_out.map(pose => place_name(pose)).join("_")
+  hand = wanted.kept.map((number, place) => "{number}.{place_name(place)}").join("_")
+  out = wanted.ruled_out.map(place => place_name(place)).join("_")
   (format, orientation) = (stock.format.name, stock.orientation.name)
   (caption, fill) = (switch_name(stock.has_caption), switch_name(stock.has_fill))
   "?folds={folds}&companions={count}&reach={reach}&hand={hand}&out={out}&theme={theme}&color={color}&round={round}&width={width}&motion={motion.name}&paper={format}&orientation={orientation}&caption={caption}&fill={fill}&segment={stock.segment}"
@@ -34,7 +34,7 @@ pub fn read_plan(query: fn(Str) -> Text) -> Plan {
     recipe: Recipe.parse(query("folds")) else usual_plan.recipe,
     companions: read_count(query("companions")) else usual_plan.companions,
     reach: Reach.from_name(query("reach")) else usual_plan.reach,
-    entries: Map.of(query("hand").split('_').list().filter_map(read_entry), entry => entry),
+    kept: Map.of(query("hand").split('_').list().filter_map(read_kept_copy), numbered => numbered),
     ruled_out: read_ruled_out(query("out")),
   }
 }
@@ -74,13 +74,13 @@ table read_switch(text: Str) -> Bool? {
 
 fn place_name(pose: Pose) -> Text { "{Int(pose.turn)}.{pose.shift.x}.{pose.shift.y}" }
 
-fn read_place(text: Str) -> Entry? {
+fn read_place(text: Str) -> Place? {
   [turn, x, y] = text.split('.').list() else return none
   shift = Point { x: try x.to_int(), y: try y.to_int() }
-  Entry.of(Pose { turn: try Turn.all.get(try turn.to_int()), shift })
+  Place.of(Pose { turn: try Turn.all.get(try turn.to_int()), shift })
 }
 
-fn read_entry(text: Str) -> (CompanionNumber, Entry)? {
+fn read_kept_copy(text: Str) -> (CompanionNumber, Place)? {
   (number, place) = text.cut('.')
   (try CompanionNumber.of(try number.to_int()), try read_place(try place))
 }

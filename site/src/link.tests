@@ -19,10 +19,10 @@ test "the parts of a link that make no sense are ignored, and the rest are kept"
   expect read_style(name => parameter(link, name)) == Style { width: 55 }
 }
 
-test "entries that are broken, or out of all reach, are dropped" {
+test "kept copies that are broken, or out of all reach, are dropped" {
   link = "?hand=1.2.-3.4_2.4.0.0_3.0.1_x_0.0.0.0_16.0.0.0_4.0.9007199254740991.0_5.0.0.-99999999999999999999"
-  entries = read_plan(name => parameter(link, name)).entries
-  expect entries.keys() == [1] and entries.get(1) == pose_at(:half, -3, 4)
+  kept = read_plan(name => parameter(link, name)).kept
+  expect kept.keys() == [1] and kept.get(1) == pose_at(:half, -3, 4)
 }
 
 fn ruled_out(places: Str) -> List<Pose> {

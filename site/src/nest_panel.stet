@@ -73,7 +73,7 @@ view LostPlaces() {
   <div class="lost" class.below={studio.has_turned_down} role="status">
     for i, fate in studio.arrangement.fates key i {
       reason = match fate {
-        :no_entry | :won => continue
+        :none_kept | :won => continue
         :shares_an_edge => "it shares an edge with an earlier dragon"
         :touches_fewer(corners) => {
           most = studio.arrangement.choices[i].corners

@@ -279,8 +279,8 @@ test "each kept copy is yours or has a line, never both, and the line agrees wit
   reach: Reach,
 ) {
   var hand = ""
-  for i, entry in kept {
-    if entry is some((turn, x, y)) { hand = "{i + 1}.{Int(turn)}.{x}.{y}_{hand}" }
+  for i, place in kept {
+    if place is some((turn, x, y)) { hand = "{i + 1}.{Int(turn)}.{x}.{y}_{hand}" }
   }
 
   tab = open_tab("/?folds=L&companions=3&reach={reach.name}&hand={hand}")

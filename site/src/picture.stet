@@ -44,15 +44,15 @@ pub view Sheet(layout: Layout, label: Str, children: view()) {
 }
 
 view Caption(words: Str) {
-  place = @art.layout.caption else return
+  line = @art.layout.caption else return
 
   <text
     x={@art.layout.width / 2}
-    y={place.baseline}
+    y={line.baseline}
     text-anchor="middle"
     letter-spacing="2"
     font-family={sheet.caption_font}
-    font-size={place.size}
+    font-size={line.size}
     fill={studio.look.theme.lettering}
   >
     {words}

@@ -15,45 +15,46 @@ pub type CompanionNumber = Int where 1 <= it <= max_companions
 // No nest is wider than all of its strips would be, end to end.
 const max_shift = (max_companions + 2) * (1 << max_folds)
 
-pub type Entry = Pose
+// A turn and shift that a plan can hold, for a copy that was kept or one that was turned down.
+pub type Place = Pose
   where -max_shift <= it.shift.x <= max_shift and -max_shift <= it.shift.y <= max_shift
 
 pub const max_ruled_out = 10
 
 // The places that the search is to leave out, in the order that they were ruled out.
-pub type RuledOut = List<Entry> where it.size <= max_ruled_out and Set.of(it).size == it.size
+pub type RuledOut = List<Place> where it.size <= max_ruled_out and Set.of(it).size == it.size
 
-// `entries` has the poses that were found by hand, by the number of the companion that they're for.
+// `kept` has the places of the copies that were fitted by hand, by their companion's number.
 pub data Plan {
   recipe: Recipe,
   companions: CompanionCount,
   reach: Reach = :nearby,
-  entries: Map<CompanionNumber, Entry> = Map(),
+  kept: Map<CompanionNumber, Place> = Map(),
   ruled_out: RuledOut = [],
 }
 
-spec fn Plan.entry(self, companion: Int) -> Entry? {
-  @entries.get(try CompanionNumber.of(companion))
+spec fn Plan.kept_copy(self, companion: Int) -> Place? {
+  @kept.get(try CompanionNumber.of(companion))
 }
 
 spec fn Plan.allows(self, companion: Int, pose: Pose) -> Bool {
-  @entry(companion) == pose or every place in @ruled_out { place != pose }
+  @kept_copy(companion) == pose or every place in @ruled_out { place != pose }
 }
 
-// The poses that compete to be a nest's next companion: the hand's entry, and then the search's.
+// The poses that compete to be a nest's next companion: the kept copy, and then the search's.
 spec fn Plan.contenders(self, nest: Nest) -> [Pose] {
   found = search.candidates(nest, @reach, @ruled_out)
-  if @entry(nest.poses.size) is some(entry) { [entry] + found } else { found }
+  if @kept_copy(nest.poses.size) is some(place) { [place] + found } else { found }
 }
 
-// What became of the copy that was fitted by hand for a place, if there is one.
-pub type Fate = no_entry | won | shares_an_edge | touches_fewer(corners: Int)
+// What became of a companion's kept copy, if it has one.
+pub type Fate = none_kept | won | shares_an_edge | touches_fewer(corners: Int)
 
-// Whether `fate` is the truth about `entry`, given that `winner` went on to join `nest`.
-spec fn is_true(fate: Fate, entry: Entry?, nest: Nest, winner: Choice) -> Bool {
-  pose = entry else return fate == :no_entry
+// Whether `fate` is the truth about `kept`, given that `winner` went on to join `nest`.
+spec fn is_true(fate: Fate, kept: Place?, nest: Nest, winner: Choice) -> Bool {
+  pose = kept else return fate == :none_kept
   match fate {
-    :no_entry => false
+    :none_kept => false
     :won => pose == winner.pose
     :shares_an_edge => pose != winner.pose and not nest.accepts(pose)
     :touches_fewer(corners) =>
@@ -84,10 +85,10 @@ pub type Arrangement {
     before.dragon == @nest.dragon and before.poses == @nest.poses[..i + 1]
   }
   claim every i, before in @nests_before { before.is_winner(@choices[i], @plan.contenders(before)) }
-  // Each place's copy fitted by hand either won it, or has the true reason why it didn't.
+  // Each companion's kept copy either won, or has the true reason why it didn't.
   claim @fates.size == @choices.size
   claim every i, before in @nests_before {
-    is_true(@fates[i], @plan.entry(i + 1), before, @choices[i])
+    is_true(@fates[i], @plan.kept_copy(i + 1), before, @choices[i])
   }
 
 pub fn Arrangement.is_by_hand(self, companion: Int) -> Bool {
@@ -105,13 +106,13 @@ pub fn Plan.arrange(self) -> Arrangement {
     invariant choices.size == number - 1
     invariant every i, choice in choices { @allows(i + 1, choice.pose) }
 
-    // An entry is only one more pose to try. It goes first, and so it wins a tie.
+    // A kept copy is only one more pose to try. It goes first, and so it wins a tie.
     var tried = search.candidates(nest, @reach, @ruled_out)
-    var if_it_loses = Fate.no_entry
-    if @entries.get(number) is some(entry) {
-      tried.insert(0, entry)
-      if_it_loses = if nest.accepts(entry) {
-        :touches_fewer(nest.corners_touched(entry))
+    var if_it_loses = Fate.none_kept
+    if @kept.get(number) is some(place) {
+      tried.insert(0, place)
+      if_it_loses = if nest.accepts(place) {
+        :touches_fewer(nest.corners_touched(place))
       } else {
         :shares_an_edge
       }
@@ -121,7 +122,7 @@ pub fn Plan.arrange(self) -> Arrangement {
     choice = nest.add_companion(tried) else panic("a search always finds room")
     prove @allows(number, choice.pose)
     choices.push(choice)
-    fates.push(if @entries.get(number) == choice.pose { :won } else { if_it_loses })
+    fates.push(if @kept.get(number) == choice.pose { :won } else { if_it_loses })
     spec nests_before += [before]
   }
 

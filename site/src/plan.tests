@@ -64,16 +64,16 @@ test "tip to tip, the first four dragons make a pinwheel about their start" {
   expect poses.sorted_by(pose => pose.turn.degrees) == Turn.all.map(turn => Pose { turn })
 }
 
-test "an entry wins a tie, but not if it shares an edge or touches fewer corners" {
+test "a kept copy wins a tie, but not if it shares an edge or touches fewer corners" {
   plain = Plan { recipe: recipe_of("L"), companions: 1, reach: :tips }
   found = plain.arrange().choices[0].pose
   tie = pose_at(:half, 0, 0)
   expect found != tie
 
-  for (entry, winner) in [(tie, tie), (Pose {}, found), (pose_at(:half, 9, 9), found)] {
-    var entered = copy plain
-    entered.entries[1] = entry
-    expect entered.arrange().choices[0].pose == winner
+  for (place, winner) in [(tie, tie), (Pose {}, found), (pose_at(:half, 9, 9), found)] {
+    var by_hand = copy plain
+    by_hand.kept[1] = place
+    expect by_hand.arrange().choices[0].pose == winner
   }
 }
 
@@ -87,23 +87,23 @@ fn match_for(found: Arrangement, number: Int) -> (Pose, Int) {
   matches.min_by(((_, corners)) => corners) else (choice.pose, choice.corners)
 }
 
-test "an entry competes for its own companion's place, and for no other" {
+test "a kept copy competes to be its own companion, and no other" {
   var wanted = Plan { recipe: recipe_of("LR"), companions: max_companions, reach: each(Reach.all) }
   found = wanted.arrange()
   number = each(1..=max_companions)
   (pose, corners) = match_for(found, number)
 
-  wanted.entries[number] = pose
-  entered = wanted.arrange()
+  wanted.kept[number] = pose
+  by_hand = wanted.arrange()
   searched = found.choices[number - 1]
-  expect entered.choices[..number - 1] == found.choices[..number - 1]
-  expect entered.choices[number - 1]
+  expect by_hand.choices[..number - 1] == found.choices[..number - 1]
+  expect by_hand.choices[number - 1]
     == Choice { ..searched, pose, corners, tried: searched.tried + 1 }
-  for other in 1..=max_companions { expect entered.is_by_hand(other) == (other == number) }
+  for other in 1..=max_companions { expect by_hand.is_by_hand(other) == (other == number) }
 
   // One that lies on the dragon before it, or touches nothing, changes only that row's counts.
   for (loser, refused) in [(found.nest.poses[number - 1], 1), (pose_at(:half, 99, 99), 0)] {
-    wanted.entries[number] = loser
+    wanted.kept[number] = loser
     var expected = copy found.choices
     expected[number - 1].tried += 1
     expected[number - 1].refused += refused
@@ -112,16 +112,16 @@ test "an entry competes for its own companion's place, and for no other" {
   }
 }
 
-test "every companion can be fitted by hand, and an entry beyond the last one waits" {
+test "every companion can be fitted by hand, and a copy beyond the last one waits" {
   var wanted = Plan { recipe: recipe_of("L"), companions: max_companions, reach: :tips }
   var poses: List<Pose> = [Pose {}]
   for number in 1..=max_companions {
     poses.push(match_for(wanted.arrange(), number).0)
-    wanted.entries[number] = poses[number]
+    wanted.kept[number] = poses[number]
   }
 
   expect wanted.arrange().nest.poses == poses
-  expect Plan { ..wanted, entries: Map() }.arrange().nest.poses != poses
+  expect Plan { ..wanted, kept: Map() }.arrange().nest.poses != poses
   wanted.companions = 4
   expect wanted.arrange().nest.poses == poses[..5]
 }
@@ -148,11 +148,11 @@ test "however often a winner is ruled out, every companion is placed, touches an
   }
 }
 
-test "an entry is tried in a place that's ruled out, and the search's try there isn't counted" {
+test "a kept copy is tried in a place that's ruled out, and the search's try there isn't counted" {
   var plan = Plan { recipe: recipe_of("LLLL"), companions: 1, reach: each(Reach.all) }
   usual = plan.arrange().choices[0]
   plan.ruled_out = [usual.pose]
-  plan.entries[1] = usual.pose
+  plan.kept[1] = usual.pose
   found = plan.arrange()
   expect found.choices == [usual] and found.is_by_hand(1)
 }

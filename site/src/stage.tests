@@ -126,7 +126,7 @@ test "if a link names a companion twice, the later copy is used" {
   expect tab.has_text("Copy 1", "yours") and (tab.copied() else "").contains("&hand={later}&")
 }
 
-test "a link's entry for companion 0 is dropped" {
+test "a link's kept copy for companion 0 is dropped" {
   tab = open_tab("/?folds=L&companions=1&hand=0.2.1.-1")
   tab.click("Copy link")
   expect (tab.copied() else "").contains("&hand=&")

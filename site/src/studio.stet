@@ -8,7 +8,7 @@ import ./field { Field, Site }
 import ./link
 import ./nest { Nest }
 import ./paper { Paper }
-import ./plan { Arrangement, CompanionCount, Entry, Plan, max_ruled_out }
+import ./plan { Arrangement, CompanionCount, Place, Plan, max_ruled_out }
 import ./recipe { Recipe }
 import ./sheet { Layout }
 import ./style { Style }
@@ -132,19 +132,19 @@ pub fn change_plan(change: fn(edit Plan)) {
 }
 
 pub fn change_recipe(change: fn(edit Recipe)) {
-  kept = @wanted.entries.size
+  kept_before = @wanted.kept.size
   change_plan(it => {
     before = it.recipe
     change(edit it.recipe)
 
     // Copies that were fitted by hand, and places that were ruled out, were for the old dragon.
     if it.recipe != before {
-      it.entries.clear()
+      it.kept.clear()
       it.ruled_out = []
     }
   })
 
-  if @wanted.entries.size < kept { tell_of_dropped(kept) }
+  if @wanted.kept.size < kept_before { tell_of_dropped(kept_before) }
 }
 
 // Only a toast that has a button can be taken down early, as this one is by Undo.
@@ -159,7 +159,7 @@ action tell_of_dropped(count: Int) {
 pub fn turn_down(companion: Int) {
   if not @can_turn_down { return }
 
-  place = Entry.of(@arrangement.nest.poses[companion]) else panic("the companion is out of reach")
+  place = Place.of(@arrangement.nest.poses[companion]) else panic("the companion is out of reach")
   change_plan(it => it.ruled_out = it.ruled_out + [place])
   @keeps_spotlight = @wanted
 }

@@ -42,7 +42,7 @@ fn Session.follow(edit self, tab: BrowserTab, step: Step) {
       for control in ["Fold", css(".round:first-child"), "Nest"] { tab.click(control) }
       @ask(it => {
         it.recipe.flip(0)
-        it.entries.clear()
+        it.kept.clear()
         it.ruled_out = []
       })
     }
@@ -82,7 +82,7 @@ test "however the changes overlap the searches, the print is of the last plan" (
   tab = open_tab("/?folds=L&companions=3&reach=tips&hand=2.0.1.-1")
   tab.click("Nest")
   var first = Plan { recipe: recipe_of("L"), companions: 3, reach: :tips }
-  first.entries[2] = pose_at(:unturned, 1, -1)
+  first.kept[2] = pose_at(:unturned, 1, -1)
 
   var session = Session { plans: [first] }
   for step in steps { session.follow(tab, step) }

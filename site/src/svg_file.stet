@@ -25,10 +25,10 @@ pub fn write(art: Artwork, look: Style) -> Text {
 }
 
 fn caption(art: Artwork, look: Style) -> Html {
-  place = art.layout.caption else return ""
+  line = art.layout.caption else return ""
   """
-    <text x="{art.layout.width / 2}" y="{place.baseline}" text-anchor="middle" letter-spacing="2"
-      font-family="{sheet.caption_font}" font-size="{place.size}"
+    <text x="{art.layout.width / 2}" y="{line.baseline}" text-anchor="middle" letter-spacing="2"
+      font-family="{sheet.caption_font}" font-size="{line.size}"
       fill="{look.theme.lettering}">{art.caption()}</text>
     """
 }

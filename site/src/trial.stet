@@ -31,9 +31,12 @@ pub fn Trial.new(nest: Nest) -> Trial {
 
 pub fn Trial.pose(self) -> Pose { Pose.pinning(@turn, @grip, @at) }
 
-pub fn Trial.move_to(edit self, place: Vector) {
+pub fn Trial.move_to(edit self, target: Vector) {
   (low, high) = (@area.low, @area.high)
-  @at = Vector { x: place.x.clamp(low.x, high.x), y: place.y.clamp(low.y, high.y) }.nearest_point()
+  @at = Vector {
+    x: target.x.clamp(low.x, high.x),
+    y: target.y.clamp(low.y, high.y),
+  }.nearest_point()
 }
 
 pub fn Trial.rotate(edit self) { @turn = Turn.all[(Int(@turn) + 1) % Turn.all.size] }

@@ -1,5 +1,5 @@
 import ./helpers { nest_of, recipe_of }
-import ./plan { Entry, Plan }
+import ./plan { Place, Plan }
 import ./search
 
 fn held_in(nest: Nest, pose: Pose) -> Trial {
@@ -51,7 +51,7 @@ test "a plan can hold a copy from the far corners of the largest workbench" {
     trial.move_to(corner)
     for _ in Turn.all {
       trial.rotate()
-      expect Entry.of(trial.pose()) is not none
+      expect Place.of(trial.pose()) is not none
     }
   }
 }

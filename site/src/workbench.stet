@@ -131,7 +131,7 @@ pub view WorkbenchBar(held: Trial) {
         <Icon name={icons.rotate_cw}/>"Turn it"
       </button>
       <button aria-pressed={hand.hint is not none} on.click={hand.toggle_hint()}>"Hint"</button>
-      <button class="primary" disabled={not @wins} on.click={hand.enter()}>"Keep it"</button>
+      <button class="primary" disabled={not @wins} on.click={hand.keep()}>"Keep it"</button>
       <button class="ghost" on.click={hand.give_up()}>"Give up"</button>
     </div>
   </div>

@@ -366,7 +366,7 @@ test "a weaker copy replaces the earlier one, after a warning, and Undo brings t
 }
 
 // Copy 2 would lose its place, and the held copy is both accepted and refused on its way.
-test "the warning is there just when this place has a kept copy, whatever the verdict" {
+test "the warning is there just when this companion has a kept copy, whatever the verdict" {
   (companions, replaced) = each((0, "1"), (1, "2"), (2, ""), (13, ""), (14, "15"))
   tab = open_tab("/?folds=L&companions={companions}&reach=tips&hand=1.2.1.-1_2.0.0.0_15.0.9.9")
   for control in ["Nest", "Fit the next one by hand"] { tab.click(control) }
