@@ -86,17 +86,17 @@ camera.stet, caught by player.tests
 
 The file ignores the rounding
 svg_file.stet, caught by stage.tests
-- look.curve()
+- style.curve()
 + 1.0
 
 The file ignores the width
 svg_file.stet, caught by stage.tests
-- look.width
+- style.width
 + 30
 
 The file ignores the paper
 svg_file.stet, caught by stage.tests
-- {look.theme.paper}
+- {style.theme.paper_color}
 + #14132b
 
 # These got through when more were planted later.
@@ -128,8 +128,8 @@ svg_file.stet, caught by picture.tests
 
 The file's caption is the color of its paper
 svg_file.stet, caught by picture.tests
-- look.theme.lettering
-+ look.theme.paper
+- style.theme.lettering
++ style.theme.paper_color
 
 A preset that changes nothing drops the hand's copies
 studio.stet, caught by studio.tests
@@ -305,7 +305,7 @@ artwork.stet, caught by shared_prints.tests
 + layout.showing(middle + Vector { x: 0.5 },
 
 The odd spare column goes on the left
-field.stet, caught by prove Site.field
+field.stet, caught by prove Measurements.field
 - (columns - @nest.columns()) / 2
 + (columns - @nest.columns() + 1) / 2
 

@@ -1,6 +1,6 @@
 import ./artwork { Artwork }
 import ./drawing
-import ./field { Site }
+import ./field { Measurements }
 import ./helpers { numbered_recipe, recipe_of }
 import ./model
 import ./paper { Format, Orientation, Paper }
@@ -9,9 +9,11 @@ import ./search { Reach }
 
 type Folds = Int where 1 <= it <= 6
 
-fn art_of(wanted: Plan, stock: Paper = Paper {}) -> Artwork {
-  (nest, layout) = (wanted.arrange().nest, stock.layout())
-  if stock.has_fill and layout.is_real and Site(nest, layout).field(stock.segment) is some(chosen) {
+fn art_of(wanted: Plan, paper: Paper = Paper {}) -> Artwork {
+  (nest, layout) = (wanted.arrange().nest, paper.layout())
+  if paper.has_fill
+      and layout.is_real
+      and Measurements(nest, layout).field(paper.segment) is some(chosen) {
     return Artwork.filled(nest, layout, chosen)
   }
 
@@ -46,9 +48,9 @@ test "between the slider's positions too, every dragon is on the sheet" (
   companions: CompanionCount,
   reach: Reach,
   motion: Motion,
-  stock: Paper,
+  paper: Paper,
 ) {
-  art = art_of(Plan { recipe: numbered_recipe(folds, number), companions, reach }, stock: stock)
+  art = art_of(Plan { recipe: numbered_recipe(folds, number), companions, reach }, paper: paper)
   expect_all_on_the_sheet(art, motion, 601)
 }
 
@@ -93,18 +95,18 @@ test "the view never jumps, from the first moment to the finished print" (
   companions: CompanionCount,
   reach: Reach,
   motion: Motion,
-  stock: Paper,
+  paper: Paper,
 ) {
-  art = art_of(Plan { recipe: numbered_recipe(folds, number), companions, reach }, stock: stock)
+  art = art_of(Plan { recipe: numbered_recipe(folds, number), companions, reach }, paper: paper)
   expect_no_jump(art, motion)
 }
 
 // Their squares are so large that the margin is only a small part of one.
 test "on real paper, the smallest prints stay on the sheet, and the view doesn't jump" {
-  stock = Paper { format: each(Format.all), orientation: each(Orientation.all), has_caption: false }
+  paper = Paper { format: each(Format.all), orientation: each(Orientation.all), has_caption: false }
   art = art_of(
     Plan { recipe: recipe_of(each("LL", "LLL", "LRL")), companions: each(0, 1) },
-    stock: stock,
+    paper: paper,
   )
   motion = each(Motion.all)
   expect_all_on_the_sheet(art, motion, 601)
@@ -131,8 +133,8 @@ test "the fullest sheets, and one with no room for a filler, are never cut off a
     ("LLLLLLL", 0, :a4, 20, 0),
   )
 
-  stock = Paper { format, has_fill: true, segment }
-  art = art_of(Plan { recipe: recipe_of(letters), companions }, stock: stock)
+  paper = Paper { format, has_fill: true, segment }
+  art = art_of(Plan { recipe: recipe_of(letters), companions }, paper: paper)
   expect art.fillers == fillers
   motion = each(Motion.all)
   expect_all_on_the_sheet(art, motion, 200)
@@ -140,8 +142,8 @@ test "the fullest sheets, and one with no room for a filler, are never cut off a
 }
 
 test "the view holds still while fillers open" {
-  stock = Paper { format: :a4, has_fill: true, segment: 4 }
-  art = art_of(Plan { recipe: recipe_of("LLLLLL"), companions: 3 }, stock: stock)
+  paper = Paper { format: :a4, has_fill: true, segment: 4 }
+  art = art_of(Plan { recipe: recipe_of("LLLLLL"), companions: 3 }, paper: paper)
   camera = Camera(art, each(Motion.all))
   for step in 100..=190 {
     expect art.timeline().caption(:by_fold, F64(step) / 200.0).starts_with("Filler")
@@ -151,7 +153,7 @@ test "the view holds still while fillers open" {
 
 test "the view doesn't jump for a long strip either, whose outline needs much more room" {
   set_time_limit(120s)
-  stock = Paper { format: each(Format.screen, :a3), has_fill: true }
+  paper = Paper { format: each(Format.screen, :a3), has_fill: true }
   wanted = Plan { recipe: recipe_of("LRRRRRRRR"), companions: each(1, 15), reach: :tips }
-  expect_no_jump(art_of(wanted, stock: stock), each(Motion.all))
+  expect_no_jump(art_of(wanted, paper: paper), each(Motion.all))
 }

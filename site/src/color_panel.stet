@@ -3,7 +3,7 @@ import ./studio
 import ./style { Coloring, Theme, inks_per_theme }
 
 pub view ColorPanel() {
-  live look = studio.look
+  live style = studio.style
 
   <div class="themes" role="group" aria-label="Paper and inks">
     for theme in Theme.all { <ThemeButton theme={theme}/> }
@@ -13,36 +13,36 @@ pub view ColorPanel() {
     <div class="segmented" role="group" aria-labelledby="coloring">
       for coloring in Coloring.all {
         <button
-          aria-pressed={@look.coloring == coloring}
-          on.click={studio.change_look(it => it.coloring = coloring)}
+          aria-pressed={@style.coloring == coloring}
+          on.click={studio.change_style(it => it.coloring = coloring)}
         >
           {coloring.label}
         </button>
       }
     </div>
     <Legend/>
-    <p class="hint">{@look.coloring.note}</p>
+    <p class="hint">{@style.coloring.note}</p>
   </div>
   <div class="setting">
-    <h2>"Rounded corners" <output>"{@look.rounding}%"</output></h2>
+    <h2>"Rounded corners" <output>"{@style.rounding}%"</output></h2>
     <input
       type="range"
       aria-label="Rounded corners"
       min="0"
       max="100"
-      value={@look.rounding}
-      on.input={studio.change_look(it => it.rounding = value)}
+      value={@style.rounding}
+      on.input={studio.change_style(it => it.rounding = value)}
     />
   </div>
   <div class="setting">
-    <h2>"Strip width" <output>"{@look.width}%"</output></h2>
+    <h2>"Strip width" <output>"{@style.width}%"</output></h2>
     <input
       type="range"
       aria-label="Strip width"
       min="10"
       max="100"
-      value={@look.width}
-      on.input={studio.change_look(it => it.width = value)}
+      value={@style.width}
+      on.input={studio.change_style(it => it.width = value)}
     />
   </div>
 }
@@ -50,10 +50,10 @@ pub view ColorPanel() {
 view ThemeButton(theme: Theme) {
   <button
     class="plain theme"
-    aria-pressed={studio.look.theme == theme}
-    style.background-color={theme.paper}
+    aria-pressed={studio.style.theme == theme}
+    style.background-color={theme.paper_color}
     style.color={theme.lettering}
-    on.click={studio.change_look(it => it.theme = theme)}
+    on.click={studio.change_style(it => it.theme = theme)}
   >
     <span class="inks">
       for ink in 0..inks_per_theme { <i style.background-color="{theme.main_color(ink)}"></i> }
@@ -66,7 +66,7 @@ view ThemeButton(theme: Theme) {
 view Legend() {
   <figure class="legend">
     <div>
-      for i, color in studio.look.band_colors(studio.art.inks[0], 32) key i {
+      for i, color in studio.style.band_colors(studio.art.inks[0], 32) key i {
         <i style.background-color="{color}"></i>
       }
     </div>

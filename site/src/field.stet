@@ -14,28 +14,34 @@ pub const squares_per_segment = 200
 
 pub data Field { length: SegmentLength, points: Span }
 
-// `across` and `down` are the picture's size, in the sheet's units. A strip has `segments`.
-pub data Site { across: Size, down: Size, nest: Span, segments: Int }
+// What a field is chosen by. `across` and `down` are the picture's size, in the sheet's units, and
+// a strip has `segments`.
+pub data Measurements { across: Size, down: Size, nest: Span, segments: Int }
 
-pub fn Site.new(nest: Nest, layout: Layout) -> Site {
+pub fn Measurements.new(nest: Nest, layout: Layout) -> Measurements {
   room = layout.picture.extent().nearest_point()
-  Site { across: room.x, down: room.y, nest: nest.span(), segments: nest.dragon.segment_count() }
+  Measurements {
+    across: room.x,
+    down: room.y,
+    nest: nest.span(),
+    segments: nest.dragon.segment_count(),
+  }
 }
 
 // Why a length doesn't suit.
 pub type Misfit = nest_too_large | too_many_squares
 
-spec fn Site.suits(self, length: Int) -> Bool {
+spec fn Measurements.suits(self, length: Int) -> Bool {
   (columns, rows) = (@across / (length * 10), @down / (length * 10))
   @nest.columns() <= columns and @nest.rows() <= rows and columns * rows <= 200 * @segments
 }
 
 // How many whole squares fit across the picture, and how many down it.
-fn Site.squares(self, length: SegmentLength) -> (Int, Int) {
+fn Measurements.squares(self, length: SegmentLength) -> (Int, Int) {
   (@across / (length * units_per_mm), @down / (length * units_per_mm))
 }
 
-pub fn Site.misfit(self, length: SegmentLength) -> Misfit? {
+pub fn Measurements.misfit(self, length: SegmentLength) -> Misfit? {
   claim (result is none) == @suits(length)
 
   (columns, rows) = @squares(length)
@@ -44,7 +50,7 @@ pub fn Site.misfit(self, length: SegmentLength) -> Misfit? {
 }
 
 // Whether `chosen` is as many whole squares as fit in the picture, with the nest in their middle.
-spec fn Site.is_laid_out(self, chosen: Field) -> Bool {
+spec fn Measurements.is_laid_out(self, chosen: Field) -> Bool {
   (side, points) = (chosen.length * 10, chosen.points)
   (left, right) = (@nest.low.x - points.low.x, points.high.x - @nest.high.x)
   (above, below) = (@nest.low.y - points.low.y, points.high.y - @nest.high.y)
@@ -55,7 +61,7 @@ spec fn Site.is_laid_out(self, chosen: Field) -> Bool {
 }
 
 // The field for the nearest length to `wanted` that suits, if any does.
-pub fn Site.field(self, wanted: SegmentLength) -> Field? {
+pub fn Measurements.field(self, wanted: SegmentLength) -> Field? {
   claim (result is none) == every length in 2..=20 { not @suits(length) }
   claim if result is some(chosen) {
     @suits(chosen.length) and @is_laid_out(chosen) and every length in 2..=20 {

@@ -1,4 +1,4 @@
-import ./field { Site }
+import ./field { Measurements }
 import ./grid { Point }
 import ./helpers { nest_of, numbered_recipe, parameter }
 import ./link
@@ -10,8 +10,8 @@ import ./style { assign_inks }
 // The nest that a link gives once it's filled, and how many dragons it had before.
 fn filled(address: Str) -> (Nest, Int) {
   nest = link.read_plan(name => parameter(address, name)).arrange().nest
-  stock = link.read_paper(name => parameter(address, name))
-  chosen = Site(nest, stock.layout()).field(stock.segment) else panic("no length suits")
+  paper = link.read_paper(name => parameter(address, name))
+  chosen = Measurements(nest, paper.layout()).field(paper.segment) else panic("no length suits")
   (fill(nest, chosen.points), nest.poses.size)
 }
 

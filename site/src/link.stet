@@ -18,14 +18,15 @@ const usual_plan = Plan {
 const usual_style = Style {}
 const usual_paper = Paper {}
 
-pub fn address(wanted: Plan, look: Style, motion: Motion, stock: Paper) -> Href {
+pub fn address(wanted: Plan, style: Style, motion: Motion, paper: Paper) -> Href {
   (folds, count, reach) = (wanted.recipe.letters(), wanted.companions, wanted.reach.name)
-  (theme, color, round, width) = (look.theme.name, look.coloring.name, look.rounding, look.width)
+  (theme, color, round, width) =
+    (style.theme.name, style.coloring.name, style.rounding, style.width)
   hand = wanted.kept.map((number, place) => "{number}.{place_name(place)}").join("_")
   out = wanted.ruled_out.map(place => place_name(place)).join("_")
-  (format, orientation) = (stock.format.name, stock.orientation.name)
-  (caption, fill) = (switch_name(stock.has_caption), switch_name(stock.has_fill))
-  "?folds={folds}&companions={count}&reach={reach}&hand={hand}&out={out}&theme={theme}&color={color}&round={round}&width={width}&motion={motion.name}&paper={format}&orientation={orientation}&caption={caption}&fill={fill}&segment={stock.segment}"
+  (format, orientation) = (paper.format.name, paper.orientation.name)
+  (caption, fill) = (switch_name(paper.has_caption), switch_name(paper.has_fill))
+  "?folds={folds}&companions={count}&reach={reach}&hand={hand}&out={out}&theme={theme}&color={color}&round={round}&width={width}&motion={motion.name}&paper={format}&orientation={orientation}&caption={caption}&fill={fill}&segment={paper.segment}"
 }
 
 // `query` gives the text of the address's parameter that has a name.

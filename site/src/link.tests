@@ -2,15 +2,15 @@ import ./helpers { parameter, pose_at }
 
 test "any design reads back from its link" (
   wanted: Plan,
-  look: Style,
+  style: Style,
   motion: Motion,
-  stock: Paper,
+  paper: Paper,
 ) {
-  link = address(wanted, look, motion, stock).text()
+  link = address(wanted, style, motion, paper).text()
   expect read_plan(name => parameter(link, name)) == wanted
-  expect read_style(name => parameter(link, name)) == look
+  expect read_style(name => parameter(link, name)) == style
   expect read_motion(name => parameter(link, name)) == motion
-  expect read_paper(name => parameter(link, name)) == stock
+  expect read_paper(name => parameter(link, name)) == paper
 }
 
 test "the parts of a link that make no sense are ignored, and the rest are kept" {

@@ -190,8 +190,8 @@ view Pick(number: Int) {
     on.click={toggle()}
   >
     // With the rainbow, no dragon has an ink of its own.
-    if studio.look.coloring != :rainbow and studio.art.inks.get(number) is some(ink) {
-      <i style.background-color="{studio.look.theme.main_color(ink)}"></i>
+    if studio.style.coloring != :rainbow and studio.art.inks.get(number) is some(ink) {
+      <i style.background-color="{studio.style.theme.main_color(ink)}"></i>
     }
     "{number}"
     if studio.arrangement.is_by_hand(number) { <span class="badge">"yours"</span> }

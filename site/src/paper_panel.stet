@@ -1,11 +1,11 @@
 // The controls for the paper.
-import ./field { Misfit, Site, longest, shortest, squares_per_segment }
+import ./field { Misfit, Measurements, longest, shortest, squares_per_segment }
 import ./paper { Format, Orientation }
 import ./sheet { units_per_mm }
 import ./studio
 
-live stock = studio.stock
-live is_screen = @stock.format == :screen
+live paper = studio.paper
+live is_screen = @paper.format == :screen
 
 pub view PaperPanel() {
   <div class="setting">
@@ -13,7 +13,7 @@ pub view PaperPanel() {
     <div class="segmented" role="group" aria-labelledby="format">
       for format in Format.all {
         <button
-          aria-pressed={@stock.format == format}
+          aria-pressed={@paper.format == format}
           on.click={studio.change_paper(it => it.format = format)}
         >
           {format.label}
@@ -26,7 +26,7 @@ pub view PaperPanel() {
     <div class="segmented" role="group" aria-labelledby="orientation">
       for orientation in Orientation.all {
         <button
-          aria-pressed={@stock.orientation == orientation}
+          aria-pressed={@paper.orientation == orientation}
           disabled={@is_screen}
           on.click={studio.change_paper(it => it.orientation = orientation)}
         >
@@ -37,22 +37,22 @@ pub view PaperPanel() {
   </div>
   <Switch
     label="Caption"
-    is_on={@stock.has_caption}
+    is_on={@paper.has_caption}
     on.change={studio.change_paper(it => it.has_caption = value)}
   />
   <Switch
     label="Fill the sheet"
-    is_on={@stock.has_fill}
+    is_on={@paper.has_fill}
     on.change={studio.change_paper(it => it.has_fill = value)}
   />
   <div class="setting">
-    <h2>"Segment length" <output>"{@stock.segment} mm"</output></h2>
+    <h2>"Segment length" <output>"{@paper.segment} mm"</output></h2>
     <input
       type="range"
       aria-label="Segment length"
       min={shortest}
       max={longest}
-      value={@stock.segment}
+      value={@paper.segment}
       disabled={@is_screen}
       on.input={studio.change_paper(it => it.segment = value)}
     />
@@ -82,17 +82,17 @@ view Report() {
       <p class="muted">"Screen ignores the other settings. Choose real paper to use them."</p>
     } else {
       <p>"A segment is {@length.to_fixed(1)} mm long."</p>
-      if studio.fill_site is some(site) { <FillReport site={site}/> }
+      if studio.measurements is some(measured) { <FillReport measured={measured}/> }
     }
   </div>
 }
 
-view FillReport(site: Site) {
+view FillReport(measured: Measurements) {
   if studio.fill_field is some(chosen) {
-    if site.misfit(@stock.segment) is some(misfit) {
+    if measured.misfit(@paper.segment) is some(misfit) {
       reason = match misfit {
-        :nest_too_large => "The nest doesn't fit at {@stock.segment} mm"
-        :too_many_squares => "At {@stock.segment} mm {too_many_squares(site)}"
+        :nest_too_large => "The nest doesn't fit at {@paper.segment} mm"
+        :too_many_squares => "At {@paper.segment} mm {too_many_squares(measured)}"
       }
 
       <p class="warning">"{reason}, so {chosen.length} mm is used."</p>
@@ -103,17 +103,17 @@ view FillReport(site: Site) {
       <p class="muted">"Filling…"</p>
     }
   } else {
-    reason = if site.misfit(shortest) == Misfit.nest_too_large {
+    reason = if measured.misfit(shortest) == Misfit.nest_too_large {
       "The nest doesn't fit this paper, even at {shortest} mm"
     } else {
-      "At every length that the nest fits, {too_many_squares(site)}"
+      "At every length that the nest fits, {too_many_squares(measured)}"
     }
 
     <p class="warning">"{reason}, so the print is left unfilled."</p>
   }
 }
 
-fn too_many_squares(site: Site) -> Text {
-  most = (squares_per_segment * site.segments).with_commas()
+fn too_many_squares(measured: Measurements) -> Text {
+  most = (squares_per_segment * measured.segments).with_commas()
   "the field would have over {most} squares, which is too many for this strip"
 }

@@ -276,7 +276,8 @@ test "however the changes overlap, the print ends up as its link gives it" (chan
   address = tab.address()
   nest = link.read_plan(name => parameter(address[1..], name)).arrange().nest
   asked = link.read_paper(name => parameter(address[1..], name))
-  art = if asked.has_fill and Site(nest, asked.layout()).field(asked.segment) is some(chosen) {
+  art = if asked.has_fill
+      and Measurements(nest, asked.layout()).field(asked.segment) is some(chosen) {
     Artwork.filled(nest, asked.layout(), chosen)
   } else {
     Artwork(nest, asked.layout())

@@ -10,7 +10,7 @@ import ./unfolding
 
 live nest = studio.arrangement.nest
 live art = studio.art
-live rounding = studio.look.curve()
+live rounding = studio.style.curve()
 pub live open_bands = ribbon.bands(@nest.dragon.points.map(Vector.of), @rounding)
 live open_path = @open_bands.join("")
 pub live is_finished = player.position == 1.0
@@ -38,7 +38,7 @@ pub view Clean() {
 
 pub view Sheet(layout: Layout, label: Str, children: view()) {
   <svg class="print" viewBox="0 0 {layout.width} {layout.height}" role="img" aria-label={label}>
-    <rect width={layout.width} height={layout.height} fill={studio.look.theme.paper}/>
+    <rect width={layout.width} height={layout.height} fill={studio.style.theme.paper_color}/>
     children()
   </svg>
 }
@@ -53,7 +53,7 @@ view Caption(words: Str) {
     letter-spacing="2"
     font-family={sheet.caption_font}
     font-size={line.size}
-    fill={studio.look.theme.lettering}
+    fill={studio.style.theme.lettering}
   >
     {words}
   </text>
@@ -122,7 +122,12 @@ view OpeningStrip(progress: F64, pose: Pose, ink: Int) {
 
 // A copy that has no ink yet.
 pub view Outline(pose: Pose, ...path) {
-  <path d={@open_path} transform={ribbon.transform(pose)} stroke={studio.look.theme.lettering} .../>
+  <path
+    d={@open_path}
+    transform={ribbon.transform(pose)}
+    stroke={studio.style.theme.lettering}
+    ...
+  />
 }
 
 pub view Touches(corners: [Point]) {
@@ -140,7 +145,7 @@ pub view Framed(layout: Layout, bounds: Bounds, children: view(), thickness: F64
     class="framed"
     transform={layout.framing(bounds)}
     fill="none"
-    stroke-width={F64(ribbon.stroke_width(studio.look.width)) * thickness}
+    stroke-width={F64(ribbon.stroke_width(studio.style.width)) * thickness}
     stroke-linecap="round"
     stroke-miterlimit="1.5"
   >
@@ -151,7 +156,7 @@ pub view Framed(layout: Layout, bounds: Bounds, children: view(), thickness: F64
 pub view Strip(bands: [Text], pose: Pose, ink: Int, ...g) {
   // The bands change at every frame, but their number doesn't, and so nor do their colors.
   live count = bands.size
-  live shades = studio.look.band_colors(ink, @count)
+  live shades = studio.style.band_colors(ink, @count)
 
   <g class="dragon" transform={ribbon.transform(pose)} ...>
     for i, band in bands key i { <path d={band} stroke="{@shades[i]}"/> }

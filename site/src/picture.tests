@@ -30,8 +30,8 @@ fn each_print() -> (Plan, Style) {
   )
 }
 
-fn open_print(wanted: Plan, look: Style) -> BrowserTab {
-  open_tab("/{link.address(wanted, look, :by_fold, Paper {}).text()}")
+fn open_print(wanted: Plan, style: Style) -> BrowserTab {
+  open_tab("/{link.address(wanted, style, :by_fold, Paper {}).text()}")
 }
 
 fn expect_the_rules(dragons: [DrawnDragon], wanted: Plan) {
@@ -49,13 +49,13 @@ fn expect_the_rules(dragons: [DrawnDragon], wanted: Plan) {
 
 test "on the screen and in the file, every dragon has its 2ⁿ segments, and no edge is shared" {
   set_time_limit(120s)
-  (wanted, look) = each_print()
-  tab = open_print(wanted, look)
+  (wanted, style) = each_print()
+  tab = open_print(wanted, style)
   shown = drawing.on_screen(tab)
   expect_the_rules(shown, wanted)
   for i, ink in assign_inks(wanted.arrange().nest) {
     strokes = shown[i].bands.map(band => band.color)
-    expect strokes == look.band_colors(ink, strokes.size).map(color => "{color}")
+    expect strokes == style.band_colors(ink, strokes.size).map(color => "{color}")
   }
 
   tab.click("Save SVG")

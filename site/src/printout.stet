@@ -41,7 +41,7 @@ pub view Printout() {
       class="printout"
       data-page={
         if @layout.is_real {
-          "{studio.stock.format.name}-{studio.stock.orientation.name}"
+          "{studio.paper.format.name}-{studio.paper.orientation.name}"
         } else {
           "any"
         }

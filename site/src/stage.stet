@@ -14,7 +14,7 @@ import ./workbench { Workbench, WorkbenchBar }
 fn save_print() {
   art = studio.art
   Files.download(
-    Files.from_bytes(svg_file.name(art), "image/svg+xml", svg_file.write(art, studio.look))
+    Files.from_bytes(svg_file.name(art), "image/svg+xml", svg_file.write(art, studio.style))
   )
 }
 
@@ -50,8 +50,8 @@ pub view Stage() {
     <div
       class="paper"
       class.desk={@shows_edges}
-      style.--paper={studio.look.theme.paper}
-      style.color={studio.look.theme.lettering}
+      style.--paper={studio.style.theme.paper_color}
+      style.color={studio.style.theme.lettering}
     >
       if hand.held is some(held) {
         <Workbench held={held}/>

@@ -89,7 +89,7 @@ fn showing(tab: BrowserTab) -> List<Text> {
 }
 
 test "whatever is chosen, the link shows a friend the same unfolding and the same print" {
-  (look, reach) = each(
+  (style, reach) = each(
     (Style {}, Reach.nearby),
     (Style { theme: :lagoon, coloring: :flat, rounding: 0, width: 10 }, Reach.tips),
     (Style { theme: :sorbet, coloring: :rainbow, rounding: 35, width: 100 }, Reach.anywhere),
@@ -98,9 +98,9 @@ test "whatever is chosen, the link shows a friend the same unfolding and the sam
   tab = open_tab("/?folds=L&companions=0")
   for control in ["Fold 1: left", "Nest", reach.label] { tab.click(control) }
   tab.type("Companions", "1")
-  for control in ["Color", look.theme.label, look.coloring.label] { tab.click(control) }
-  tab.type("Rounded corners", "{look.rounding}")
-  tab.type("Strip width", "{look.width}")
+  for control in ["Color", style.theme.label, style.coloring.label] { tab.click(control) }
+  tab.type("Rounded corners", "{style.rounding}")
+  tab.type("Strip width", "{style.width}")
   wait(1s)
   tab.type("How the creases open", each(Motion.all).label)
 

@@ -4,7 +4,7 @@ import worker
 import extra/undo
 import widgets/toasts
 import ./artwork { Artwork }
-import ./field { Field, Site }
+import ./field { Field, Measurements }
 import ./link
 import ./nest { Nest }
 import ./paper { Paper }
@@ -15,9 +15,9 @@ import ./style { Style }
 import ./unfolding { Motion }
 
 pub var wanted = link.read_plan(name => router.query(name) else "")
-pub var look = link.read_style(name => router.query(name) else "")
+pub var style = link.read_style(name => router.query(name) else "")
 pub var motion = link.read_motion(name => router.query(name) else "")
-pub var stock = link.read_paper(name => router.query(name) else "")
+pub var paper = link.read_paper(name => router.query(name) else "")
 pub var history = undo.History<Plan>.new()
 
 // This lags behind `wanted` while a search is running.
@@ -42,16 +42,16 @@ pub live is_searching = @arrangement.plan != @wanted
 // While a search is running, the winners that are shown are those of an earlier plan.
 pub live can_turn_down = not @is_searching and @wanted.ruled_out.size < max_ruled_out
 
-live layout = @stock.layout()
+live layout = @paper.layout()
 
 // These are none unless real paper is to be filled. The field is also none if no length suits.
-pub live fill_site = if @stock.has_fill and @layout.is_real {
-  Site(@arrangement.nest, @layout)
+pub live measurements = if @paper.has_fill and @layout.is_real {
+  Measurements(@arrangement.nest, @layout)
 } else {
   none
 }
 
-pub live fill_field = @fill_site?.field(@stock.segment)
+pub live fill_field = @measurements?.field(@paper.segment)
 
 // All that a fill depends on. One is only shown while that's still so.
 data Order { plan: Plan, layout: Layout, chosen: Field }
@@ -107,7 +107,7 @@ const address_rest = 350ms
 var address_rests_until = Clock.monotonic()
 
 task keep_address {
-  restart on @wanted, @look, @motion, @stock
+  restart on @wanted, @style, @motion, @paper
 
   await sleep(max(@address_rests_until - Clock.monotonic(), 0s))
   update_address()
@@ -115,12 +115,12 @@ task keep_address {
 }
 
 pub fn update_address() {
-  router.replace(link.address(@wanted, @look, @motion, @stock))
+  router.replace(link.address(@wanted, @style, @motion, @paper))
 }
 
-pub fn change_look(change: fn(edit Style)) { change(edit @look) }
+pub fn change_style(change: fn(edit Style)) { change(edit @style) }
 
-pub fn change_paper(change: fn(edit Paper)) { change(edit @stock) }
+pub fn change_paper(change: fn(edit Paper)) { change(edit @paper) }
 
 pub fn set_motion(chosen: Motion) { @motion = chosen }
 

@@ -3,11 +3,11 @@ import colors { Color }
 import ./grid { Point }
 import ./nest { Nest }
 
-pub table Theme | label: Str  | paper: Literal | lettering: Literal {
-  lantern       | "Lantern"   | "#14132b"      | "#c9c4e8"
-  woodblock     | "Woodblock" | "#f6eedc"      | "#5b4a38"
-  lagoon        | "Lagoon"    | "#06242b"      | "#a8d5d0"
-  sorbet        | "Sorbet"    | "#fffaf7"      | "#6d5263"
+pub table Theme | label: Str  | paper_color: Literal | lettering: Literal {
+  lantern       | "Lantern"   | "#14132b"            | "#c9c4e8"
+  woodblock     | "Woodblock" | "#f6eedc"            | "#5b4a38"
+  lagoon        | "Lagoon"    | "#06242b"            | "#a8d5d0"
+  sorbet        | "Sorbet"    | "#fffaf7"            | "#6d5263"
 }
 
 // An ink is the colors that a strip passes through on the way from its start to its end.
