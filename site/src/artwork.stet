@@ -10,15 +10,16 @@ import ./style { assign_inks }
 import ./unfolding { Timeline }
 
 // `bounds` is the part of the grid that's fitted to the picture. The last `fillers` of the poses
-// aren't the nest's, and that's none if there's no field.
+// aren't the nest's.
 pub data Artwork {
   layout: Layout,
   bounds: Bounds,
   dragon: Dragon,
   poses: List<Pose>,
   inks: List<Int>,
-  fillers: Int? = none,
-}
+  has_field: Bool = false,
+  fillers: Int = 0,
+} where has_field or fillers == 0
 
 pub fn Artwork.new(nest: Nest, layout: Layout) -> Artwork {
   Artwork {
@@ -34,7 +35,7 @@ pub fn Artwork.new(nest: Nest, layout: Layout) -> Artwork {
 pub fn Artwork.in_field(nest: Nest, layout: Layout, chosen: Field) -> Artwork {
   middle = Vector.of(chosen.points.low).toward(Vector.of(chosen.points.high), 0.5)
   bounds = layout.showing(middle, F64(chosen.length * units_per_mm))
-  Artwork { ..Artwork(nest, layout), bounds, fillers: 0 }
+  Artwork { ..Artwork(nest, layout), bounds, has_field: true }
 }
 
 pub fn Artwork.filled(nest: Nest, layout: Layout, chosen: Field) -> Artwork {
@@ -48,6 +49,11 @@ pub fn Artwork.caption(self) -> Text {
 }
 
 pub fn Artwork.timeline(self) -> Timeline {
-  companions = @poses.size - 1 - (@fillers else 0)
-  Timeline { folds: @dragon.recipe.folds.size, companions, fillers: @fillers }
+  companions = @poses.size - 1 - @fillers
+  Timeline {
+    folds: @dragon.recipe.folds.size,
+    companions,
+    has_field: @has_field,
+    fillers: @fillers,
+  }
 }

@@ -135,7 +135,7 @@ test "the fullest sheets, and one with no room for a filler, are never cut off a
 
   paper = Paper { format, has_fill: true, segment }
   art = art_of(Plan { recipe: recipe_of(letters), companions }, paper: paper)
-  expect art.fillers == fillers
+  expect art.has_field and art.fillers == fillers
   motion = each(Motion.all)
   expect_all_on_the_sheet(art, motion, 200)
   if letters.size <= 7 { expect_no_jump(art, motion) }

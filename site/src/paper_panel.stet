@@ -97,8 +97,8 @@ view FillReport(measured: Measurements) {
 
       <p class="warning">"{reason}, so {chosen.length} mm is used."</p>
     }
-    if not studio.is_busy and studio.art.fillers is some(count) {
-      <p>"The sheet is full: {count.with_noun("filler", "fillers")}."</p>
+    if not studio.is_busy and studio.art.has_field {
+      <p>"The sheet is full: {studio.art.fillers.with_noun("filler", "fillers")}."</p>
     } else {
       <p class="muted">"Filling…"</p>
     }

@@ -50,7 +50,8 @@ fn ease(progress: F64) -> F64 {
 // its place, starting when the one before is half done. If there's a field, the view then draws
 // back for its fillers, which open in order, and settles on the finished print. A `position` runs
 // from 0 to 1.
-pub data Timeline { folds: Int, companions: Int, fillers: Int? = none }
+pub data Timeline { folds: Int, companions: Int, has_field: Bool = false, fillers: Int = 0 }
+  where has_field or fillers == 0
 
 const pull_back_seconds = 1.2
 const draw_back_seconds = 2.5
@@ -79,26 +80,26 @@ fn Timeline.fill_begins(self) -> F64 { @nest_seconds() + draw_back_seconds }
 
 // How long a filler takes to open, and how long after it the next one starts. Like companions, they
 // go two at a time, unless there are too many for that.
-fn Timeline.filler_pace(self, count: Int) -> (F64, F64) {
+fn Timeline.filler_pace(self) -> (F64, F64) {
   available = most_seconds - @fill_begins() - settle_seconds
-  opening = (2.0 * available / F64(count + 1)).clamp(least_filler_seconds, @solo_seconds() / 2.0)
-  (opening, min(opening / 2.0, (available - opening) / F64(max(count - 1, 1))))
+  opening = (2.0 * available / F64(@fillers + 1)).clamp(least_filler_seconds, @solo_seconds() / 2.0)
+  (opening, min(opening / 2.0, (available - opening) / F64(max(@fillers - 1, 1))))
 }
 
 pub fn Timeline.seconds(self) -> F64 {
-  count = @fillers else return @nest_seconds()
-  if count == 0 { return @fill_begins() }
+  if not @has_field { return @nest_seconds() }
+  if @fillers == 0 { return @fill_begins() }
 
-  (opening, gap) = @filler_pace(count)
-  @fill_begins() + F64(count - 1) * gap + opening + settle_seconds
+  (opening, gap) = @filler_pace()
+  @fill_begins() + F64(@fillers - 1) * gap + opening + settle_seconds
 }
 
 // How far one dragon has opened, from 0 to 1.
 pub fn Timeline.progress(self, dragon: Int, position: F64) -> F64 {
   now = position * @seconds()
   if dragon == 0 { return min(now / @solo_seconds(), 1.0) }
-  if dragon > @companions and @fillers is some(count) {
-    (opening, gap) = @filler_pace(count)
+  if dragon > @companions and @has_field {
+    (opening, gap) = @filler_pace()
     appears = @fill_begins() + F64(dragon - @companions - 1) * gap
     return ((now - appears) / opening).clamp(0.0, 1.0)
   }
@@ -124,16 +125,16 @@ pub fn Timeline.draw_back(self, position: F64) -> F64 {
 
 // How far it has come in again, after the last of them.
 pub fn Timeline.settle(self, position: F64) -> F64 {
-  if (@fillers else 0) == 0 { return 0.0 }
+  if @fillers == 0 { return 0.0 }
 
   ease(1.0 - (1.0 - position) * @seconds() / settle_seconds)
 }
 
 pub fn Timeline.caption(self, motion: Motion, position: F64) -> Text {
-  if @fillers is some(count) and @draw_back(position) > 0.0 {
-    for filler in reverse 1..=count {
+  if @has_field and @draw_back(position) > 0.0 {
+    for filler in reverse 1..=@fillers {
       if @progress(@companions + filler, position) > 0.0 {
-        return "Filler {filler} of {count} joins in"
+        return "Filler {filler} of {@fillers} joins in"
       }
     }
 

@@ -56,7 +56,7 @@ test "fillers open after the companions, in order, and all within 30 seconds" (
   fillers: Fillers,
   step: u8,
 ) {
-  timeline = Timeline { folds, companions, fillers }
+  timeline = Timeline { folds, companions, has_field: true, fillers }
   expect timeline.seconds() <= 30.0
 
   position = F64(step) / 255.0
