@@ -1,24 +1,12 @@
 import ./artwork { Artwork }
 import ./drawing
-import ./field { Measurements }
-import ./helpers { numbered_recipe, recipe_of }
+import ./helpers { art_of, numbered_recipe, recipe_of }
 import ./model
 import ./paper { Format, Orientation, Paper }
 import ./plan { CompanionCount, Plan }
 import ./search { Reach }
 
 type Folds = Int where 1 <= it <= 6
-
-fn art_of(wanted: Plan, paper: Paper = Paper {}) -> Artwork {
-  (nest, layout) = (wanted.arrange().nest, paper.layout())
-  if paper.has_fill
-      and layout.is_real
-      and Measurements(nest, layout).field(paper.segment) is some(chosen) {
-    return Artwork.filled(nest, layout, chosen)
-  }
-
-  Artwork(nest, layout)
-}
 
 fn size_of(art: Artwork) -> Vector {
   Vector { x: F64(art.layout.width), y: F64(art.layout.height) }

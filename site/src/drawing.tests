@@ -3,7 +3,8 @@
 import colors
 import math { pi }
 import test_tabs { BrowserTab, css }
-import ./grid { Point }
+import ./grid { Point, Pose, Turn }
+import ./helpers { place_text }
 import ./plane { Bounds, Vector }
 
 // The side of a grid square, in a path's coordinates.
@@ -56,16 +57,11 @@ pub fn DrawnDragon.corners(self) -> List<Point> {
 
 // Where a dragon lies, as a link would give it.
 pub fn place(tab: BrowserTab, dragon: Int) -> Text {
-  transform = attribute(tab, ".dragon:nth-child({dragon + 1})", "transform")
-  [x, y, degrees] = transform
-      .replace("translate(", "")
-      .replace(") rotate(", " ")
-      .replace(")", "")
-      .words()
-      .list()
-      .filter_map(word => word.to_int())
-    else panic("not a shift and a turn")
-  "{degrees / 90}.{x / 1000}.{y / 1000}"
+  (shift, degrees) = read_transform(attribute(tab, ".dragon:nth-child({dragon + 1})", "transform"))
+  place_text(Pose {
+    turn: Turn.all.first_where(turn => turn.degrees == degrees) else panic("not a turn"),
+    shift: grid_point(shift) else panic("a dragon is off the grid"),
+  })
 }
 
 // The corners along each place that's outlined for a copy to unfold into.
@@ -123,15 +119,21 @@ fn strokes(path: Str) -> List<List<Point>> {
   })
 }
 
-fn transformed(point: Point, transform: Str) -> Point {
+// A dragon's shift, in a path's coordinates, and its turn in degrees.
+fn read_transform(transform: Str) -> (Point, Int) {
   ["translate", shift, " rotate", degrees, ""] =
     transform.replace(")", "(").split('(').list() else panic("not a shift and a turn")
   [x, y] = numbers(shift) else panic("not a shift")
-  angle = F64(numbers(degrees)[0]) * pi / 180.0
+  (Point { x, y }, numbers(degrees)[0])
+}
+
+fn transformed(point: Point, transform: Str) -> Point {
+  (shift, degrees) = read_transform(transform)
+  angle = F64(degrees) * pi / 180.0
   (across, down) = (F64(point.x), F64(point.y))
   Point {
-    x: x + rounded(across * angle.cos() - down * angle.sin()),
-    y: y + rounded(across * angle.sin() + down * angle.cos()),
+    x: shift.x + rounded(across * angle.cos() - down * angle.sin()),
+    y: shift.y + rounded(across * angle.sin() + down * angle.cos()),
   }
 }
 

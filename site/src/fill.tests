@@ -1,36 +1,31 @@
 import ./field { Measurements }
 import ./grid { Point }
-import ./helpers { nest_of, numbered_recipe, parameter }
-import ./link
+import ./helpers { blocked_tips, nest_of, numbered_recipe, paper_in, place_text, plan_in }
 import ./model
 import ./plan { Plan }
 import ./search { Reach }
 import ./style { assign_inks }
 
 // The nest that a link gives once it's filled, and how many dragons it had before.
-fn filled(address: Str) -> (Nest, Int) {
-  nest = link.read_plan(name => parameter(address, name)).arrange().nest
-  paper = link.read_paper(name => parameter(address, name))
+fn filled(query: Str) -> (Nest, Int) {
+  nest = plan_in(query).arrange().nest
+  paper = paper_in(query)
   chosen = Measurements(nest, paper.layout()).field(paper.segment) else panic("no length suits")
   (fill(nest, chosen.points), nest.poses.size)
 }
 
-fn place(pose: Pose) -> Text { "{Int(pose.turn)}.{pose.shift.x}.{pose.shift.y}" }
-
 test "the first fillers of a small dragon, and the corners that they touch" {
-  (full, _) = filled("?folds=LLL&companions=0&paper=a4&segment=20")
-  expect full.poses[1..4].map(place) == ["2.-2.-2", "2.-2.-4", "0.0.-2"]
+  (full, _) = filled("folds=LLL&companions=0&paper=a4&segment=20")
+  expect full.poses[1..4].map(place_text) == ["2.-2.-2", "2.-2.-4", "0.0.-2"]
   expect [1, 2, 3].map(i => full.first(i).corners_touched(full.poses[i])) == [5, 3, 5]
 }
 
 test "the first filler of the longest dragon touches 419 corners" {
   set_time_limit(120s)
-  (full, _) = filled("?folds=LLLLLLLLLLLL&companions=0&paper=a3&segment=2")
-  expect full.poses.size == 7 and place(full.poses[1]) == "2.-64.0"
+  (full, _) = filled("folds=LLLLLLLLLLLL&companions=0&paper=a3&segment=2")
+  expect full.poses.size == 7 and place_text(full.poses[1]) == "2.-64.0"
   expect full.first(1).corners_touched(full.poses[1]) == 419
 }
-
-const by_hand = "folds=LLL&companions=3&hand=1.1.-2.1_2.3.-1.-2_3.2.-3.-1"
 
 test "sheets have the fillers that were worked out for them" {
   set_time_limit(120s)
@@ -39,8 +34,8 @@ test "sheets have the fillers that were worked out for them" {
     ("folds=LLL&companions=0&paper=a4&orientation=landscape&segment=20", 17, "", "0.-4.3"),
     ("folds=LLLLLL&paper=a4&segment=4", 76, "1.4.-4", "2.20.-20"),
     ("folds=LLLLLL&paper=letter&orientation=landscape&caption=off&segment=4", 72, "", "3.-20.20"),
-    ("{by_hand}&reach=tips&paper=a4&segment=15", 33, "2.-3.-5", ""),
-    ("{by_hand}&reach=nearby&paper=a4&segment=15", 32, "0.2.-1", ""),
+    ("{blocked_tips}&reach=tips&paper=a4&segment=15", 33, "2.-3.-5", ""),
+    ("{blocked_tips}&reach=nearby&paper=a4&segment=15", 32, "0.2.-1", ""),
     ("paper=a4", 10, "", ""),
     ("paper=a4&orientation=landscape&caption=off", 2, "", ""),
     ("folds=L&companions=0&paper=a4", 304, "", ""),
@@ -48,8 +43,8 @@ test "sheets have the fillers that were worked out for them" {
     ("folds=LRRRRRRR&paper=a3&segment=2", 164, "", "0.-40.88"),
   )
 
-  (full, before) = filled("?{query}")
-  fillers = full.poses[before..].map(place)
+  (full, before) = filled(query)
+  fillers = full.poses[before..].map(place_text)
   expect fillers.size == count
   expect (first == "" or fillers[0] == first) and (last == "" or fillers[count - 1] == last)
 }

@@ -1,7 +1,7 @@
 import test_tabs { BrowserTab, css, open_tab, wait }
 import ./drawing
 import ./grid { Turn }
-import ./helpers { parameter, pose_at, recipe_of }
+import ./helpers { blocked_tips, parameter, place_text, pose_at, recipe_of }
 import ./model
 import ./plan { Plan }
 
@@ -78,18 +78,15 @@ test "each row, and its marks, agree with the dragons that are drawn" {
   }
 }
 
-// Each of these three wins its place fairly, and together they leave no room at any tip.
-const blocked_tips = "/?folds=LLL&reach=tips&hand=1.1.-2.1_2.3.-1.-2_3.2.-3.-1"
-
 test "a print gets all its companions, even if copies fitted by hand block every tip" {
-  tab = open_tab("{blocked_tips}&companions=15")
+  tab = open_tab("/?reach=tips&{blocked_tips}&companions=15")
   tab.click("Nest")
   expect [1, 2, 3].all(number => tab.has_text("Copy {number}", "yours"))
   expect tab.texts(css(".print text")) == ["LLL · 16 dragons of 8 segments"]
 }
 
 test "a copy that touches nothing doesn't win, even if every tip is blocked" {
-  tab = open_tab("{blocked_tips}_4.0.{each("-5.-4", "-69632.-69632")}&companions=4")
+  tab = open_tab("/?reach=tips&{blocked_tips}_4.0.{each("-5.-4", "-69632.-69632")}&companions=4")
   tab.click("Nest")
   expect [3, 4].map(number => tab.has_text("Copy {number}", "yours")) == [true, false]
 }
@@ -233,7 +230,7 @@ test "however the slider is moved and then moved again, Undo takes back one drag
 fn lost_lines(tab: BrowserTab) -> List<Text> { tab.texts(css(".lost p")) }
 
 test "a line says why each kept copy lost its place, for as long as it's true of the print" {
-  tab = open_tab("{blocked_tips}&companions=3")
+  tab = open_tab("/?reach=tips&{blocked_tips}&companions=3")
   tab.click("Nest")
   expect lost_lines(tab).is_empty()
 
@@ -280,7 +277,7 @@ test "each kept copy is yours or has a line, never both, and the line agrees wit
 ) {
   var hand = ""
   for i, place in kept {
-    if place is some((turn, x, y)) { hand = "{i + 1}.{Int(turn)}.{x}.{y}_{hand}" }
+    if place is some((turn, x, y)) { hand = "{i + 1}.{place_text(pose_at(turn, x, y))}_{hand}" }
   }
 
   tab = open_tab("/?folds=L&companions=3&reach={reach.name}&hand={hand}")

@@ -1,8 +1,6 @@
 import test_tabs { BrowserTab, css, open_tab, wait }
-import ./artwork { Artwork }
 import ./drawing { place }
-import ./helpers { parameter }
-import ./link
+import ./helpers { art_of, blocked_tips, paper_in, plan_in }
 import ./model
 import ./plane { Vector }
 import ./style { Style }
@@ -164,10 +162,7 @@ test "fillers are whole, inside the margins and on their own edges, and leave th
 }
 
 test "the fill follows the nest and Undo, and stays out of the workbench" {
-  tab = open_tab(
-    "/?folds=LLL&companions=3&reach=tips&hand=1.1.-2.1_2.3.-1.-2_3.2.-3.-1&paper=a4&fill=on&segment=15"
-  )
-
+  tab = open_tab("/?{blocked_tips}&reach=tips&paper=a4&fill=on&segment=15")
   tab.click("Nest")
   for (control, yours, fillers, first) in [
     ("Nest", 3, 33, "2.-3.-5"),
@@ -273,15 +268,6 @@ test "however the changes overlap, the print ends up as its link gives it" (chan
   }
 
   wait(1s)
-  address = tab.address()
-  nest = link.read_plan(name => parameter(address[1..], name)).arrange().nest
-  asked = link.read_paper(name => parameter(address[1..], name))
-  art = if asked.has_fill
-      and Measurements(nest, asked.layout()).field(asked.segment) is some(chosen) {
-    Artwork.filled(nest, asked.layout(), chosen)
-  } else {
-    Artwork(nest, asked.layout())
-  }
-
+  art = art_of(plan_in(tab.address()), paper: paper_in(tab.address()))
   expect saved(tab) == svg_file.write(art, Style {})
 }

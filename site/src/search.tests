@@ -1,4 +1,4 @@
-import ./helpers { nest_of, numbered_recipe, pose_at, recipe_of }
+import ./helpers { blocked_tips, nest_of, numbered_recipe, place_text, plan_in, pose_at, recipe_of }
 import ./model { slow_score }
 import ./plan { Plan }
 
@@ -68,9 +68,7 @@ test "tip to tip tries the four turns about the earliest tip that has room" {
 
 test "if no tip has room, tip to tip tries the places nearby" {
   var nest = nest_of("LLL")
-  for pose in [pose_at(:quarter, -2, 1), pose_at(:three_quarters, -1, -2), pose_at(:half, -3, -1)] {
-    expect nest.add_companion([pose]) is not none
-  }
+  for _, place in plan_in(blocked_tips).kept { expect nest.add_companion([place]) is not none }
 
   expect candidates(nest, :tips, []) == candidates(nest, :nearby, [])
 }
@@ -137,6 +135,5 @@ test "a seven-fold nest keeps its places with each search" {
   )
 
   choices = Plan { recipe: recipe_of("LRRLRLL"), companions: 7, reach }.arrange().choices
-  poses = choices.map(choice => choice.pose)
-  expect poses.map(pose => "{Int(pose.turn)}.{pose.shift.x}.{pose.shift.y}").join(" ") == expected
+  expect choices.map(choice => place_text(choice.pose)).join(" ") == expected
 }

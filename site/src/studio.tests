@@ -1,6 +1,6 @@
 import test_tabs { BrowserTab, css, open_tab, wait }
 import ./drawing
-import ./helpers { pose_at, recipe_of }
+import ./helpers { blocked_tips, pose_at, recipe_of }
 import ./model
 import ./search { Reach }
 
@@ -129,10 +129,8 @@ test "copies that were fitted by hand are dropped just when the recipe changes, 
   expect notices(tab).join("") == if is_kept { "" } else { notice }
 }
 
-const three_copies = "/?folds=LLL&companions=3&reach=tips&hand=1.1.-2.1_2.3.-1.-2_3.2.-3.-1"
-
 test "dropped copies are counted even if they aren't in the print, and Undo and Redo say nothing" {
-  tab = open_tab(three_copies)
+  tab = open_tab("/?{blocked_tips}&reach=tips")
   tab.click("Nest")
   tab.type("Companions", "1")
   for control in ["Fold", "Fold 1: left"] { tab.click(control) }
@@ -148,7 +146,7 @@ test "dropped copies are counted even if they aren't in the print, and Undo and 
 }
 
 test "OK takes the notice down, and Undo still brings the copies back" {
-  tab = open_tab(three_copies)
+  tab = open_tab("/?{blocked_tips}&reach=tips")
   tab.click("Fold 1: left")
   expect notices(tab) == ["The new recipe dropped 3 copies fitted by hand. Undo brings them back."]
   tab.click("OK")
@@ -161,7 +159,7 @@ test "OK takes the notice down, and Undo still brings the copies back" {
 }
 
 test "a second change of recipe neither repeats the notice nor cuts it short" {
-  tab = open_tab(three_copies)
+  tab = open_tab("/?{blocked_tips}&reach=tips")
   for _ in 0..2 { tab.click("One fold more") }
   wait(1s)
   expect notices(tab).size == 1
