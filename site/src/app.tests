@@ -1,5 +1,5 @@
-import test_tabs { BoundingBox, BrowserTab, css, open_blank_tab, open_tab, wait }
-import ./helpers { parameter }
+import test_tabs { BoundingBox, BrowserTab, css, open_tab, wait }
+import ./browsing { Device, in_address, open_on }
 
 with test_tabs
 
@@ -110,11 +110,7 @@ test "the focus stays in the tab when its button goes or is disabled" {
 data Visit { tab: BrowserTab, height: F64, has_touch: Bool }
 
 fn Visit.new(query: Str, width: Int, height: Int, has_touch: Bool = false) -> Visit {
-  tab = open_blank_tab()
-  if has_touch { tab.add_touch_screen() }
-  tab.resize(width, height)
-  tab.visit("/?{query}")
-  tab.click("Nest")
+  tab = open_on("Nest", query, device: Device { width, height, has_touch })
   Visit { tab, height: F64(height), has_touch }
 }
 
@@ -142,8 +138,6 @@ fn Visit.scroll(self, pixels: F64) {
 const picked_row = `.row-link[aria-pressed="true"]`
 
 fn Visit.picked(self) -> List<Text> { @tab.texts(css(picked_row)) }
-
-fn Visit.out(self) -> Text { parameter(@tab.address()[1..], "out") }
 
 fn bottom(box: BoundingBox) -> F64 { box.y + box.height }
 
@@ -175,7 +169,9 @@ test "the lowest row in view stays in sight when it's picked, and the same spot 
   visit.press(x, y)
   expect visit.picked() == ["{number}"] and visit.shows(css(picked_row))
   visit.press(x, y)
-  expect visit.picked().is_empty() and visit.out() == "" and visit.tab.is_disabled("Undo")
+  expect visit.picked().is_empty()
+    and in_address(visit.tab, "out") == ""
+    and visit.tab.is_disabled("Undo")
 }
 
 test "beside a long table, the same spot presses Not this one again" {
@@ -186,7 +182,7 @@ test "beside a long table, the same spot presses Not this one again" {
     visit.press(box.x + box.width / 2.0, box.y + box.height / 2.0)
   }
 
-  expect visit.out() == "2.32.0_1.32.-32" and visit.picked() == ["1"]
+  expect in_address(visit.tab, "out") == "2.32.0_1.32.-32" and visit.picked() == ["1"]
 }
 
 // Between them, these have each layout: two columns, one with the print pinned, and one without.
@@ -230,7 +226,9 @@ test "wherever a row is pressed, it's in sight with its button, and that spot on
         expect visit.picked().size == 1
         expect visit.shows(css(picked_row)) and visit.shows("Not this one")
         visit.press(across, y)
-        expect visit.picked().is_empty() and visit.out() == "" and tab.is_disabled("Undo")
+        expect visit.picked().is_empty()
+          and in_address(visit.tab, "out") == ""
+          and tab.is_disabled("Undo")
       }
     }
   }
@@ -265,7 +263,8 @@ test "however often Not this one is pressed, it stays put, and the picked row st
   box = visit.tab.bounding_box("Not this one")
   for presses in 1..=3 {
     visit.press(box.x + box.width / 2.0, box.y + box.height / 2.0)
-    expect visit.out().split('_').list().size == presses and visit.picked() == ["{number}"]
+    expect in_address(visit.tab, "out").split('_').list().size == presses
+      and visit.picked() == ["{number}"]
     expect visit.tab.bounding_box("Not this one") == box and visit.shows(css(picked_row))
   }
 }

@@ -1,10 +1,10 @@
-import test_tabs { css, open_tab }
+import test_tabs { css }
+import ./browsing { open_on }
 
 with test_tabs
 
 test "the sliders round the corners and widen the strip" {
-  tab = open_tab("/?folds=L&companions=0")
-  tab.click("Color")
+  tab = open_on("Color", "folds=L&companions=0")
   tab.type("Rounded corners", "0")
   expect tab.attribute(css(".dragon path"), "d") == "M0 0L1000 0L1000 -1000"
   tab.type("Rounded corners", "40")
@@ -15,8 +15,7 @@ test "the sliders round the corners and widen the strip" {
 }
 
 test "the color follows the distance along the strip, unless it's flat" {
-  tab = open_tab("/?folds=LL&companions=1")
-  tab.click("Color")
+  tab = open_on("Color", "folds=LL&companions=1")
   tab.click("Woodblock")
   expect tab.attribute(css(".print rect"), "fill") == "#f6eedc"
   expect tab.texts(css(".legend span")) == ["Segment 1", "Segment 4"]
@@ -32,8 +31,7 @@ test "the color follows the distance along the strip, unless it's flat" {
 }
 
 test "nothing is offered that doesn't apply to the colors" {
-  tab = open_tab("/?folds=LL&companions=2")
-  tab.click("Nest")
+  tab = open_on("Nest", "folds=LL&companions=2")
   expect tab.is_visible("Undo") and tab.count(css("tbody i")) == 2
   tab.click("Color")
   expect not tab.is_visible("Undo")
@@ -43,8 +41,7 @@ test "nothing is offered that doesn't apply to the colors" {
 }
 
 test "the legend has the first dragon's ink, and the table has each companion's" {
-  tab = open_tab("/?folds=LL&companions=1&theme=woodblock&color=flat")
-  tab.click("Color")
+  tab = open_on("Color", "folds=LL&companions=1&theme=woodblock&color=flat")
   expect (tab.attribute(css(".legend i:first-child"), "style") else "").contains("rgb(217, 64, 42)")
   tab.click("Nest")
   expect (tab.attribute(css("tbody i"), "style") else "").contains("rgb(42, 102, 163)")

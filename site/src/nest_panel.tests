@@ -1,7 +1,8 @@
 import test_tabs { BrowserTab, css, open_tab, wait }
+import ./browsing { in_address, open_on, press, rows, saved }
 import ./drawing
 import ./grid { Turn }
-import ./helpers { blocked_tips, parameter, place_text, pose_at, recipe_of }
+import ./helpers { blocked_tips, place_text, pose_at, recipe_of }
 import ./model
 import ./plan { Plan }
 
@@ -10,8 +11,7 @@ with test_tabs
 // One fold makes a hook through (0, 0), (1, 0) and (1, -1). Turned about its start, each copy
 // touches the others only there, and each search is refused one more of the four turns.
 test "the table says how each companion won" {
-  tab = open_tab("/?folds=L&companions=0")
-  tab.click("Nest")
+  tab = open_on("Nest", "folds=L&companions=0")
   expect tab.is_visible("The dragon is on its own.")
   tab.click("Tip to tip")
   tab.type("Companions", "3")
@@ -23,8 +23,7 @@ test "the table says how each companion won" {
 }
 
 test "picking a winner marks the corners that it won with, and picking it again stops that" {
-  tab = open_tab("/?folds=LLRLRL&companions=4")
-  tab.click("Nest")
+  tab = open_on("Nest", "folds=LLRLRL&companions=4")
   for i, corners in tab.texts(css("tbody td:last-child")) {
     tab.click("Copy {i + 1}")
     dots = tab.attribute(css(".touches path:last-child"), "d") else ""
@@ -37,8 +36,7 @@ test "picking a winner marks the corners that it won with, and picking it again 
 }
 
 test "the marks go when their companion does, or when another tab is opened" {
-  tab = open_tab("/?folds=L&companions=3&reach=tips")
-  tab.click("Nest")
+  tab = open_on("Nest", "folds=L&companions=3&reach=tips")
   tab.click("Copy 3")
   expect tab.attribute(css(".touches path:last-child"), "d") == "M0 0h0"
   tab.type("Companions", "1")
@@ -51,8 +49,7 @@ test "the marks go when their companion does, or when another tab is opened" {
 }
 
 test "one undo takes back a whole slide" {
-  tab = open_tab("/?folds=LLL&companions=2")
-  tab.click("Nest")
+  tab = open_on("Nest", "folds=LLL&companions=2")
   for count in 3..=9 { tab.type("Companions", "{count}") }
   tab.click("Undo")
   expect tab.value("Companions") == "2" and tab.is_disabled("Undo")
@@ -63,8 +60,7 @@ test "one undo takes back a whole slide" {
 test "each row, and its marks, agree with the dragons that are drawn" {
   set_time_limit(120s)
   reach = each(Reach.all)
-  tab = open_tab("/?folds=LLRLR&companions=15&reach={reach.name}")
-  tab.click("Nest")
+  tab = open_on("Nest", "folds=LLRLR&companions=15&reach={reach.name}")
   strips = drawing.on_screen(tab).map(dragon => dragon.corners())
   for i, choice in Plan { recipe: recipe_of("LLRLR"), companions: 15, reach }.arrange().choices {
     number = i + 1
@@ -79,15 +75,16 @@ test "each row, and its marks, agree with the dragons that are drawn" {
 }
 
 test "a print gets all its companions, even if copies fitted by hand block every tip" {
-  tab = open_tab("/?reach=tips&{blocked_tips}&companions=15")
-  tab.click("Nest")
+  tab = open_on("Nest", "reach=tips&{blocked_tips}&companions=15")
   expect [1, 2, 3].all(number => tab.has_text("Copy {number}", "yours"))
   expect tab.texts(css(".print text")) == ["LLL · 16 dragons of 8 segments"]
 }
 
 test "a copy that touches nothing doesn't win, even if every tip is blocked" {
-  tab = open_tab("/?reach=tips&{blocked_tips}_4.0.{each("-5.-4", "-69632.-69632")}&companions=4")
-  tab.click("Nest")
+  tab = open_on(
+    "Nest",
+    "reach=tips&{blocked_tips}_4.0.{each("-5.-4", "-69632.-69632")}&companions=4",
+  )
   expect [3, 4].map(number => tab.has_text("Copy {number}", "yours")) == [true, false]
 }
 
@@ -99,8 +96,7 @@ test "a slide that ends where it began leaves nothing to undo, and keeps what th
 }
 
 test "two drags of the slider are two steps to undo" {
-  tab = open_tab("/?folds=L&companions=2")
-  tab.click("Nest")
+  tab = open_on("Nest", "folds=L&companions=2")
   slider = tab.bounding_box("Companions")
   for end in [slider.width - 2.0, 2.0] {
     tab.point_at("Companions", slider.width / 2.0, slider.height / 2.0)
@@ -149,7 +145,7 @@ fn retrace(tab: BrowserTab, button: Str) -> List<Int> {
 
 test "keys that are pressed after a drag are a step of their own" {
   (key, presses, last) = each(("right", 1, 9), ("left", 5, 3))
-  tab = open_nest("folds=LLLL")
+  tab = open_on("Nest", "folds=LLLL")
   drag_to(tab, 8)
   for _ in 0..presses { tab.press(key) }
   expect companions(tab) == last
@@ -158,14 +154,14 @@ test "keys that are pressed after a drag are a step of their own" {
 }
 
 test "a drag that comes after keys is a step of its own" {
-  tab = open_nest("folds=LLLL")
+  tab = open_on("Nest", "folds=LLLL")
   for _ in 0..2 { tab.press_in("Companions", "right") }
   drag_to(tab, 8)
   expect companions(tab) == 8 and retrace(tab, "Undo") == [5, 3]
 }
 
 test "a change with no key, such as a screen reader's, doesn't join the drag before it" {
-  tab = open_nest("folds=LLLL")
+  tab = open_on("Nest", "folds=LLLL")
   drag_to(tab, 8)
   tab.type("Companions", "9")
   expect retrace(tab, "Undo") == [8, 3]
@@ -217,7 +213,7 @@ fn Gesture.make(self, tab: BrowserTab) -> List<Int> {
 test "however the slider is moved and then moved again, Undo takes back one drag or run of keys" {
   set_time_limit(2m)
   first = each(Gesture.all)
-  tab = open_nest("folds=L")
+  tab = open_on("Nest", "folds=L")
   for second in Gesture.all {
     var steps = first.make(tab)
     later = second.make(tab)
@@ -230,8 +226,7 @@ test "however the slider is moved and then moved again, Undo takes back one drag
 fn lost_lines(tab: BrowserTab) -> List<Text> { tab.texts(css(".lost p")) }
 
 test "a line says why each kept copy lost its place, for as long as it's true of the print" {
-  tab = open_tab("/?reach=tips&{blocked_tips}&companions=3")
-  tab.click("Nest")
+  tab = open_on("Nest", "reach=tips&{blocked_tips}&companions=3")
   expect lost_lines(tab).is_empty()
 
   lines: List<Text> = [
@@ -245,8 +240,7 @@ test "a line says why each kept copy lost its place, for as long as it's true of
   expect lost_lines(tab).is_empty() and tab.has_text("Copy 1", "yours")
   wait(1s)
   expect lost_lines(tab) == lines
-  tab.click("Save SVG")
-  expect not tab.downloads()[0].text().contains("lost") and not tab.has_text(css(".print"), "lost")
+  expect not saved(tab).contains("lost") and not tab.has_text(css(".print"), "lost")
 
   tab.reload()
   tab.click("Nest")
@@ -260,8 +254,7 @@ test "a line says why each kept copy lost its place, for as long as it's true of
 }
 
 test "the lines are in order of number, whatever the link's order, and one corner isn't plural" {
-  tab = open_tab("/?folds=L&companions=15&reach=anywhere&hand=15.0.0.0_1.0.-1.0")
-  tab.click("Nest")
+  tab = open_on("Nest", "folds=L&companions=15&reach=anywhere&hand=15.0.0.0_1.0.-1.0")
   expect lost_lines(tab) == [
     "Your copy 1 lost its place: it touches 1 corner, and the winner touches 2.",
     "Your copy 15 lost its place: it shares an edge with an earlier dragon.",
@@ -280,8 +273,7 @@ test "each kept copy is yours or has a line, never both, and the line agrees wit
     if place is some((turn, x, y)) { hand = "{i + 1}.{place_text(pose_at(turn, x, y))}_{hand}" }
   }
 
-  tab = open_tab("/?folds=L&companions=3&reach={reach.name}&hand={hand}")
-  tab.click("Nest")
+  tab = open_on("Nest", "folds=L&companions=3&reach={reach.name}&hand={hand}")
   strips = drawing.on_screen(tab).map(dragon => dragon.corners())
   var lines = List<Text>(), yours = List<Int>()
   for number in 1..=min(kept.size, 3) {
@@ -308,55 +300,32 @@ test "each kept copy is yours or has a line, never both, and the line agrees wit
   expect [1, 2, 3].filter(number => tab.has_text("Copy {number}", "yours")) == yours
 }
 
-fn open_nest(query: Str) -> BrowserTab {
-  tab = open_tab("/?{query}")
-  tab.click("Nest")
-  wait(100ms)
-  tab
-}
-
-fn press(tab: BrowserTab, control: Str) {
-  tab.click(control)
-  wait(1s)
-}
-
-// Each row's turn, tried, refused and corners.
-fn rows(tab: BrowserTab) -> List<Text> {
-  tab.texts(css("tbody td:not(:first-child)")).chunks(4).map(cells => cells.join(" "))
-}
-
 fn places(tab: BrowserTab) -> List<Text> {
   List.filled_by(rows(tab).size, i => drawing.place(tab, i + 1))
 }
 
-fn out(tab: BrowserTab) -> Text { parameter(tab.address()[1..], "out") }
-
-fn saved(tab: BrowserTab) -> Text {
-  tab.click("Save SVG")
-  (tab.downloads().last() else panic("nothing was saved")).text()
-}
-
 test "Not this one shows the runner-up and leaves its row picked, and each press is a step" {
   set_time_limit(120s)
-  tab = open_nest("")
+  tab = open_on("Nest", "")
   usual = saved(tab)
   expect not tab.is_visible("Not this one")
   for control in ["Copy 1", "Not this one"] { press(tab, control) }
-  expect out(tab) == "2.32.0" and tab.is_visible("1 place is ruled out.")
+  expect in_address(tab, "out") == "2.32.0" and tab.is_visible("1 place is ruled out.")
   expect tab.attribute("Copy 1", "aria-pressed") == "true" and drawing.touches(tab).size == 92
   after_one: List<Text> = ["90° 200 193 92", "270° 240 232 92", "180° 327 319 183"]
   expect rows(tab) == after_one
 
   press(tab, "Not this one")
-  expect out(tab) == "2.32.0_1.32.-32" and places(tab) == ["3.32.32", "2.32.32", "1.0.0"]
+  expect in_address(tab, "out") == "2.32.0_1.32.-32"
+    and places(tab) == ["3.32.32", "2.32.32", "1.0.0"]
   press(tab, "Undo")
   expect rows(tab) == after_one
   press(tab, "Undo")
-  expect saved(tab) == usual and out(tab) == "" and tab.is_disabled("Undo")
+  expect saved(tab) == usual and in_address(tab, "out") == "" and tab.is_disabled("Undo")
 }
 
 test "a place stays ruled out through a reload, and with other places to try or more companions" {
-  tab = open_nest("folds=LLLL")
+  tab = open_on("Nest", "folds=LLLL")
   first = rows(tab)[0]
   expect places(tab)[1] == "0.2.2"
   for control in ["Copy 2", "Not this one"] { press(tab, control) }
@@ -368,36 +337,38 @@ test "a place stays ruled out through a reload, and with other places to try or 
   }
 
   press(tab, "All around")
-  expect out(tab) == "0.2.2" and rows(tab)[0] == "180° 246 173 7"
+  expect in_address(tab, "out") == "0.2.2" and rows(tab)[0] == "180° 246 173 7"
   expect places(tab) == ["2.-4.0", "2.-6.-2", "0.-2.-2"]
   tab.type("Companions", "15")
   wait(1s)
-  expect out(tab) == "0.2.2" and places(tab).size == 15 and not places(tab).has("0.2.2")
+  expect in_address(tab, "out") == "0.2.2"
+    and places(tab).size == 15
+    and not places(tab).has("0.2.2")
 }
 
 test "Allow them again and a new recipe both clear the places, and Undo brings them back" {
-  usual = saved(open_nest("folds=LLLL"))
-  tab = open_nest("folds=LLLL&out=0.2.2_1.0.0")
+  usual = saved(open_on("Nest", "folds=LLLL"))
+  tab = open_on("Nest", "folds=LLLL&out=0.2.2_1.0.0")
   line = "2 places are ruled out."
   expect tab.is_visible(line) and places(tab) == ["2.-4.0", "2.0.0", "3.-4.0"]
   press(tab, "Allow them again")
   expect not tab.screen().contains("ruled out") and not tab.is_visible("Allow them again")
   expect saved(tab) == usual
   press(tab, "Undo")
-  expect tab.is_visible(line) and out(tab) == "0.2.2_1.0.0"
+  expect tab.is_visible(line) and in_address(tab, "out") == "0.2.2_1.0.0"
 
   // This preset is the recipe that's already there.
   for control in ["Fold", "Classic"] { press(tab, control) }
-  expect out(tab) == "0.2.2_1.0.0"
+  expect in_address(tab, "out") == "0.2.2_1.0.0"
   for control in ["Fold 1: left", "Nest"] { press(tab, control) }
-  expect out(tab) == "" and not tab.screen().contains("ruled out")
+  expect in_address(tab, "out") == "" and not tab.screen().contains("ruled out")
   expect not tab.screen().contains("dropped") and not tab.is_visible("OK")
   press(tab, "Undo")
-  expect tab.is_visible(line) and out(tab) == "0.2.2_1.0.0"
+  expect tab.is_visible(line) and in_address(tab, "out") == "0.2.2_1.0.0"
 }
 
 test "a copy can be kept in a place that's ruled out, and then can't be turned down" {
-  tab = open_nest("folds=LLLL&companions=1&out=0.2.2")
+  tab = open_on("Nest", "folds=LLLL&companions=1&out=0.2.2")
   for control in ["Fit the next one by hand", "Hint"] { tab.click(control) }
   expect tab.is_visible("Match the search's 4 corners to win.")
   expect tab.attribute(css(".rival"), "transform") == "translate(0 0) rotate(90)"
@@ -416,39 +387,39 @@ test "a copy can be kept in a place that's ruled out, and then can't be turned d
 
 test "ten places can be ruled out, and no more" {
   query = "folds=LLLLL&companions=1&reach=anywhere"
-  tab = open_nest(query)
+  tab = open_on("Nest", query)
   tab.click("Copy 1")
   for _ in 0..10 { press(tab, "Not this one") }
   ten = "2.-4.4_1.0.0_3.0.0_2.-6.-2_2.-8.4_2.-8.0_2.-1.0_2.-1.2_2.0.-1_0.4.-4"
-  expect out(tab) == ten and tab.is_visible("10 places are ruled out.")
+  expect in_address(tab, "out") == ten and tab.is_visible("10 places are ruled out.")
   expect rows(tab) == ["0° 516 409 4"] and places(tab) == ["0.-4.4"]
   expect tab.is_disabled("Not this one")
   file = saved(tab)
-  expect saved(open_nest("{query}&out={ten}_0.-4.4")) == file
+  expect saved(open_on("Nest", "{query}&out={ten}_0.-4.4")) == file
 }
 
 test "the fill follows the places that are ruled out" {
-  tab = open_nest("folds=LLLL&out=0.2.2&paper=a4&fill=on&segment=12")
+  tab = open_on("Nest", "folds=LLLL&out=0.2.2&paper=a4&fill=on&segment=12")
   expect tab.count(css(".dragon")) == 4 + 24 and drawing.place(tab, 4) == "2.-4.-4"
   press(tab, "Allow them again")
   expect tab.count(css(".dragon")) == 4 + 22 and drawing.place(tab, 4) == "2.-6.-2"
 }
 
 test "a link's senseless places are skipped, and one that's never tried changes nothing" {
-  tab = open_nest("folds=LLLL&out=4.0.0_0.2.2_x_0.2_0.2.2")
+  tab = open_on("Nest", "folds=LLLL&out=4.0.0_0.2.2_x_0.2_0.2.2")
   tab.click("Copy link")
   expect (tab.copied() else "").contains("&out=0.2.2&")
   file = saved(tab)
-  expect saved(open_nest("folds=LLLL&out=0.2.2")) == file
+  expect saved(open_on("Nest", "folds=LLLL&out=0.2.2")) == file
 
-  far = open_nest("folds=LLLL&out=0.99.99")
+  far = open_on("Nest", "folds=LLLL&out=0.99.99")
   expect far.is_visible("1 place is ruled out.")
   far_file = saved(far)
-  expect saved(open_nest("folds=LLLL")) == far_file and far_file != file
+  expect saved(open_on("Nest", "folds=LLLL")) == far_file and far_file != file
 }
 
 test "a search that runs out of places still gives a new winner at each press of a key" {
-  tab = open_nest("folds=LLL&companions=3&reach={each(Reach.all).name}")
+  tab = open_on("Nest", "folds=LLL&companions=3&reach={each(Reach.all).name}")
   tab.click("Copy 1")
   tab.focus("Not this one")
   var turned_down = List<Text>()
@@ -457,23 +428,23 @@ test "a search that runs out of places still gives a new winner at each press of
     turned_down.push(places(tab)[0])
     tab.press("enter")
     wait(1s)
-    expect out(tab) == turned_down.join("_")
+    expect in_address(tab, "out") == turned_down.join("_")
     expect places(tab).size == 3 and not places(tab).any(place => turned_down.has(place))
   }
 }
 
 test "a winner that's about to be replaced can't be turned down" {
-  tab = open_nest("folds=LLLL")
+  tab = open_on("Nest", "folds=LLLL")
   (control, expected) = each(("Not this one", "0.2.2"), ("All around", ""))
   for pressed in ["Copy 2", control] { tab.click(pressed) }
   expect tab.is_disabled("Not this one")
   tab.fire_event("Not this one", "click")
   wait(1s)
-  expect out(tab) == expected
+  expect in_address(tab, "out") == expected
 }
 
 test "after Not this one, any other change to the nest ends the pick" {
-  tab = open_nest("folds=LLLL")
+  tab = open_on("Nest", "folds=LLLL")
   for control in ["Copy 3", "Not this one"] { press(tab, control) }
   tab.type("Companions", "15")
   wait(1s)
@@ -486,7 +457,7 @@ test "after Not this one, any other change to the nest ends the pick" {
 }
 
 test "Allow them again puts a held copy down" {
-  tab = open_nest("folds=LLLL&out=0.2.2")
+  tab = open_on("Nest", "folds=LLLL&out=0.2.2")
   press(tab, "Fit the next one by hand")
   expect tab.count(css(".held")) == 1
   press(tab, "Allow them again")
@@ -494,10 +465,10 @@ test "Allow them again puts a held copy down" {
 }
 
 test "a tip whose free places are ruled out has no room, even if a kept copy then loses its place" {
-  tab = open_nest("folds=LLLL&companions=7&reach=tips&hand=6.0.0.-3")
+  tab = open_on("Nest", "folds=LLLL&companions=7&reach=tips&hand=6.0.0.-3")
   expect tab.has_text("Copy 6", "yours")
   for control in ["Copy 7", "Not this one"] { press(tab, control) }
-  expect out(tab) == "3.-4.-4"
+  expect in_address(tab, "out") == "3.-4.-4"
   expect lost_lines(tab)
     == ["Your copy 6 lost its place: it touches 5 corners, and the winner touches 6."]
 }
@@ -508,7 +479,7 @@ fn is_line_below_table(tab: BrowserTab) -> Bool {
 }
 
 test "the lines are below the table just for a nest that came of Not this one" {
-  tab = open_nest("folds=LLLL&companions=7&reach=tips&hand=6.0.0.-3")
+  tab = open_on("Nest", "folds=LLLL&companions=7&reach=tips&hand=6.0.0.-3")
   for control in ["Copy 7", "Not this one"] { press(tab, control) }
   expect is_line_below_table(tab) and tab.count(css(".touches")) == 1
   press(tab, "Copy 7")
@@ -522,7 +493,7 @@ test "the lines are below the table just for a nest that came of Not this one" {
 }
 
 test "on a full sheet, a pick marks no corner that only a filler touches, and dims the fillers" {
-  tab = open_nest("folds=LLL&companions=1&paper=a4&fill=on&segment=20")
+  tab = open_on("Nest", "folds=LLL&companions=1&paper=a4&fill=on&segment=20")
   tab.click("Copy 1")
   expect drawing.touches(tab).map(corner => (corner.x, corner.y)).sorted()
     == [(-2, -2), (-2, -1), (-1, -1), (0, -1), (0, 0)]
@@ -530,6 +501,6 @@ test "on a full sheet, a pick marks no corner that only a filler touches, and di
 }
 
 test "a filler may lie in a place that's ruled out" {
-  tab = open_nest("folds=LLLL&companions=1&out=2.-4.0&paper=a4&fill=on&segment=12")
+  tab = open_on("Nest", "folds=LLLL&companions=1&out=2.-4.0&paper=a4&fill=on&segment=12")
   expect places(tab) == ["1.0.0"] and drawing.place(tab, 2) == "2.-4.0"
 }

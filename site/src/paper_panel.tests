@@ -1,4 +1,5 @@
 import test_tabs { BrowserTab, css, open_tab, wait }
+import ./browsing { open_on, open_workbench, saved }
 import ./drawing { place }
 import ./helpers { art_of, blocked_tips, paper_in, plan_in }
 import ./model
@@ -8,22 +9,10 @@ import ./svg_file
 
 with test_tabs
 
-fn open_paper(query: Str) -> BrowserTab {
-  tab = open_tab("/?{query}")
-  tab.click("Paper")
-  wait(100ms)
-  tab
-}
-
 fn report(tab: BrowserTab) -> List<Text> { tab.texts(css(".report p")) }
 
-fn saved(tab: BrowserTab) -> Text {
-  tab.click("Save SVG")
-  (tab.downloads().last() else panic("nothing was saved")).text()
-}
-
 test "the tab gives a segment's length, as the paper is turned and loses its caption" {
-  tab = open_paper("paper=a4")
+  tab = open_on("Paper", "paper=a4")
   expect report(tab) == ["A segment is 2.8 mm long."]
   tab.click("Landscape")
   expect report(tab) == ["A segment is 3.1 mm long."]
@@ -78,7 +67,10 @@ test "all four edges of real paper are in sight, and the longest caption is in i
 }
 
 test "Screen ignores the other settings, and remembers them" {
-  tab = open_paper("folds=LLL&paper=napkin&orientation=landscape&caption=off&fill=on&segment=99")
+  tab = open_on(
+    "Paper",
+    "folds=LLL&paper=napkin&orientation=landscape&caption=off&fill=on&segment=99",
+  )
   expect saved(tab) == saved(open_tab("/?folds=LLL", browser: "plain"))
   expect tab.is_disabled("Portrait") and tab.is_disabled("Caption") and tab.count(css(".desk")) == 0
   tab.click("Copy link")
@@ -93,8 +85,7 @@ test "Screen ignores the other settings, and remembers them" {
 }
 
 test "the paper is outside Undo, and leaves a held copy alone" {
-  tab = open_tab("/?folds=LLL&companions=1&paper=a4")
-  for control in ["Nest", "Fit the next one by hand"] { tab.click(control) }
+  tab = open_workbench("folds=LLL&companions=1&paper=a4")
   before = (tab.attribute(css(".held"), "transform"), tab.attribute(css(".framed"), "transform"))
   for control in ["Paper", "A3", "Landscape", "Caption", "Fill the sheet"] { tab.click(control) }
   wait(1s)
@@ -106,7 +97,7 @@ test "the paper is outside Undo, and leaves a held copy alone" {
 }
 
 test "a full sheet is counted in the tab and the caption, and its field is centered" {
-  tab = open_paper("folds=LLL&companions=0&paper=a4&fill=on&segment=20")
+  tab = open_on("Paper", "folds=LLL&companions=0&paper=a4&fill=on&segment=20")
   expect report(tab) == ["A segment is 20.0 mm long.", "The sheet is full: 17 fillers."]
   expect tab.texts(css(".print text")) == ["LLL · 18 dragons of 8 segments"]
   expect [1, 2, 3, 17].map(i => place(tab, i)) == ["2.-2.-2", "2.-2.-4", "0.0.-2", "0.3.5"]
@@ -137,12 +128,11 @@ test "fillers are whole, inside the margins and on their own edges, and leave th
     ),
   )
 
-  tab = open_tab("/?{query}")
-  tab.click("Nest")
-  (nest, rows) = (drawing.in_file(saved(tab)), tab.texts(css("tbody tr")))
+  tab = open_on("Nest", "{query}")
+  (nest, winners) = (drawing.in_file(saved(tab)), tab.texts(css("tbody tr")))
   for control in ["Paper", "Fill the sheet", "Nest"] { tab.click(control) }
   wait(1s)
-  expect tab.texts(css("tbody tr")) == rows and rows.size == 3
+  expect tab.texts(css("tbody tr")) == winners and winners.size == 3
   expect place(tab, 3 + fillers) == last
 
   file = saved(tab)
@@ -162,8 +152,7 @@ test "fillers are whole, inside the margins and on their own edges, and leave th
 }
 
 test "the fill follows the nest and Undo, and stays out of the workbench" {
-  tab = open_tab("/?{blocked_tips}&reach=tips&paper=a4&fill=on&segment=15")
-  tab.click("Nest")
+  tab = open_on("Nest", "{blocked_tips}&reach=tips&paper=a4&fill=on&segment=15")
   for (control, yours, fillers, first) in [
     ("Nest", 3, 33, "2.-3.-5"),
     ("Nearby", 0, 32, "0.2.-1"),
@@ -184,7 +173,7 @@ test "the fill follows the nest and Undo, and stays out of the workbench" {
 
 test "if my length doesn't suit, the nearest is used and mine is remembered" {
   set_time_limit(120s)
-  tab = open_paper("paper=a4&fill=on")
+  tab = open_on("Paper", "paper=a4&fill=on")
   expect report(tab) == [
     "A segment is 2.0 mm long.",
     "The nest doesn't fit at 3 mm, so 2 mm is used.",
@@ -198,7 +187,7 @@ test "if my length doesn't suit, the nearest is used and mine is remembered" {
 }
 
 test "a short strip gets a longer segment" {
-  expect report(open_paper("folds=L&companions=0&paper=a4&fill=on")) == [
+  expect report(open_on("Paper", "folds=L&companions=0&paper=a4&fill=on")) == [
     "A segment is 12.0 mm long.",
     "At 3 mm the field would have over 400 squares, which is too many for this strip, so 12 mm is used.",
     "The sheet is full: 304 fillers.",
@@ -207,7 +196,7 @@ test "a short strip gets a longer segment" {
 
 test "a nest that fits at no length is left unfilled, until there's a larger sheet" {
   set_time_limit(120s)
-  tab = open_paper("companions=15&paper=a4")
+  tab = open_on("Paper", "companions=15&paper=a4")
   plain = saved(tab)
   tab.click("Fill the sheet")
   expect saved(tab) == plain
@@ -224,14 +213,16 @@ test "a nest that fits at no length is left unfilled, until there's a larger she
 // The hooks make a staircase that's 17 points wide. That needs 11 mm, which gives 408 squares.
 test "a long nest of short strips is left unfilled, for a different reason" {
   steps = List.filled_by(15, i => "{i + 1}.0.{i + 1}.{-i - 1}").join("_")
-  expect report(open_paper("folds=L&companions=15&reach=tips&hand={steps}&paper=a4&fill=on"))[1..]
+  expect report(
+    open_on("Paper", "folds=L&companions=15&reach=tips&hand={steps}&paper=a4&fill=on")
+  )[1..]
     == [
       "At every length that the nest fits, the field would have over 400 squares, which is too many for this strip, so the print is left unfilled.",
     ]
 }
 
 test "until the fill is ready, the sheet isn't called full, and can't be saved or printed" {
-  tab = open_paper("folds=LL&companions=1&paper=a4&fill=on&segment=20")
+  tab = open_on("Paper", "folds=LL&companions=1&paper=a4&fill=on&segment=20")
   for control in each("Letter", "Caption", "Fold/Fold 1: left/Paper").split('/') {
     tab.click(control)
   }
@@ -249,7 +240,7 @@ type Changes = List<Change> where it.size <= 6
 
 // Without a pause, each change comes while the work for the one before is still going on.
 test "however the changes overlap, the print ends up as its link gives it" (changes: Changes) {
-  tab = open_paper("folds=LLLL&companions=1&paper=a4&fill=on&segment=20")
+  tab = open_on("Paper", "folds=LLLL&companions=1&paper=a4&fill=on&segment=20")
   for i, change in changes {
     match change {
       :format => tab.click(if i % 2 == 0 { "Letter" } else { "A4" })

@@ -1,4 +1,5 @@
 import test_tabs { BrowserTab, css, open_tab }
+import ./browsing { saved }
 import ./drawing { DrawnDragon }
 import ./helpers { numbered_recipe, recipe_of }
 import ./link
@@ -58,10 +59,9 @@ test "on the screen and in the file, every dragon has its 2ⁿ segments, and no 
     expect strokes == style.band_colors(ink, strokes.size).map(color => "{color}")
   }
 
-  tab.click("Save SVG")
-  saved = drawing.in_file(tab.downloads()[0].text())
-  expect_the_rules(saved, wanted)
-  expect saved == shown
+  in_file = drawing.in_file(saved(tab))
+  expect_the_rules(in_file, wanted)
+  expect in_file == shown
 }
 
 test "while they unfold, the dragons keep their creases, places and inks" {
@@ -128,8 +128,7 @@ test "the file's sheet, pen and caption are the screen's, and its tags are close
   expect drawing.attribute(tab, ".print", "viewBox") == "0 0 1200 1000"
   expect drawing.attribute(tab, ".framed", "fill") == "none"
 
-  tab.click("Save SVG")
-  tags = tab.downloads()[0].text().split('<').list()[1..].map(rest => Text(rest.cut('>').0))
+  tags = saved(tab).split('<').list()[1..].map(rest => Text(rest.cut('>').0))
   expect tags.map(tag => "{tag.cut(' ').0}{if tag.ends_with("/") { "/" } else { "" }}").join(" ")
     == "svg rect/ g g path/ /g g path/ /g /g text /text /svg"
   expect drawing.first_attribute(tags[0], "xmlns") == "http://www.w3.org/2000/svg"

@@ -1,4 +1,5 @@
 import test_tabs { BrowserTab, css, open_tab, wait }
+import ./browsing { open_on }
 import ./drawing
 
 with test_tabs
@@ -75,8 +76,7 @@ type Step = scrub | recolor | pick | unpick | replan | rest
 type Steps = List<Step> where it.size <= 8
 
 test "only a new plan or a pick takes the unfolding from where it was left" (steps: Steps) {
-  tab = open_tab("/?folds=L&companions=2")
-  tab.click("Nest")
+  tab = open_on("Nest", "folds=L&companions=2")
 
   var left_at = "200"
   for step in steps {

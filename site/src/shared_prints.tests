@@ -2,6 +2,7 @@
 import codec
 import sha256
 import test_tabs { open_tab, wait }
+import ./browsing { saved }
 import ./drawing
 import ./helpers { numbered_recipe }
 import ./plan { Plan }
@@ -14,8 +15,7 @@ fn fingerprint(text: Str) -> Text { codec.hex(sha256.sha256(text)).first_bytes(1
 
 test "a link that leaves out the width has the same inks, paper and width as ever" with test_tabs {
   tab = open_tab("/?folds=L&companions=1&theme=lagoon&color=flat")
-  tab.click("Save SVG")
-  file = tab.downloads()[0].text()
+  file = saved(tab)
   for dragons in [drawing.on_screen(tab), drawing.in_file(file)] {
     expect dragons.flat_map(dragon => dragon.bands.map(band => band.color))
       == ["#58efc4", "#ff9f7d"]
@@ -35,8 +35,7 @@ test "each recorded link gives the same print, in the file and on the screen" wi
   [expected, link] = line.words().list() else panic("not a fingerprint and a link")
   tab = open_tab("/{link}")
   if link.contains("fill=on") { wait(100ms) }
-  tab.click("Save SVG")
-  file = tab.downloads()[0].text()
+  file = saved(tab)
   expect fingerprint(file) == expected
 
   expect drawing.on_screen(tab) == drawing.in_file(file)

@@ -1,5 +1,6 @@
 import colors
 import test_tabs { BoundingBox, BrowserTab, css, open_tab, wait }
+import ./browsing { press, rows }
 import ./drawing
 import ./search { Reach }
 import ./style { Style }
@@ -51,7 +52,7 @@ test "a link that's copied straight after a change has that change" {
 test "new inks or a new nest leave the zoom alone, but new paper shows the whole sheet" {
   tab = open_tab("/?folds=LLL")
   whole = tab.bounding_box(css(".print rect")).width
-  zoom_in(tab)
+  press(tab, "Zoom in")
   for control in ["Color", "Sorbet", "Nest", "Tip to tip"] {
     tab.click(control)
     wait(1s)
@@ -122,7 +123,7 @@ test "if a link names a companion twice, the later copy is used" {
     each(("1.2.1.-1", "1.0.-1.0", "0° 5 1 1"), ("1.0.-1.0", "1.2.1.-1", "180° 5 1 2"))
   tab = open_tab("/?folds=L&companions=1&reach=tips&hand={earlier}_{later}")
   for control in ["Nest", "Copy link"] { tab.click(control) }
-  expect tab.texts(css("tbody td:not(:first-child)")).join(" ") == row
+  expect rows(tab) == [row]
   expect tab.has_text("Copy 1", "yours") and (tab.copied() else "").contains("&hand={later}&")
 }
 
@@ -141,11 +142,6 @@ fn is_centered(tab: BrowserTab) -> Bool {
   x.is_near(frame_x, 1.0) and y.is_near(frame_y, 1.0)
 }
 
-fn zoom_in(tab: BrowserTab) {
-  tab.click("Zoom in")
-  wait(1s)
-}
-
 test "the usual print is in the middle of a wide window, and Zoom in shows its dragons" {
   set_time_limit(2m)
   (width, height, sheet_height) = each((844, 390, 312.0), (1366, 650, 593.0), (1920, 950, 893.0))
@@ -153,7 +149,7 @@ test "the usual print is in the middle of a wide window, and Zoom in shows its d
   tab.resize(width, height)
   expect tab.bounding_box(css(".print rect")).height.is_near(sheet_height, 1.0) and is_centered(tab)
 
-  for _ in 0..3 { zoom_in(tab) }
+  for _ in 0..3 { press(tab, "Zoom in") }
   frame = tab.bounding_box(css(".paper"))
   expect is_centered(tab) and tab.bounding_boxes(css(".dragon path")).any(it => it.overlaps(frame))
 }
@@ -171,7 +167,7 @@ test "in any window, every sheet is as large as fits, and in the middle however 
     expect min(frame.width - sheet.width, frame.height - sheet.height).is_near(border, 1.0)
     expect is_centered(tab)
     for presses in 1..=3 {
-      zoom_in(tab)
+      press(tab, "Zoom in")
       scale = tab.bounding_box(css(".print rect")).width / sheet.width
       expect scale.is_near(F64(1 << presses), 0.01) and is_centered(tab)
     }

@@ -1,4 +1,5 @@
 import test_tabs { BrowserTab, css, open_tab, wait }
+import ./browsing { in_address, open_on }
 import ./drawing
 import ./helpers { blocked_tips, pose_at, recipe_of }
 import ./model
@@ -79,8 +80,7 @@ fn Session.follow(edit self, tab: BrowserTab, step: Step) {
 
 // Without a pause, each step comes while the search for the one before is still running.
 test "however the changes overlap the searches, the print is of the last plan" (steps: Steps) {
-  tab = open_tab("/?folds=L&companions=3&reach=tips&hand=2.0.1.-1")
-  tab.click("Nest")
+  tab = open_on("Nest", "folds=L&companions=3&reach=tips&hand=2.0.1.-1")
   var first = Plan { recipe: recipe_of("L"), companions: 3, reach: :tips }
   first.kept[2] = pose_at(:unturned, 1, -1)
 
@@ -96,8 +96,7 @@ test "however the changes overlap the searches, the print is of the last plan" (
 }
 
 test "a print that's about to be replaced can't be saved, or have a copy fitted to it" {
-  tab = open_tab("/?folds=LLL&companions=2")
-  tab.click("Nest")
+  tab = open_on("Nest", "folds=LLL&companions=2")
   tab.click("Tip to tip")
   expect tab.is_disabled("Save SVG") and tab.is_disabled("Fit the next one by hand")
   wait(1s)
@@ -130,8 +129,7 @@ test "copies that were fitted by hand are dropped just when the recipe changes, 
 }
 
 test "dropped copies are counted even if they aren't in the print, and Undo and Redo say nothing" {
-  tab = open_tab("/?{blocked_tips}&reach=tips")
-  tab.click("Nest")
+  tab = open_on("Nest", "{blocked_tips}&reach=tips")
   tab.type("Companions", "1")
   for control in ["Fold", "Fold 1: left"] { tab.click(control) }
   expect notices(tab) == ["The new recipe dropped 3 copies fitted by hand. Undo brings them back."]
@@ -174,29 +172,24 @@ test "nothing is said if the link had no copy that could be kept" {
   expect notices(tab).is_empty()
 }
 
-fn saved_width(tab: BrowserTab) -> Int {
-  (tab.address().cut_text("width=").1 else "").cut('&').0.to_int() else panic("no width")
-}
-
 // In each tenth of a second, the strip is widened or it's left alone.
 type Ticks = List<Bool> where it.size <= 40
 
 test "at any pace, the address keeps up, without changing too often for a browser" (ticks: Ticks) {
-  tab = open_tab("/?folds=L&companions=0&width=10")
-  tab.click("Color")
+  tab = open_on("Color", "folds=L&companions=0&width=10")
   wait(1s)
 
-  var asked = List.filled(8, 10), saved = List.filled(8, 10)
+  var asked = List.filled(8, 10), written = List.filled(8, 10)
   for is_widened in ticks {
     now = asked.size
     asked.push(asked[now - 1] + if is_widened { 1 } else { 0 })
     if is_widened { tab.type("Strip width", "{asked[now]}") }
     wait(100ms)
-    saved.push(saved_width(tab))
+    written.push(in_address(tab, "width").to_int() else panic("no width"))
 
     // It's never half a second behind, and the first change after a rest doesn't wait at all.
-    expect saved[now] >= asked[now - 3]
-    if asked[now - 1] == asked[now - 8] { expect saved[now] == asked[now] }
-    expect Set.of(saved[now - 3..]).size <= 2
+    expect written[now] >= asked[now - 3]
+    if asked[now - 1] == asked[now - 8] { expect written[now] == asked[now] }
+    expect Set.of(written[now - 3..]).size <= 2
   }
 }

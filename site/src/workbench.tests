@@ -1,4 +1,5 @@
 import test_tabs { BrowserTab, css, open_tab, wait }
+import ./browsing { open_on, open_workbench }
 import ./drawing
 import ./grid { Point }
 import ./helpers { numbered_recipe }
@@ -9,17 +10,12 @@ with test_tabs
 
 // The dragon is a hook through (0, 0), (1, 0) and (1, -1), and the copy starts one square to its
 // left. A copy that's turned halfway round can close the square, and so touch at two corners.
-fn open_workbench() -> BrowserTab {
-  tab = open_tab("/?folds=L&companions=0&reach=anywhere")
-  tab.click("Nest")
-  tab.click("Fit the next one by hand")
-  tab
-}
+const hook = "folds=L&companions=0&reach=anywhere"
 
 fn held_pose(tab: BrowserTab) -> Text? { tab.attribute(css(".held"), "transform") }
 
 test "a copy can be kept only if it shares no edge and matches the search" {
-  tab = open_workbench()
+  tab = open_workbench(hook)
   expect tab.is_visible("Match the search's 2 corners to win.")
   expect tab.is_visible("It fits, touching 1 corner") and tab.is_disabled("Keep it")
 
@@ -38,7 +34,7 @@ test "a copy can be kept only if it shares no edge and matches the search" {
 }
 
 test "a kept copy outlasts a reload, goes with a new recipe, and comes back with Undo" {
-  tab = open_workbench()
+  tab = open_workbench(hook)
   tab.click("Turn it")
   for key in ["r", "down"] { tab.press(key) }
   tab.click("Keep it")
@@ -57,7 +53,7 @@ test "a kept copy outlasts a reload, goes with a new recipe, and comes back with
 }
 
 test "a dragged copy stays under the pointer, and snaps into place when it's let go" {
-  tab = open_workbench()
+  tab = open_workbench(hook)
   tab.press("r")
   tab.press("r")
 
@@ -78,7 +74,7 @@ test "a dragged copy stays under the pointer, and snaps into place when it's let
 }
 
 test "giving up, from any tab, or a new search puts the copy down, and leaves the nest alone" {
-  tab = open_workbench()
+  tab = open_workbench(hook)
   (step, control) =
     each(("Fold", "Give up"), ("Nest", "Give up"), ("Color", "Give up"), ("Nest", "Tip to tip"))
   tab.click(step)
@@ -89,7 +85,7 @@ test "giving up, from any tab, or a new search puts the copy down, and leaves th
 }
 
 test "a new recipe or a reload puts the copy down, but a preset that changes nothing doesn't" {
-  tab = open_workbench()
+  tab = open_workbench(hook)
   for control in ["Fold", "Classic"] { tab.click(control) }
   wait(1s)
   expect tab.count(css(".held")) == 1
@@ -99,7 +95,7 @@ test "a new recipe or a reload puts the copy down, but a preset that changes not
 }
 
 test "a held copy and its hint outlast a look at another tab, and can be kept from there" {
-  tab = open_workbench()
+  tab = open_workbench(hook)
   for key in ["r", "r", "down"] { tab.press(key) }
   expect tab.is_visible("It wins, touching 2 corners")
   expect not tab.has_text(css(".verdict"), "replaces")
@@ -120,7 +116,7 @@ test "a held copy and its hint outlast a look at another tab, and can be kept fr
 }
 
 test "the held copy follows the rounding and the width" {
-  tab = open_workbench()
+  tab = open_workbench(hook)
   tab.click("Color")
   tab.type("Rounded corners", "0")
   tab.type("Strip width", "65")
@@ -129,7 +125,7 @@ test "the held copy follows the rounding and the width" {
 }
 
 test "the hint shows where the search would put the next companion" {
-  tab = open_workbench()
+  tab = open_workbench(hook)
   expect tab.count(css(".rival")) == 0
   tab.click("Hint")
   hinted = tab.attribute(css(".rival"), "transform")
@@ -142,8 +138,7 @@ test "the hint shows where the search would put the next companion" {
 }
 
 test "a full nest takes no more" {
-  tab = open_tab("/?folds=L&companions=15")
-  tab.click("Nest")
+  tab = open_on("Nest", "folds=L&companions=15")
   expect tab.is_disabled("Fit the next one by hand")
   tab.type("Companions", "14")
   wait(1s)
@@ -151,7 +146,7 @@ test "a full nest takes no more" {
 }
 
 test "a second finger doesn't take over a drag, and an interrupted one can be picked up again" {
-  tab = open_workbench()
+  tab = open_workbench(hook)
   bench = css(".workbench")
   start = held_pose(tab)
   tab.finger_down(bench, 20.0, 20.0)
@@ -179,8 +174,7 @@ test "on a phone, the verdict isn't left under the print" {
 // Tip to tip, the search asks for one corner. So each copy wins by carrying on a staircase, which
 // climbs to the right from the end of the first hook.
 test "copies can be fitted one after another, after those that the search found" {
-  tab = open_tab("/?folds=L&companions=1&reach=tips")
-  tab.click("Nest")
+  tab = open_on("Nest", "folds=L&companions=1&reach=tips")
   for keys in ["up right right", "up right right right"] {
     tab.click("Fit the next one by hand")
     for key in keys.words() { tab.press(key) }
@@ -250,7 +244,7 @@ test "wherever the copy is moved, its marks and verdict agree with what's drawn"
 }
 
 test "asking again to fit one by hand goes back to the copy that's held" {
-  tab = open_workbench()
+  tab = open_workbench(hook)
   for key in ["r", "r"] { tab.press(key) }
   tab.click("Fit the next one by hand")
   tab.press("down")
@@ -260,8 +254,7 @@ test "asking again to fit one by hand goes back to the copy that's held" {
 // Moves and turns a copy in a nest of three, and then gives the focus to a control beside it.
 // They're reached with Tab, so that one that's added later is tried too.
 fn at_each_control() -> BrowserTab {
-  tab = open_tab("/?folds=LLR&companions=2")
-  for control in ["Nest", "Fit the next one by hand"] { tab.click(control) }
+  tab = open_workbench("folds=LLR&companions=2")
   for key in ["r", "down", "right"] { tab.press(key) }
   wait(1s)
 
@@ -283,8 +276,7 @@ test "a control that leaves the plan as it is leaves the held copy where it is" 
 }
 
 test "a winner can't be picked while the workbench hides its marks" {
-  tab = open_tab("/?folds=LLR&companions=2")
-  for control in ["Nest", "Fit the next one by hand"] { tab.click(control) }
+  tab = open_workbench("folds=LLR&companions=2")
   expect tab.is_disabled("Copy 1") and not tab.has_text(css(".winners h2"), "Pick one")
   tab.click("Give up")
   expect tab.is_enabled("Copy 1") and tab.has_text(css(".winners h2"), "Pick one")
@@ -307,8 +299,8 @@ fn is_on_the_sheet(tab: BrowserTab, selector: Str) -> Bool {
 }
 
 test "the hint, and a copy that's pushed to the top, aren't cut off by the sheet's edge" {
-  tab = open_tab("/?folds=LLRLRL&companions=0")
-  for control in ["Nest", "Fit the next one by hand", "Hint"] { tab.click(control) }
+  tab = open_workbench("folds=LLRLRL&companions=0")
+  tab.click("Hint")
   for _ in 0..10 { tab.press("up") }
   expect is_on_the_sheet(tab, each(".rival", ".held"))
 }
@@ -324,8 +316,8 @@ test "however a copy is pushed and turned, all of it is on a sheet that stays pu
   is_upward: Bool,
 ) {
   letters = numbered_recipe(folds, number).letters()
-  tab = open_tab("/?folds={letters}&companions={companions}&reach={reach.name}")
-  for control in ["Nest", "Fit the next one by hand", "Hint"] { tab.click(control) }
+  tab = open_workbench("folds={letters}&companions={companions}&reach={reach.name}")
+  tab.click("Hint")
   framing = drawing.attribute(tab, ".framed", "transform")
   expect is_on_the_sheet(tab, ".rival")
 
@@ -346,8 +338,7 @@ test "however a copy is pushed and turned, all of it is on a sheet that stays pu
 }
 
 test "a weaker copy replaces the earlier one, after a warning, and Undo brings that back" {
-  tab = open_tab("/?folds=L&companions=1&reach=tips&hand=1.2.1.-1")
-  tab.click("Nest")
+  tab = open_on("Nest", "folds=L&companions=1&reach=tips&hand=1.2.1.-1")
   corners = css("tbody td:last-child")
   expect tab.has_text("Copy 1", "yours") and tab.texts(corners) == ["2"]
 
@@ -368,8 +359,7 @@ test "a weaker copy replaces the earlier one, after a warning, and Undo brings t
 // Copy 2 would lose its place, and the held copy is both accepted and refused on its way.
 test "the warning is there just when this companion has a kept copy, whatever the verdict" {
   (companions, replaced) = each((0, "1"), (1, "2"), (2, ""), (13, ""), (14, "15"))
-  tab = open_tab("/?folds=L&companions={companions}&reach=tips&hand=1.2.1.-1_2.0.0.0_15.0.9.9")
-  for control in ["Nest", "Fit the next one by hand"] { tab.click(control) }
+  tab = open_workbench("folds=L&companions={companions}&reach=tips&hand=1.2.1.-1_2.0.0.0_15.0.9.9")
   for key in ["right", "down", "right"] {
     tab.press(key)
     expect tab.texts(css(".verdict small"))[1..].join("")
@@ -378,7 +368,7 @@ test "the warning is there just when this companion has a kept copy, whatever th
 }
 
 test "on a phone, the instructions are ordinary text, in sight and off the sheet" {
-  tab = open_workbench()
+  tab = open_workbench(hook)
   tab.resize(340, 700)
   wait(1s)
   expect tab.texts(css("p.instructions")) == ["Drag your copy, or use the arrow keys. R turns it."]
@@ -391,8 +381,7 @@ test "on a phone, the instructions are ordinary text, in sight and off the sheet
 
 // The held copy and its verdict, after these keys on a workbench that's just been opened.
 fn after_keys(keys: [Str]) -> (Text?, List<Text>) {
-  tab = open_tab("/?folds=LLLL&companions=1")
-  for opener in ["Nest", "Fit the next one by hand"] { tab.click(opener) }
+  tab = open_workbench("folds=LLLL&companions=1")
   for key in keys { tab.press(key) }
   (held_pose(tab), tab.texts(css(".verdict")))
 }
