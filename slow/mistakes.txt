@@ -132,12 +132,12 @@ svg_file.stet, caught by picture.tests
 + style.theme.paper_color
 
 A preset that changes nothing drops the hand's copies
-studio.stet, caught by studio.tests
+studio.stet, caught by dropped_notice.tests
 - if it.recipe != before {
 + if it.recipe != before or it.companions > 0 {
 
 Adding a fold keeps the hand's copies
-studio.stet, caught by studio.tests
+studio.stet, caught by dropped_notice.tests
 - if it.recipe != before {
 + if it.recipe != before and it.recipe.folds.size == before.folds.size {
 
@@ -157,9 +157,9 @@ fold_panel.stet, caught by fold_panel.tests
 + leveled(Dragon(studio.wanted.recipe))
 
 A shuffle only flips the first fold
-studio.stet, caught by fold_panel.tests
-- it.flip(round)
-+ it.flip(0)
+fold_panel.stet, caught by fold_panel.tests
+- { it.flip(round) }
++ { it.flip(0) }
 
 The dots' rims are somewhere else
 picture.stet, caught by workbench.tests
@@ -189,9 +189,9 @@ workbench.stet, caught by workbench.tests
 + @corners + 1 >= hand.corners_to_match
 
 The address is written at every move of a slider
-studio.stet, caught by studio.tests
-- address_rest = 350ms
-+ address_rest = 35ms
+address.stet, caught by address.tests
+- rest = 350ms
++ rest = 35ms
 
 # Each of these changes the print of a link that may have been shared.
 
@@ -288,9 +288,9 @@ nest_panel.stet, caught by nest_panel.tests
 + choices[0].corners
 
 Only the copies in the print are counted as dropped
-studio.stet, caught by studio.tests
-- tell_of_dropped(kept_before)
-+ tell_of_dropped(min(kept_before, @wanted.companions))
+studio.stet, caught by dropped_notice.tests
+- dropped_notice.show(kept_before)
++ dropped_notice.show(min(kept_before, @wanted.companions))
 
 # These spoil a sheet of real paper, or its fill.
 

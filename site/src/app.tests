@@ -9,15 +9,6 @@ test "the page opens on a finished print" {
   expect tab.count(css(".print .dragon")) == 4
 }
 
-test "a reload keeps the print" {
-  tab = open_tab("/?folds=LLL&companions=1&theme=woodblock")
-  tab.click("Fold 3: left")
-  wait(1s)
-  tab.reload()
-  expect tab.texts(css(".print text")) == ["LLR · 2 dragons of 8 segments"]
-  expect tab.attribute(css(".print rect"), "fill") == "#f6eedc"
-}
-
 test "every tab fits a small phone" {
   tab = open_tab("/?folds=LLRLL&companions=12")
   tab.resize(340, 700)
@@ -41,15 +32,6 @@ test "nor does one that starts on a full sheet" {
   tab.set_frame_rate(4)
   tab.click("Paper")
   tab.run_random_steps(80)
-}
-
-test "a reload straight after a change keeps that change" {
-  tab = open_tab("/?folds=LLL&companions=1")
-  wait(1s)
-  tab.click("Fold 3: left")
-  wait(100ms)
-  tab.reload()
-  expect tab.texts(css(".print text")) == ["LLR · 2 dragons of 8 segments"]
 }
 
 test "in a narrow window, a row that's reached with Shift+Tab isn't left under the print" {

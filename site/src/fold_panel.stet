@@ -6,6 +6,17 @@ import ./recipe { Preset, Recipe, max_folds }
 import ./ribbon
 import ./studio
 
+fn shuffle() {
+  // At least one bit is set, so the recipe always changes.
+  count = studio.wanted.recipe.folds.size
+  flips = 1 + Random.below((1 << count) - 1)
+  studio.change_recipe(it => {
+    for round in 0..count {
+      if (flips >> round) & 1 == 1 { it.flip(round) }
+    }
+  })
+}
+
 pub view FoldPanel() {
   live folds = studio.wanted.recipe.folds
   live segments = Dragon(studio.wanted.recipe).segment_count()
@@ -44,7 +55,7 @@ pub view FoldPanel() {
     for preset in Preset.all {
       <button on.click={studio.change_recipe(it => it.follow(preset))}>{preset.label}</button>
     }
-    <button on.click={studio.shuffle()}><Icon name={icons.dices}/>"Shuffle"</button>
+    <button on.click={shuffle()}><Icon name={icons.dices}/>"Shuffle"</button>
   </div>
 }
 

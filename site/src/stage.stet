@@ -3,6 +3,7 @@ import browser
 import icons { Icon }
 import extra/zoomable { Zoom, Zoomable }
 import widgets/toasts
+import ./address
 import ./hand
 import ./picture
 import ./player { Player }
@@ -21,7 +22,7 @@ fn save_print() {
 action copy_link() {
   skip if running
 
-  studio.update_address()
+  address.update()
   if await Clipboard.write(window.location.href) {
     toasts.show("The link to this print is copied.", kind: :success)
   } else {

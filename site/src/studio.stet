@@ -2,8 +2,8 @@
 import router
 import worker
 import extra/undo
-import widgets/toasts
 import ./artwork { Artwork }
+import ./dropped_notice
 import ./field { Field, Measurements }
 import ./link
 import ./nest { Nest }
@@ -102,22 +102,6 @@ fn show(found: Arrangement) {
   if @keeps_spotlight != found.plan { (@spotlight, @keeps_spotlight) = (none, none) }
 }
 
-// Browsers limit how often the address may change, so it rests after each time.
-const address_rest = 350ms
-var address_rests_until = Clock.monotonic()
-
-task keep_address {
-  restart on @wanted, @style, @motion, @paper
-
-  await sleep(max(@address_rests_until - Clock.monotonic(), 0s))
-  update_address()
-  @address_rests_until = Clock.monotonic() + address_rest
-}
-
-pub fn update_address() {
-  router.replace(link.address(@wanted, @style, @motion, @paper))
-}
-
 pub fn change_style(change: fn(edit Style)) { change(edit @style) }
 
 pub fn change_paper(change: fn(edit Paper)) { change(edit @paper) }
@@ -144,16 +128,7 @@ pub fn change_recipe(change: fn(edit Recipe)) {
     }
   })
 
-  if @wanted.kept.size < kept_before { tell_of_dropped(kept_before) }
-}
-
-// Only a toast that has a button can be taken down early, as this one is by Undo.
-action tell_of_dropped(count: Int) {
-  restart if running
-
-  (copies, them) = (count.with_noun("copy", "copies"), if count == 1 { "it" } else { "them" })
-  text = "The new recipe dropped {copies} fitted by hand. Undo brings {them} back."
-  _ = await toasts.show_with_button(text, "OK", kind: :warning)
+  if @wanted.kept.size < kept_before { dropped_notice.show(kept_before) }
 }
 
 pub fn turn_down(companion: Int) {
@@ -177,20 +152,9 @@ pub fn slide_companions(count: CompanionCount, means: Means) {
 
 pub fn end_slide() { @slide_start = none }
 
-pub fn shuffle() {
-  // At least one bit is set, so the recipe always changes.
-  count = @wanted.recipe.folds.size
-  flips = 1 + Random.below((1 << count) - 1)
-  change_recipe(it => {
-    for round in 0..count {
-      if (flips >> round) & 1 == 1 { it.flip(round) }
-    }
-  })
-}
-
 pub fn go_back() {
   @history.undo(edit @wanted)
-  tell_of_dropped.stop()
+  dropped_notice.take_down()
   end_slide()
 }
 
