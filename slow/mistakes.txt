@@ -283,7 +283,7 @@ plan.stet, caught by prove arrange
 + { :won } else { :touches_fewer(choice.corners) }
 
 A line gives the corners of the first winner
-nest_panel.stet, caught by nest_panel.tests
+nest_panel.stet, caught by lost_places.tests
 - choices[i].corners
 + choices[0].corners
 
@@ -362,34 +362,34 @@ search.stet, caught by search.tests
 + tip_to_tip(nest, [])
 
 The workbench's rival is in a place that's ruled out
-hand.stet, caught by nest_panel.tests
+hand.stet, caught by ruled_out.tests
 - studio.wanted.ruled_out
 + []
 
 A winner of an earlier plan can be turned down
-studio.stet, caught by nest_panel.tests
+studio.stet, caught by ruled_out.tests
 - not @is_searching and @wanted.ruled_out
 + @wanted.ruled_out
 
 A pick outlasts its row, on Undo to a plan that once kept one
-studio.stet, caught by nest_panel.tests
+studio.stet, caught by pick.tests
 - (@spotlight, @keeps_spotlight) = (none, none)
 + @spotlight = none
 
 # These hide a picked row, merge two steps of Undo, or lose the unfolding's time.
 
 A row that's partly out of view is left so when it's picked
-nest_panel.stet, caught by app.tests
+nest_panel.stet, caught by pick.tests
 - Window.scroll_into_view("copy-{number}")
 + Window.focus("copy-{number}")
 
 A new line about a lost place pushes the picked row down
-nest_panel.stet, caught by app.tests
+nest_panel.stet, caught by pick.tests
 - class.below={studio.has_turned_down}
 + class.below={studio.has_turned_down and studio.is_searching}
 
 The rest of a drag joins a key that was pressed during it
-nest_panel.stet, caught by nest_panel.tests
+nest_panel.stet, caught by companions_slider.tests
 -  on.pointermove={@means = :pointer}>
 + >
 
