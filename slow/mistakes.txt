@@ -85,17 +85,17 @@ camera.stet, caught by player.tests
 + 0.0
 
 The file ignores the rounding
-svg_file.stet, caught by stage.tests
+svg_file.stet, caught by picture.tests
 - style.curve()
 + 1.0
 
 The file ignores the width
-svg_file.stet, caught by stage.tests
+svg_file.stet, caught by shared_prints.tests
 - style.width
 + 30
 
 The file ignores the paper
-svg_file.stet, caught by stage.tests
+svg_file.stet, caught by picture.tests
 - {style.theme.paper_color}
 + #14132b
 

@@ -16,14 +16,6 @@ test "three left folds make the start of Heighway's dragon" {
     == [(0, 0), (1, 0), (1, -1), (0, -1), (0, -2), (-1, -2), (-1, -1), (-2, -1), (-2, -2)]
 }
 
-test "a strip never runs along the same edge twice" (recipe: Recipe) {
-  dragon = Dragon(recipe)
-  var edges = Set<Edge>()
-  for segment in 0..dragon.segment_count() { edges.add(dragon.edge(Pose {}, segment)) }
-
-  expect edges.size == 1 << recipe.folds.size
-}
-
 test "every recipe there is opens into the model's strip, which has no edge twice" {
   folds = each(1..=max_folds)
   for number in 0..(1 << folds) {

@@ -1,6 +1,5 @@
-import colors
 import test_tabs { BoundingBox, BrowserTab, css, open_tab, wait }
-import ./browsing { press, rows }
+import ./browsing { press, rows, saved }
 import ./drawing
 import ./search { Reach }
 import ./style { Style }
@@ -8,33 +7,16 @@ import ./unfolding { Motion }
 
 with test_tabs
 
-test "the download is the print that's on the screen" {
-  tab = open_tab("/?folds=LLLLLLLLL&companions=7&round=40&width=55&theme=sorbet")
-  tab.click("Fold 3: left")
-  wait(1s)
-  tab.click("Save SVG")
-
-  [file] = tab.downloads() else panic("not one download")
-  text = file.text()
-  expect file.name == "dragon-LLRLLLLLL.svg"
-  expect text.contains(">LLRLLLLLL · 8 dragons of 512 segments</text>")
-  expect text.split_text("<path").list().size - 1 == tab.count(css(".print path"))
-
-  last_band = ".dragon:last-child path:last-child"
-  for (selector, name) in [
-    (".framed", "transform"),
-    (".framed", "stroke-width"),
-    (".print rect", "fill"),
-    (".dragon:last-child", "transform"),
-    (last_band, "d"),
-  ] {
-    shown = tab.attribute(css(selector), name) else panic("no {name}")
-    expect text.contains(" {name}=\"{shown}\"")
-  }
-
-  // The page spells a color with its opacity, and the file without.
-  stroke = colors.parse(tab.attribute(css(last_band), "stroke") else "") else panic("no color")
-  expect text.contains(" stroke=\"{stroke}\"/>\n</g>\n</g>")
+// picture.tests and shared_prints.tests compare the whole file with the screen.
+test "after a change, Save SVG gives one file, of the new print and named for its recipe" {
+  tab = open_tab("/?folds=LLLLLLLLL&companions=7")
+  press(tab, "Fold 3: left")
+  file = saved(tab)
+  expect tab.downloads().map(download => download.name) == ["dragon-LLRLLLLLL.svg"]
+  expect file.contains(">LLRLLLLLL · 8 dragons of 512 segments</text>")
+  expect drawing.in_file(file) == drawing.on_screen(tab)
+  expect drawing.first_attribute(file, "transform")
+    == drawing.attribute(tab, ".framed", "transform")
 }
 
 test "a link that's copied straight after a change has that change" {
