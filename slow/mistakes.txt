@@ -66,13 +66,13 @@ nest.stet, caught by prove first
 
 The legend has another ink
 color_panel.stet, caught by color_panel.tests
-- studio.art.inks[0]
-+ studio.art.inks[0] + 1
+- shown.art.inks[0]
++ shown.art.inks[0] + 1
 
 A row's swatch has the ink of the dragon before
 nest_panel.stet, caught by color_panel.tests
-- studio.art.inks.get(number)
-+ studio.art.inks.get(number - 1)
+- shown.art.inks.get(number)
++ shown.art.inks.get(number - 1)
 
 Companions unfold unturned
 picture.stet, caught by player.tests
@@ -320,14 +320,14 @@ fill.stet, caught by fill.tests
 + rank(leader) < rank(found)
 
 A fill is kept for another sheet
-studio.stet, caught by paper_panel.tests
+filling.stet, caught by paper_panel.tests
 - @order != @last_fill.map(done => done.0)
 + @last_fill is none
 
 The browser's Print gets an unfinished print
 printout.stet, caught by printout.tests
--   studio.catch_up()
-+   if studio.is_busy and not studio.is_filling { studio.catch_up() }
+-   shown.catch_up()
++   if shown.is_busy and not filling.is_running { shown.catch_up() }
 
 The view jumps at the end of a small print on real paper
 sheet.stet, caught by camera.tests
@@ -367,14 +367,14 @@ hand.stet, caught by ruled_out.tests
 + []
 
 A winner of an earlier plan can be turned down
-studio.stet, caught by ruled_out.tests
-- not @is_searching and @wanted.ruled_out
-+ @wanted.ruled_out
+nest_panel.stet, caught by ruled_out.tests
+- not searching.is_running and not @is_spent
++ not @is_spent
 
 A pick outlasts its row, on Undo to a plan that once kept one
-studio.stet, caught by pick.tests
-- (@spotlight, @keeps_spotlight) = (none, none)
-+ @spotlight = none
+pick.stet, caught by pick.tests
+- (@companion, @runner_up_plan) = (none, none)
++ @companion = none
 
 # These hide a picked row, merge two steps of Undo, or lose the unfolding's time.
 
@@ -385,8 +385,8 @@ nest_panel.stet, caught by pick.tests
 
 A new line about a lost place pushes the picked row down
 nest_panel.stet, caught by pick.tests
-- class.below={studio.has_turned_down}
-+ class.below={studio.has_turned_down and studio.is_searching}
+- class.below={pick.nest_came_of_not_this_one}
++ class.below={pick.nest_came_of_not_this_one and searching.is_running}
 
 The rest of a drag joins a key that was pressed during it
 nest_panel.stet, caught by companions_slider.tests

@@ -7,6 +7,7 @@ import ./color_panel { ColorPanel }
 import ./fold_panel { FoldPanel }
 import ./nest_panel { NestPanel }
 import ./paper_panel { PaperPanel }
+import ./pick
 import ./printout { Printout }
 import ./stage { Stage }
 import ./studio
@@ -24,7 +25,7 @@ var step = Step.fold
 
 fn open_step(next: Step) {
   @step = next
-  studio.set_spotlight(none)
+  pick.end()
 }
 
 view Page() {

@@ -1,4 +1,6 @@
 // The controls for how the print is inked.
+import ./searching
+import ./shown
 import ./studio
 import ./style { Coloring, Theme, inks_per_theme }
 
@@ -66,13 +68,13 @@ view ThemeButton(theme: Theme) {
 view Legend() {
   <figure class="legend">
     <div>
-      for i, color in studio.style.band_colors(studio.art.inks[0], 32) key i {
+      for i, color in studio.style.band_colors(shown.art.inks[0], 32) key i {
         <i style.background-color="{color}"></i>
       }
     </div>
     <figcaption>
       <span>"Segment 1"</span>
-      <span>"Segment {studio.arrangement.nest.dragon.segment_count().with_commas()}"</span>
+      <span>"Segment {searching.arrangement.nest.dragon.segment_count().with_commas()}"</span>
     </figcaption>
   </figure>
 }

@@ -1,17 +1,20 @@
 // The state of the copy that's being fitted by hand, if there is one.
 import ./nest { Choice }
+import ./pick
 import ./plan { CompanionNumber, Place, max_companions }
 import ./plane { Vector }
 import ./search
+import ./searching
 import ./studio
 import ./trial { Trial }
 
 pub var held: Trial? = none
 
-pub live can_begin = not studio.is_searching and studio.arrangement.choices.size < max_companions
+pub live can_begin =
+  not searching.is_running and searching.arrangement.choices.size < max_companions
 
 // The companion that the copy would become. There's none after the last.
-live next_number = CompanionNumber.of(studio.arrangement.choices.size + 1)
+live next_number = CompanionNumber.of(searching.arrangement.choices.size + 1)
 
 // The number of the kept copy that this one would replace, if there is one.
 pub live replaces = if @next_number is some(number) and studio.wanted.kept.has(number) {
@@ -37,11 +40,11 @@ task give_up_on_a_change {
 pub fn begin() {
   if @held is not none { return }
 
-  nest = studio.arrangement.nest
+  nest = searching.arrangement.nest
   @rival = nest.choose(search.candidates(nest, studio.wanted.reach, studio.wanted.ruled_out))
   @shows_hint = false
   @held = Trial(nest)
-  studio.set_spotlight(none)
+  pick.end()
 }
 
 pub fn toggle_hint() { @shows_hint = not @shows_hint }

@@ -3,8 +3,11 @@ import fields
 import icons { Icon }
 import extra/data_table
 import ./hand
-import ./plan { max_companions, max_ruled_out }
+import ./pick
+import ./plan { Place, max_companions, max_ruled_out }
 import ./search { Reach }
+import ./searching
+import ./shown
 import ./studio
 
 fn open_workbench() {
@@ -70,13 +73,13 @@ view Companions() {
 
 // This is drawn even when it's empty, so that a screen reader announces the first line.
 view LostPlaces() {
-  <div class="lost" class.below={studio.has_turned_down} role="status">
-    for i, fate in studio.arrangement.fates key i {
+  <div class="lost" class.below={pick.nest_came_of_not_this_one} role="status">
+    for i, fate in searching.arrangement.fates key i {
       reason = match fate {
         :none_kept | :won => continue
         :shares_an_edge => "it shares an edge with an earlier dragon"
         :touches_fewer(corners) => {
-          most = studio.arrangement.choices[i].corners
+          most = searching.arrangement.choices[i].corners
           "it touches {corners.with_noun("corner", "corners")}, and the winner touches {most.with_commas()}"
         }
       }
@@ -89,8 +92,8 @@ view LostPlaces() {
 data Winner { number: Int, degrees: Int, tried: Int, refused: Int, corners: Int }
 Winner is fields.Fields
 
-live winners = List.filled_by(studio.arrangement.choices.size, i => {
-  choice = studio.arrangement.choices[i]
+live winners = List.filled_by(searching.arrangement.choices.size, i => {
+  choice = searching.arrangement.choices[i]
   Winner {
     number: i + 1,
     degrees: choice.pose.turn.degrees,
@@ -115,7 +118,7 @@ view Winners() {
 
   <div class="setting winners">
     <div class="heading">
-      if studio.spotlight is some(number) and not studio.arrangement.is_by_hand(number) {
+      if pick.companion is some(number) and not searching.arrangement.is_by_hand(number) {
         <h2>"Winners"</h2>
         <TurnDown number={number}/>
       } else {
@@ -146,13 +149,19 @@ view Winners() {
 view TurnDown(number: Int) {
   live is_spent = studio.wanted.ruled_out.size == max_ruled_out
 
+  // While a search is running, the winners that are shown are those of an earlier plan.
+  live can_turn_down = not searching.is_running and not @is_spent
+
   fn turn_down() {
-    studio.turn_down(number)
+    if not @can_turn_down { return }
+
+    pose = searching.arrangement.nest.poses[number]
+    pick.turn_down(Place.of(pose) else panic("the companion is out of reach"))
     if @is_spent { Window.focus("turn-down") }
   }
 
   <div id="turn-down" class="turn-down" tabindex="-1">
-    <button disabled={@is_spent} aria-disabled={not studio.can_turn_down} on.click={turn_down()}>
+    <button disabled={@is_spent} aria-disabled={not @can_turn_down} on.click={turn_down()}>
       <Icon name={icons.ban}/>"Not this one"
     </button>
   </div>
@@ -167,17 +176,17 @@ view RuledOutPlaces() {
       if @count > 0 { "{@count.with_noun("place is", "places are")} ruled out." }
     </p>
     if @count > 0 {
-      <button on.click={studio.allow_all_places()}>"Allow them again"</button>
+      <button on.click={studio.change_plan(it => it.ruled_out = [])}>"Allow them again"</button>
     }
   </div>
 }
 
 view Pick(number: Int) {
-  live is_picked = studio.spotlight == number
+  live is_picked = pick.companion == number
 
   // A row that's only partly in view moves by less than its height, and so stays under the pointer.
   fn toggle() {
-    studio.set_spotlight(if @is_picked { none } else { number })
+    pick.toggle(number)
     Window.scroll_into_view("copy-{number}")
   }
 
@@ -190,10 +199,10 @@ view Pick(number: Int) {
     on.click={toggle()}
   >
     // With the rainbow, no dragon has an ink of its own.
-    if studio.style.coloring != :rainbow and studio.art.inks.get(number) is some(ink) {
+    if studio.style.coloring != :rainbow and shown.art.inks.get(number) is some(ink) {
       <i style.background-color="{studio.style.theme.main_color(ink)}"></i>
     }
     "{number}"
-    if studio.arrangement.is_by_hand(number) { <span class="badge">"yours"</span> }
+    if searching.arrangement.is_by_hand(number) { <span class="badge">"yours"</span> }
   </button>
 }

@@ -1,7 +1,9 @@
 // The controls for the paper.
 import ./field { Misfit, Measurements, longest, shortest, squares_per_segment }
+import ./filling
 import ./paper { Format, Orientation }
 import ./sheet { units_per_mm }
+import ./shown
 import ./studio
 
 live paper = studio.paper
@@ -75,20 +77,20 @@ view Switch(label: Str, is_on: Bool, on.change: Bool) {
 }
 
 view Report() {
-  live length = studio.art.layout.square_size(studio.art.bounds).round() / F64(units_per_mm)
+  live length = shown.art.layout.square_size(shown.art.bounds).round() / F64(units_per_mm)
 
   <div class="report" role="status">
     if @is_screen {
       <p class="muted">"Screen ignores the other settings. Choose real paper to use them."</p>
     } else {
       <p>"A segment is {@length.to_fixed(1)} mm long."</p>
-      if studio.measurements is some(measured) { <FillReport measured={measured}/> }
+      if filling.measurements is some(measured) { <FillReport measured={measured}/> }
     }
   </div>
 }
 
 view FillReport(measured: Measurements) {
-  if studio.fill_field is some(chosen) {
+  if filling.field is some(chosen) {
     if measured.misfit(@paper.segment) is some(misfit) {
       reason = match misfit {
         :nest_too_large => "The nest doesn't fit at {@paper.segment} mm"
@@ -97,8 +99,8 @@ view FillReport(measured: Measurements) {
 
       <p class="warning">"{reason}, so {chosen.length} mm is used."</p>
     }
-    if not studio.is_busy and studio.art.has_field {
-      <p>"The sheet is full: {studio.art.fillers.with_noun("filler", "fillers")}."</p>
+    if not shown.is_busy and shown.art.has_field {
+      <p>"The sheet is full: {shown.art.fillers.with_noun("filler", "fillers")}."</p>
     } else {
       <p class="muted">"Filling…"</p>
     }

@@ -1,15 +1,18 @@
 // Draws the print.
 import ./camera { Camera }
 import ./grid { Point, Pose }
+import ./pick
 import ./plane { Bounds, Vector }
 import ./player
 import ./ribbon
+import ./searching
 import ./sheet { Layout }
+import ./shown
 import ./studio
 import ./unfolding
 
-live nest = studio.arrangement.nest
-live art = studio.art
+live nest = searching.arrangement.nest
+live art = shown.art
 live rounding = studio.style.curve()
 pub live open_bands = ribbon.bands(@nest.dragon.points.map(Vector.of), @rounding)
 live open_path = @open_bands.join("")
@@ -23,7 +26,7 @@ live words = if @is_finished {
 
 pub view Print() {
   <Sheet layout={@art.layout} label={@words}>
-    if @is_finished { <Finished spotlight={studio.spotlight}/> } else { <Unfolding/> }
+    if @is_finished { <Finished picked={pick.companion}/> } else { <Unfolding/> }
     <Caption words={@words}/>
   </Sheet>
 }
@@ -31,7 +34,7 @@ pub view Print() {
 // The finished print, with no marks on it.
 pub view Clean() {
   <Sheet layout={@art.layout} label={@art.caption()}>
-    <Finished spotlight={none}/>
+    <Finished picked={none}/>
     <Caption words={@art.caption()}/>
   </Sheet>
 }
@@ -59,20 +62,20 @@ view Caption(words: Str) {
   </text>
 }
 
-view Finished(spotlight: Int?) {
+view Finished(picked: Int?) {
   <Framed layout={@art.layout} bounds={@art.bounds}>
     for i, pose in @art.poses key i {
-      picked = spotlight else i
+      brightest = picked else i
       <Strip
         bands={@open_bands}
         pose={pose}
         ink={@art.inks[i]}
-        class.earlier={i < picked}
-        class.later={i > picked}
+        class.earlier={i < brightest}
+        class.later={i > brightest}
       />
     }
-    if spotlight is some(picked) {
-      <Touches corners={@nest.first(picked).touches(@nest.poses[picked])}/>
+    if picked is some(number) {
+      <Touches corners={@nest.first(number).touches(@nest.poses[number])}/>
     }
   </Framed>
 }

@@ -1,5 +1,8 @@
 // Plays the unfolding, and has its controls.
 import icons { Icon }
+import ./filling
+import ./pick
+import ./shown
 import ./studio
 import ./unfolding { Motion }
 
@@ -9,7 +12,7 @@ const slider_steps = 200
 pub var position = 1.0
 var is_playing = false
 
-pub live timeline = studio.art.timeline()
+pub live timeline = shown.art.timeline()
 
 // The time up to which `position` has been counted. It's none while that time doesn't count.
 var counted_until: MonotonicTime? = none
@@ -43,15 +46,15 @@ task stop_the_clock_while_hidden {
 
 // Someone who changes the plan or the fill, or picks a companion, wants to see the result.
 task skip_to_the_print {
-  restart on studio.wanted, studio.fill_field, studio.is_filling
+  restart on studio.wanted, filling.field, filling.is_running
 
   seek(slider_steps)
 }
 
 task skip_to_the_marks {
-  restart on studio.spotlight
+  restart on pick.companion
 
-  if studio.spotlight is not none { seek(slider_steps) }
+  if pick.companion is not none { seek(slider_steps) }
 }
 
 fn play_or_pause() {

@@ -2,6 +2,7 @@
 import browser
 import ./picture
 import ./sheet { units_per_mm }
+import ./shown
 import ./studio
 
 // A print can have thousands of paths, so its copy is only drawn while it's needed. Print styles
@@ -20,7 +21,7 @@ task follow_the_browser {
 }
 
 fn prepare() {
-  studio.catch_up()
+  shown.catch_up()
   @is_printing = true
 }
 
@@ -34,7 +35,7 @@ pub action print() {
 }
 
 pub view Printout() {
-  live layout = studio.art.layout
+  live layout = shown.art.layout
 
   if @is_printing or @has_print_styles {
     <div

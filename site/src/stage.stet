@@ -4,16 +4,19 @@ import icons { Icon }
 import extra/zoomable { Zoom, Zoomable }
 import widgets/toasts
 import ./address
+import ./filling
 import ./hand
 import ./picture
 import ./player { Player }
 import ./printout
+import ./searching
+import ./shown
 import ./studio
 import ./svg_file
 import ./workbench { Workbench, WorkbenchBar }
 
 fn save_print() {
-  art = studio.art
+  art = shown.art
   Files.download(
     Files.from_bytes(svg_file.name(art), "image/svg+xml", svg_file.write(art, studio.style))
   )
@@ -37,12 +40,12 @@ pub view Stage() {
   var zoom = Zoom.new()
 
   // The workbench is always on the Screen's sheet, which has no edges to show.
-  live shows_edges = studio.art.layout.is_real and hand.held is none
+  live shows_edges = shown.art.layout.is_real and hand.held is none
 
   // A new dragon or sheet, or a strip that's folded up, could be nowhere near the part that was
   // zoomed in on.
   task show_everything {
-    restart on studio.wanted.recipe, studio.art.layout, picture.is_finished
+    restart on studio.wanted.recipe, shown.art.layout, picture.is_finished
 
     @zoom = Zoom.new()
   }
@@ -61,9 +64,9 @@ pub view Stage() {
           <picture.Print/>
         </Zoomable>
       }
-      if studio.is_searching {
+      if searching.is_running {
         <p class="searching">"Finding companions…"</p>
-      } else if studio.is_filling and hand.held is none {
+      } else if filling.is_running and hand.held is none {
         <p class="searching">"Filling the sheet…"</p>
       }
     </div>
@@ -76,10 +79,10 @@ view PrintBar() {
     <Player/>
     <div class="buttons">
       <button on.click={copy_link()}><Icon name={icons.link}/>"Copy link"</button>
-      <button disabled={studio.is_busy} on.click={save_print()}>
+      <button disabled={shown.is_busy} on.click={save_print()}>
         <Icon name={icons.download}/>"Save SVG"
       </button>
-      <button disabled={studio.is_busy} on.click={printout.print()}>
+      <button disabled={shown.is_busy} on.click={printout.print()}>
         <Icon name={icons.printer}/>"Print"
       </button>
     </div>

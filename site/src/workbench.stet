@@ -5,7 +5,9 @@ import ./hand
 import ./picture { Framed, Outline, Sheet, Strip, Touches }
 import ./plane { Vector }
 import ./ribbon
+import ./searching
 import ./sheet
+import ./shown
 import ./studio
 import ./trial { Trial }
 
@@ -30,7 +32,7 @@ pub view Workbench(held: Trial) {
     if pointer != event.id { return }
 
     @drag = none
-    nest = studio.arrangement.nest
+    nest = searching.arrangement.nest
     hand.adjust(it => it.snap(nest))
   }
 
@@ -79,13 +81,13 @@ fn press(event: KeyEvent) {
 }
 
 view Fit(held: Trial) {
-  live nest = studio.arrangement.nest
+  live nest = searching.arrangement.nest
 
   <Framed layout={sheet.screen} bounds={held.scene}>
     if hand.hint is some(pose) { <Outline class="rival" pose={pose} opacity="0.3"/> }
     <g opacity="0.85">
       for i, pose in @nest.poses key i {
-        <Strip bands={picture.open_bands} pose={pose} ink={studio.art.inks[i]}/>
+        <Strip bands={picture.open_bands} pose={pose} ink={shown.art.inks[i]}/>
       }
     </g>
     <Outline class="held" pose={held.pose()}/>
@@ -103,8 +105,8 @@ view Fit(held: Trial) {
 }
 
 pub view WorkbenchBar(held: Trial) {
-  live shared = studio.arrangement.nest.shared_edges(held.pose()).size
-  live corners = studio.arrangement.nest.corners_touched(held.pose())
+  live shared = searching.arrangement.nest.shared_edges(held.pose()).size
+  live corners = searching.arrangement.nest.corners_touched(held.pose())
   live wins = @shared == 0 and @corners >= hand.corners_to_match
 
   <div class="stage-bar" on.keydown={press(event)}>
