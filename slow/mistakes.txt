@@ -227,8 +227,8 @@ style.stet, caught by shared_prints.tests
 
 A link can ask for a thinner strip
 style.stet, caught by shared_prints.tests
-- 10 <= it <= 100
-+ 5 <= it <= 100
+- thinnest = 10
++ thinnest = 5
 
 A tie between inks goes to the last
 style.stet, caught by shared_prints.tests

@@ -1,8 +1,9 @@
 // The controls for how the print is inked.
 import ./searching
+import ./setting { Options, Slider }
 import ./shown
 import ./studio
-import ./style { Coloring, Theme, inks_per_theme }
+import ./style { Coloring, Theme, inks_per_theme, roundest, sharpest, thinnest, widest }
 
 pub view ColorPanel() {
   live style = studio.style
@@ -11,40 +12,35 @@ pub view ColorPanel() {
     for theme in Theme.all { <ThemeButton theme={theme}/> }
   </div>
   <div class="setting">
-    <h2 id="coloring">"Color along the strip"</h2>
-    <div class="segmented" role="group" aria-labelledby="coloring">
-      for coloring in Coloring.all {
-        <button
-          aria-pressed={@style.coloring == coloring}
-          on.click={studio.change_style(it => it.coloring = coloring)}
-        >
-          {coloring.label}
-        </button>
-      }
-    </div>
+    <Options
+      id="coloring"
+      heading="Color along the strip"
+      items={Coloring.all}
+      label={it => it.label}
+      chosen={@style.coloring}
+      on.choose={studio.change_style(it => it.coloring = value)}
+    />
     <Legend/>
     <p class="hint">{@style.coloring.note}</p>
   </div>
   <div class="setting">
-    <h2>"Rounded corners" <output>"{@style.rounding}%"</output></h2>
-    <input
-      type="range"
-      aria-label="Rounded corners"
-      min="0"
-      max="100"
-      value={@style.rounding}
-      on.input={studio.change_style(it => it.rounding = value)}
+    <Slider
+      heading="Rounded corners"
+      least={sharpest}
+      most={roundest}
+      amount={@style.rounding}
+      unit="%"
+      on.slide={studio.change_style(it => it.rounding = value)}
     />
   </div>
   <div class="setting">
-    <h2>"Strip width" <output>"{@style.width}%"</output></h2>
-    <input
-      type="range"
-      aria-label="Strip width"
-      min="10"
-      max="100"
-      value={@style.width}
-      on.input={studio.change_style(it => it.width = value)}
+    <Slider
+      heading="Strip width"
+      least={thinnest}
+      most={widest}
+      amount={@style.width}
+      unit="%"
+      on.slide={studio.change_style(it => it.width = value)}
     />
   </div>
 }

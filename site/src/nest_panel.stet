@@ -7,6 +7,7 @@ import ./pick
 import ./plan { Place, max_companions, max_ruled_out }
 import ./search { Reach }
 import ./searching
+import ./setting { Options, Slider }
 import ./shown
 import ./studio
 
@@ -23,17 +24,14 @@ pub view NestPanel() {
 
   <Companions/>
   <div class="setting">
-    <h2 id="reach">"Places to try"</h2>
-    <div class="segmented" role="group" aria-labelledby="reach">
-      for reach in Reach.all {
-        <button
-          aria-pressed={@wanted.reach == reach}
-          on.click={studio.change_plan(it => it.reach = reach)}
-        >
-          {reach.label}
-        </button>
-      }
-    </div>
+    <Options
+      id="reach"
+      heading="Places to try"
+      items={Reach.all}
+      label={it => it.label}
+      chosen={@wanted.reach}
+      on.choose={studio.change_plan(it => it.reach = value)}
+    />
     <p class="hint">{@wanted.reach.note}</p>
   </div>
   <button disabled={not hand.can_begin} on.click={open_workbench()}>
@@ -49,14 +47,12 @@ view Companions() {
 
   // On the slider itself, on.pointermove would capture the pointer, and could upset its dragging.
   <div class="setting" on.pointermove={@means = :pointer}>
-    <h2>"Companions" <output>"{studio.wanted.companions}"</output></h2>
-    <input
-      type="range"
-      aria-label="Companions"
-      min="0"
-      max={max_companions}
-      value={studio.wanted.companions}
-      on.input={studio.slide_companions(value, @means)}
+    <Slider
+      heading="Companions"
+      least={0}
+      most={max_companions}
+      amount={studio.wanted.companions}
+      on.slide={studio.slide_companions(value, @means)}
       on.keydown={@means = :keys}
       on.pointerdown={
         @means = :pointer

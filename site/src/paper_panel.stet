@@ -2,6 +2,7 @@
 import ./field { Misfit, Measurements, longest, shortest, squares_per_segment }
 import ./filling
 import ./paper { Format, Orientation }
+import ./setting { Options, Slider }
 import ./sheet { units_per_mm }
 import ./shown
 import ./studio
@@ -11,31 +12,25 @@ live is_screen = @paper.format == :screen
 
 pub view PaperPanel() {
   <div class="setting">
-    <h2 id="format">"Size"</h2>
-    <div class="segmented" role="group" aria-labelledby="format">
-      for format in Format.all {
-        <button
-          aria-pressed={@paper.format == format}
-          on.click={studio.change_paper(it => it.format = format)}
-        >
-          {format.label}
-        </button>
-      }
-    </div>
+    <Options
+      id="format"
+      heading="Size"
+      items={Format.all}
+      label={it => it.label}
+      chosen={@paper.format}
+      on.choose={studio.change_paper(it => it.format = value)}
+    />
   </div>
   <div class="setting">
-    <h2 id="orientation">"Orientation"</h2>
-    <div class="segmented" role="group" aria-labelledby="orientation">
-      for orientation in Orientation.all {
-        <button
-          aria-pressed={@paper.orientation == orientation}
-          disabled={@is_screen}
-          on.click={studio.change_paper(it => it.orientation = orientation)}
-        >
-          {orientation.label}
-        </button>
-      }
-    </div>
+    <Options
+      id="orientation"
+      heading="Orientation"
+      items={Orientation.all}
+      label={it => it.label}
+      chosen={@paper.orientation}
+      disabled={@is_screen}
+      on.choose={studio.change_paper(it => it.orientation = value)}
+    />
   </div>
   <Switch
     label="Caption"
@@ -48,15 +43,14 @@ pub view PaperPanel() {
     on.change={studio.change_paper(it => it.has_fill = value)}
   />
   <div class="setting">
-    <h2>"Segment length" <output>"{@paper.segment} mm"</output></h2>
-    <input
-      type="range"
-      aria-label="Segment length"
-      min={shortest}
-      max={longest}
-      value={@paper.segment}
+    <Slider
+      heading="Segment length"
+      least={shortest}
+      most={longest}
+      amount={@paper.segment}
+      unit=" mm"
+      on.slide={studio.change_paper(it => it.segment = value)}
       disabled={@is_screen}
-      on.input={studio.change_paper(it => it.segment = value)}
     />
     <p class="hint">"Filling draws the nest at this length, and adds copies until no more fit."</p>
   </div>

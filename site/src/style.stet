@@ -56,8 +56,13 @@ pub table Coloring | label: Str | note: Str {
   flat             | "Flat"     | "Each dragon has one color from end to end."
 }
 
-pub type Rounding = Int where 0 <= it <= 100
-pub type Width = Int where 10 <= it <= 100
+pub const sharpest = 0
+pub const roundest = 100
+pub type Rounding = Int where sharpest <= it <= roundest
+
+pub const thinnest = 10
+pub const widest = 100
+pub type Width = Int where thinnest <= it <= widest
 
 // `rounding` is a percentage of the widest curve that fits, and `width` of a segment's length.
 pub data Style {
