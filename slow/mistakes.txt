@@ -389,7 +389,7 @@ nest_panel.stet, caught by pick.tests
 + class.below={pick.nest_came_of_not_this_one and searching.is_running}
 
 The rest of a drag joins a key that was pressed during it
-nest_panel.stet, caught by companions_slider.tests
+companions_slider.stet, caught by companions_slider.tests
 -  on.pointermove={@means = :pointer}>
 + >
 

@@ -19,6 +19,20 @@ test "a slide that ends where it began leaves nothing to undo, and keeps what th
   expect tab.is_disabled("Undo") and tab.is_enabled("Redo")
 }
 
+// These presses leave the focus on the slider, as a screen reader's may.
+test "any other edit of the plan ends a slide, even one that leaves the plan as it was" {
+  tab = open_on("Nest", "folds=L")
+  tab.type("Companions", "5")
+  for control in each("Nearby", "Undo/Redo").split('/') { tab.fire_event(control, "click") }
+  expect tab.is_focused("Companions")
+  tab.type("Companions", "7")
+  expect tab.value("Companions") == "7"
+  for count in ["5", "3"] {
+    tab.click("Undo")
+    expect tab.value("Companions") == count
+  }
+}
+
 test "two drags of the slider are two steps to undo" {
   tab = open_on("Nest", "folds=L&companions=2")
   slider = tab.bounding_box("Companions")

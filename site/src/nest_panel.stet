@@ -2,12 +2,13 @@
 import fields
 import icons { Icon }
 import extra/data_table
+import ./companions_slider { CompanionsSlider }
 import ./hand
 import ./pick
-import ./plan { Place, max_companions, max_ruled_out }
+import ./plan { Place, max_ruled_out }
 import ./search { Reach }
 import ./searching
-import ./setting { Options, Slider }
+import ./setting { Options }
 import ./shown
 import ./studio
 
@@ -22,7 +23,7 @@ fn open_workbench() {
 pub view NestPanel() {
   live wanted = studio.wanted
 
-  <Companions/>
+  <CompanionsSlider/>
   <div class="setting">
     <Options
       id="reach"
@@ -39,32 +40,6 @@ pub view NestPanel() {
   </button>
   <Winners/>
   <RuledOutPlaces/>
-}
-
-view Companions() {
-  // An input doesn't say what made it, but it comes straight after the event that did.
-  var means = studio.Means.pointer
-
-  // On the slider itself, on.pointermove would capture the pointer, and could upset its dragging.
-  <div class="setting" on.pointermove={@means = :pointer}>
-    <Slider
-      heading="Companions"
-      least={0}
-      most={max_companions}
-      amount={studio.wanted.companions}
-      on.slide={studio.slide_companions(value, @means)}
-      on.keydown={@means = :keys}
-      on.pointerdown={
-        @means = :pointer
-        studio.end_slide()
-      }
-      on.pointerup={studio.end_slide()}
-      on.blur={studio.end_slide()}
-    />
-    <p class="hint">
-      "Each is a turned and shifted copy. It's refused if it shares a grid edge with a dragon that's already there. Of the rest, the one that touches the most corners wins."
-    </p>
-  </div>
 }
 
 // This is drawn even when it's empty, so that a screen reader announces the first line.

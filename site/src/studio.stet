@@ -4,35 +4,31 @@ import extra/undo
 import ./dropped_notice
 import ./link
 import ./paper { Paper }
-import ./plan { CompanionCount, Plan }
+import ./plan { Plan }
 import ./recipe { Recipe }
 import ./style { Style }
 import ./unfolding { Motion }
 
-pub var wanted = link.read_plan(name => router.query(name) else "")
 pub var style = link.read_style(name => router.query(name) else "")
 pub var motion = link.read_motion(name => router.query(name) else "")
 pub var paper = link.read_paper(name => router.query(name) else "")
-pub var history = undo.History<Plan>.new()
-
 pub live layout = @paper.layout()
-
-// A slide of the companions' slider is one drag or one run of keys.
-pub type Means = pointer | keys
-data SlideStart { means: Means, plan: Plan, history: undo.History<Plan> }
-
-// How the slide that's going on began, if there is one.
-var slide_start: SlideStart? = none
 
 pub fn change_style(change: fn(edit Style)) { change(edit @style) }
 
+pub fn set_motion(chosen: Motion) { @motion = chosen }
+
 pub fn change_paper(change: fn(edit Paper)) { change(edit @paper) }
 
-pub fn set_motion(chosen: Motion) { @motion = chosen }
+pub var wanted = link.read_plan(name => router.query(name) else "")
+pub var history = undo.History<Plan>.new()
+
+// This counts each change of plan, Undo and Redo, even one that has no effect.
+pub var edits = 0
 
 pub fn change_plan(change: fn(edit Plan)) {
   @history.change(edit @wanted, change)
-  end_slide()
+  @edits += 1
 }
 
 pub fn change_recipe(change: fn(edit Recipe)) {
@@ -51,24 +47,23 @@ pub fn change_recipe(change: fn(edit Recipe)) {
   if @wanted.kept.size < kept_before { dropped_notice.show(kept_before) }
 }
 
-// A slider passes through every number on its way, so each replaces the one before it.
-pub fn slide_companions(count: CompanionCount, means: Means) {
-  if @slide_start?.means != means { end_slide() }
-  start = @slide_start else SlideStart { means, plan: @wanted, history: @history }
-  (@wanted, @history) = (start.plan, start.history)
-  @history.change(edit @wanted, it => it.companions = count)
-  @slide_start = start
-}
-
-pub fn end_slide() { @slide_start = none }
-
 pub fn go_back() {
   @history.undo(edit @wanted)
+  @edits += 1
   dropped_notice.take_down()
-  end_slide()
 }
 
 pub fn go_forward() {
   @history.redo(edit @wanted)
-  end_slide()
+  @edits += 1
+}
+
+pub type Checkpoint { plan: Plan, history: undo.History<Plan> }
+
+pub fn checkpoint() -> Checkpoint { Checkpoint { plan: @wanted, history: @history } }
+
+// Makes a change in place of all that were made since `start`, and leaves no trace of those.
+pub fn change_plan_from(start: Checkpoint, change: fn(edit Plan)) {
+  (@wanted, @history) = (start.plan, start.history)
+  change_plan(change)
 }

@@ -3,6 +3,7 @@ import ./browsing { open_on }
 import ./drawing
 import ./helpers { pose_at, recipe_of }
 import ./model
+import ./plan { CompanionCount }
 import ./search { Reach }
 
 with test_tabs
