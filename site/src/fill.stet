@@ -1,21 +1,8 @@
-// Fills a field with copies of a nest's dragon.
-import ./dragon { Dragon }
+// Fills a field with copies of a nest's dragon, by the rule in fill_rule.stet.
+import ./fill_rule { goes_first, is_next, is_open, touched }
 import ./grid { Pose, Span, Turn }
-import ./nest { Nest, fits }
-import ./tally { Candidate, Tally, is_open, is_reached, touched }
-
-// The most corners win. A tie goes to the highest start, then the leftmost, then the least turn.
-spec fn goes_first(dragon: Dragon, placed: [Pose], a: Pose, b: Pose) -> Bool {
-  (-touched(dragon, placed, a), a.shift.y, a.shift.x, a.turn.degrees)
-    <= (-touched(dragon, placed, b), b.shift.y, b.shift.x, b.turn.degrees)
-}
-
-// Whether `winner` is the filler that the rule picks, after the dragons that are `placed`.
-spec fn is_next(dragon: Dragon, placed: [Pose], field: Span, winner: Pose) -> Bool {
-  is_open(dragon, placed, field, winner) and every pose: Pose {
-    if is_open(dragon, placed, field, pose) { goes_first(dragon, placed, winner, pose) }
-  }
-}
+import ./nest { Nest, fits, is_reached }
+import ./tally { Candidate, Tally }
 
 // The nest, with fillers after its own dragons.
 pub fn fill(start: Nest, field: Span) -> Nest {
@@ -107,6 +94,7 @@ fn next(edit tallies: List<Tally>, nest: Nest, field: Span) -> Pose? {
   best?.pose
 }
 
+// The code's side of `goes_first`, which is kept apart so that the proof checks one by the other.
 fn rank(candidate: Candidate) -> (Int, Int, Int) {
   (-candidate.corners, candidate.pose.shift.y, candidate.pose.shift.x)
 }

@@ -9,9 +9,10 @@ spec fn share_an_edge(dragon: Dragon, a: Pose, b: Pose) -> Bool {
   }
 }
 
-spec fn is_on_a_dragon(corner: Point, dragon: Dragon, poses: [Pose]) -> Bool {
-  any pose in poses {
-    any point in dragon.points { pose.apply(point) == corner }
+// Whether one of the dragons that are `placed` reaches this corner of the grid.
+pub spec fn is_reached(dragon: Dragon, placed: [Pose], corner: (Int, Int)) -> Bool {
+  any other in placed {
+    any point in dragon.points { other.exactly(point) == corner }
   }
 }
 
@@ -43,7 +44,7 @@ pub type Nest {
     @taken_edges.has(edge) == is_under_a_dragon(edge, @dragon, @poses)
   }
   claim every corner: Point {
-    @taken_corners.has(corner) == is_on_a_dragon(corner, @dragon, @poses)
+    @taken_corners.has(corner) == is_reached(@dragon, @poses, (corner.x, corner.y))
   }
 
 // How a companion was chosen. Of the poses that were `tried`, `refused` shared an edge.
@@ -75,7 +76,7 @@ pub fn Nest.accepts(self, pose: Pose) -> Bool {
 
 // Whether a dragon that's already placed passes through this corner of the grid, or ends there.
 fn Nest.reaches(self, corner: Point) -> Bool {
-  claim result == is_on_a_dragon(corner, @dragon, @poses)
+  claim result == is_reached(@dragon, @poses, (corner.x, corner.y))
 
   @taken_corners.has(corner)
 }
@@ -92,7 +93,8 @@ pub fn Nest.touches(self, pose: Pose) -> List<Point> {
   claim result.size == @corners_touched(pose)
   claim every corner: Point {
     result.has(corner)
-      == (is_on_a_dragon(corner, @dragon, [pose]) and is_on_a_dragon(corner, @dragon, @poses))
+      == (is_reached(@dragon, [pose], (corner.x, corner.y))
+        and is_reached(@dragon, @poses, (corner.x, corner.y)))
   }
 
   claim result.all_distinct(corner => corner)
@@ -106,7 +108,7 @@ pub fn Nest.touches(self, pose: Pose) -> List<Point> {
   }
 
   corners = touching.map(corner => pose.apply(corner))
-  prove every corner in corners { is_on_a_dragon(corner, @dragon, [pose]) }
+  prove every corner in corners { is_reached(@dragon, [pose], (corner.x, corner.y)) }
   prove every point in touching { corners.has(pose.apply(point)) }
   corners
 }

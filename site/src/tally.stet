@@ -1,25 +1,31 @@
 // Finds the best filler among the copies that have one turn.
 import ./dragon { Dragon }
+import ./fill_rule { is_open, touched }
 import ./grid { Point, Pose, Span, Turn }
-import ./nest { Nest, fits }
+import ./nest { Nest, fits, is_reached }
 import ./scores { Scores, count_at, is_among }
-
-// Whether one of the dragons that are `placed` reaches this corner of the grid.
-pub spec fn is_reached(dragon: Dragon, placed: [Pose], corner: (Int, Int)) -> Bool {
-  any other in placed {
-    any point in dragon.points { other.exactly(point) == corner }
-  }
-}
-
-// The number of corners at which a copy touches them.
-pub spec fn touched(dragon: Dragon, placed: [Pose], pose: Pose) -> Int {
-  dragon.corners.count(own => is_reached(dragon, placed, pose.exactly(own)))
-}
 
 spec fn are_among(corners: Set<Point>, points: [Point], pose: Pose) -> Bool {
   every point in points {
     is_among(corners, pose.exactly(point).0, pose.exactly(point).1)
   }
+}
+
+// Whether there's a mark for each start, and a copy is only marked if it does share an edge.
+spec fn are_refused(
+  marks: [List<Bool>],
+  starts: Span,
+  dragon: Dragon,
+  placed: [Pose],
+  turn: Turn,
+) -> Bool {
+  marks.size == max(starts.rows(), 0)
+    and (every row in marks { row.size == max(starts.columns(), 0) })
+    and every shift: Point {
+      if starts.has(shift) and marks[shift.y - starts.low.y][shift.x - starts.low.x] {
+        not fits(dragon, placed, Pose { turn, shift })
+      }
+    }
 }
 
 // It scores every copy with its turn that lies wholly in `field`, against the `placed` dragons.
@@ -43,15 +49,7 @@ pub type Tally {
   // They count just the corners that the placed dragons reach.
   claim every corner in @scores.reached { is_reached(@dragon, @placed, (corner.x, corner.y)) }
   claim every pose in @placed { are_among(@scores.reached, @dragon.points, pose) }
-  // A copy is only marked as refused if it does share an edge.
-  claim @is_refused.size == @scores.rows.size
-  claim every row in @is_refused { row.size == max(@scores.starts.columns(), 0) }
-  claim every shift: Point {
-    if @scores.starts.has(shift)
-        and @is_refused[shift.y - @scores.starts.low.y][shift.x - @scores.starts.low.x] {
-      not fits(@dragon, @placed, Pose { turn: @turn, shift })
-    }
-  }
+  claim are_refused(@is_refused, @scores.starts, @dragon, @placed, @turn)
 
 pub fn Tally.new(dragon: Dragon, turn: Turn, field: Span) -> Tally {
   claim result.dragon == dragon and result.turn == turn and result.field == field
@@ -85,12 +83,8 @@ pub fn Tally.add(edit self, pose: Pose) {
 // A copy that could be the next filler.
 pub data Candidate { pose: Pose, corners: Int }
 
-// Whether a copy lies wholly in the field, shares no edge and touches a dragon.
-pub spec fn is_open(dragon: Dragon, placed: [Pose], field: Span, pose: Pose) -> Bool {
-  dragon.lies_in(field, pose) and fits(dragon, placed, pose) and touched(dragon, placed, pose) > 0
-}
-
-// Whether `best` is at least as good as a copy with the same turn that starts at `shift`.
+// Whether `best` is at least as good as a copy with the same turn that starts at `shift`. This is
+// a step toward `goes_first`, in terms of a tally's running scores.
 spec fn is_no_worse(best: Candidate, corners: Int, shift: Point) -> Bool {
   (-best.corners, best.pose.shift.y, best.pose.shift.x) <= (-corners, shift.y, shift.x)
 }
@@ -149,16 +143,6 @@ pub fn Tally.best(edit self, nest: Nest) -> Candidate? {
   highest(@scores, edit @is_refused, nest, @turn)
 }
 
-spec fn are_refused(marks: [List<Bool>], starts: Span, nest: Nest, turn: Turn) -> Bool {
-  marks.size == max(starts.rows(), 0)
-    and (every row in marks { row.size == max(starts.columns(), 0) })
-    and every shift: Point {
-      if starts.has(shift) and marks[shift.y - starts.low.y][shift.x - starts.low.x] {
-        not fits(nest.dragon, nest.poses, Pose { turn, shift })
-      }
-    }
-}
-
 // Whether `best` is the accepted copy with the highest score, of those that start before `row` and
 // `column`.
 spec fn leads(
@@ -196,19 +180,19 @@ fn highest(
   nest: Nest,
   turn: Turn,
 ) -> Candidate? {
-  proved require are_refused(is_refused, scores.starts, nest, turn)
-  claim are_refused(is_refused, scores.starts, nest, turn)
+  proved require are_refused(is_refused, scores.starts, nest.dragon, nest.poses, turn)
+  claim are_refused(is_refused, scores.starts, nest.dragon, nest.poses, turn)
   claim leads(result, scores, nest, turn, scores.rows.size, 0)
 
   var best: Candidate? = none
   var most = 0
   low = scores.starts.low
   for row, counts in scores.rows {
-    invariant are_refused(is_refused, scores.starts, nest, turn)
+    invariant are_refused(is_refused, scores.starts, nest.dragon, nest.poses, turn)
     invariant leads(best, scores, nest, turn, row, 0) and most == (best?.corners else 0)
 
     for column, corners in counts {
-      invariant are_refused(is_refused, scores.starts, nest, turn)
+      invariant are_refused(is_refused, scores.starts, nest.dragon, nest.poses, turn)
       invariant leads(best, scores, nest, turn, row, column) and most == (best?.corners else 0)
 
       if corners <= most or is_refused[row][column] { continue }
