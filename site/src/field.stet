@@ -28,13 +28,29 @@ pub fn Measurements.new(nest: Nest, layout: Layout) -> Measurements {
   }
 }
 
-// Why a length doesn't suit.
-pub type Misfit = nest_too_large | too_many_squares
+// The claims here spell out README.md's numbers, and don't use the constants: 10 units to the
+// millimeter, 200 squares for each segment, and lengths of 2 to 20. So a slip in a constant fails
+// the proof. For the same reason, they count the squares for themselves.
 
+// Whether the nest fits the field of this length, and that doesn't have too many squares.
 spec fn Measurements.suits(self, length: Int) -> Bool {
   (columns, rows) = (@across / (length * 10), @down / (length * 10))
   @nest.columns() <= columns and @nest.rows() <= rows and columns * rows <= 200 * @segments
 }
+
+// Whether `chosen` is as many whole squares as fit in the picture, with the nest in their middle.
+spec fn Measurements.is_laid_out(self, chosen: Field) -> Bool {
+  (side, points) = (chosen.length * 10, chosen.points)
+  (left, right) = (@nest.low.x - points.low.x, points.high.x - @nest.high.x)
+  (above, below) = (@nest.low.y - points.low.y, points.high.y - @nest.high.y)
+  0 <= @across - points.columns() * side < side
+    and 0 <= @down - points.rows() * side < side
+    and 0 <= left <= right <= left + 1
+    and 0 <= above <= below <= above + 1
+}
+
+// Why a length doesn't suit.
+pub type Misfit = nest_too_large | too_many_squares
 
 // How many whole squares fit across the picture, and how many down it.
 fn Measurements.squares(self, length: SegmentLength) -> (Int, Int) {
@@ -47,17 +63,6 @@ pub fn Measurements.misfit(self, length: SegmentLength) -> Misfit? {
   (columns, rows) = @squares(length)
   if @nest.columns() > columns or @nest.rows() > rows { return :nest_too_large }
   if columns * rows > squares_per_segment * @segments { :too_many_squares } else { none }
-}
-
-// Whether `chosen` is as many whole squares as fit in the picture, with the nest in their middle.
-spec fn Measurements.is_laid_out(self, chosen: Field) -> Bool {
-  (side, points) = (chosen.length * 10, chosen.points)
-  (left, right) = (@nest.low.x - points.low.x, points.high.x - @nest.high.x)
-  (above, below) = (@nest.low.y - points.low.y, points.high.y - @nest.high.y)
-  0 <= @across - points.columns() * side < side
-    and 0 <= @down - points.rows() * side < side
-    and 0 <= left <= right <= left + 1
-    and 0 <= above <= below <= above + 1
 }
 
 // The field for the nearest length to `wanted` that suits, if any does.

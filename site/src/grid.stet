@@ -39,7 +39,8 @@ pub fn Turn.apply(self, point: Point) -> Point {
 // Where a copy of a dragon lies. It's turned about its start, and then shifted.
 pub data Pose { turn: Turn = :unturned, shift: Point = Point {} }
 
-// Where a pose puts a point, for proofs about every shift, however large.
+// Where a pose puts a point, for proofs about every shift, however large. `apply` is checked
+// against this, so it has its own copy of the turns.
 pub spec fn Pose.exactly(self, point: Point) -> (Int, Int) {
   (x, y) = match @turn {
     :unturned => (point.x, point.y)

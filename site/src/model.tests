@@ -1,5 +1,5 @@
 // A plain model of dragons for the tests to compare with. Of the page's code, it calls only
-// Pose.apply.
+// Pose.apply, and the rest is written again so that one slip can't change both.
 import math { pi }
 import ./dragon { Dragon }
 import ./grid { Point, Pose, Turn }

@@ -3,6 +3,9 @@
 import ./dragon { Dragon }
 import ./grid { Edge, Point, Pose, Span }
 
+// The spec functions say what the rules mean, by looking at every dragon. The code asks its sets
+// the same questions, and the two are kept apart so that the proofs check one by the other.
+
 spec fn share_an_edge(dragon: Dragon, a: Pose, b: Pose) -> Bool {
   any i in 0..dragon.points.size - 1 {
     any j in 0..dragon.points.size - 1 { dragon.edge(a, i) == dragon.edge(b, j) }
