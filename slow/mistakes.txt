@@ -1,35 +1,24 @@
-# Mistakes for plant_mistakes.py, which the checks once missed or didn't rule out. Each has a title,
-# its file and the check that has to fail, the right code and the wrong code.
+# Mistakes for plant_mistakes.py, under the rule that they break. Each has a title, its file and the
+# check that has to fail, the right code and the wrong code.
 
-Companion 3 is drawn on top of the first dragon
-picture.stet, caught by picture.tests
--         pose={pose}
-+         pose={if i == 3 { Pose {} } else { pose }}
+# A strip turns the way that its recipe says, and the Fold tab shows and changes that recipe.
 
-Companion 1 is saved on top of the first dragon
-svg_file.stet, caught by picture.tests
-- art.poses[i]
-+ art.poses[if i == 1 { 0 } else { i }]
+Left folds turn right
+dragon.stet, caught by dragon.tests
+- crease.side == :left
++ crease.side == :right
 
-Only the first four folds are lined up
-search.stet, caught by search.tests
-- main_parts = 32
-+ main_parts = 16
+Each fold's picture shows the whole dragon
+fold_panel.stet, caught by fold_panel.tests
+- leveled(Dragon(so_far))
++ leveled(Dragon(studio.wanted.recipe))
 
-Nearby stops at five
-search.stet, caught by search.tests
-- nearby_fits = 8
-+ nearby_fits = 5
+A shuffle only flips the first fold
+fold_panel.stet, caught by fold_panel.tests
+- { it.flip(round) }
++ { it.flip(0) }
 
-Every companion reads kept copy 1
-plan.stet, caught by plan.tests
-- @kept.get(number) is some(place)
-+ @kept.get(min(number, 1)) is some(place)
-
-Every companion reads kept copy 1, for the prover
-plan.stet, caught by prove arrange
-- @kept.get(number) is some(place)
-+ @kept.get(min(number, 1)) is some(place)
+# Each companion is the best of all the places that its search is meant to try.
 
 No companion is placed
 plan.stet, caught by prove arrange
@@ -41,10 +30,22 @@ plan.stet, caught by prove arrange
 - add_companion(tried)
 + add_companion(tried[..min(tried.size, 4)])
 
-The arrangement forgets its plan's kept copies
-plan.stet, caught by prove arrange
-- plan: self
-+ plan: Plan { ..self, kept: Map() }
+Only the first four folds are lined up
+search.stet, caught by search.tests
+- main_parts = 32
++ main_parts = 16
+
+Nearby stops at five
+search.stet, caught by search.tests
+- nearby_fits = 8
++ nearby_fits = 5
+
+The last resort lies inside the nest
+search.stet, caught by search.tests
+- placed.max_by
++ placed.min_by
+
+# The marks are on just the corners and edges that a copy shares with the dragons before it.
 
 The dots aren't moved to the copy's place
 nest.stet, caught by prove touches
@@ -61,28 +62,22 @@ nest.stet, caught by prove first
 - 1..count {
 + 1..max(count - 1, 1) {
 
-# The build's seven weren't written down. These are worked out from the tests that it added for them,
-# in commit 029ff28.
+The dots' rims are somewhere else
+picture.stet, caught by workbench.tests
+- <path d={@dots} stroke="black"
++ <path d="M0 0h0" stroke="black"
 
-The legend has another ink
-color_panel.stet, caught by color_panel.tests
-- shown.art.inks[0]
-+ shown.art.inks[0] + 1
+# The screen and the file both show the whole nest, in its places and with the chosen style.
 
-A row's swatch has the ink of the dragon before
-nest_panel.stet, caught by color_panel.tests
-- shown.art.inks.get(number)
-+ shown.art.inks.get(number - 1)
+Companion 3 is drawn on top of the first dragon
+picture.stet, caught by picture.tests
+-         pose={pose}
++         pose={if i == 3 { Pose {} } else { pose }}
 
-Companions unfold unturned
-picture.stet, caught by player.tests
-- progress={progress} pose={pose}
-+ progress={progress} pose={Pose { shift: pose.shift }}
-
-The view doesn't pull back
-camera.stet, caught by player.tests
-- timeline.pull_back(position)
-+ 0.0
+Companion 1 is saved on top of the first dragon
+svg_file.stet, caught by picture.tests
+- art.poses[i]
++ art.poses[if i == 1 { 0 } else { i }]
 
 The file ignores the rounding
 svg_file.stet, caught by picture.tests
@@ -98,8 +93,6 @@ The file ignores the paper
 svg_file.stet, caught by picture.tests
 - {style.theme.paper_color}
 + #14132b
-
-# These got through when more were planted later.
 
 A tall nest runs off the sheet
 sheet.stet, caught by picture.tests
@@ -131,15 +124,34 @@ svg_file.stet, caught by picture.tests
 - style.theme.lettering
 + style.theme.paper_color
 
-A preset that changes nothing drops the hand's copies
-studio.stet, caught by dropped_notice.tests
-- if it.recipe != before {
-+ if it.recipe != before or it.companions > 0 {
+# The legend and the table have the dragons' own inks.
 
-Adding a fold keeps the hand's copies
-studio.stet, caught by dropped_notice.tests
-- if it.recipe != before {
-+ if it.recipe != before and it.recipe.folds.size == before.folds.size {
+The legend has another ink
+color_panel.stet, caught by color_panel.tests
+- shown.art.inks[0]
++ shown.art.inks[0] + 1
+
+A row's swatch has the ink of the dragon before
+nest_panel.stet, caught by color_panel.tests
+- shown.art.inks.get(number)
++ shown.art.inks.get(number - 1)
+
+# Any companion can be fitted by hand, and a kept copy competes fairly to be that one.
+
+Every companion reads kept copy 1
+plan.stet, caught by plan.tests
+- @kept.get(number) is some(place)
++ @kept.get(min(number, 1)) is some(place)
+
+Every companion reads kept copy 1, for the prover
+plan.stet, caught by prove arrange
+- @kept.get(number) is some(place)
++ @kept.get(min(number, 1)) is some(place)
+
+The arrangement forgets its plan's kept copies
+plan.stet, caught by prove arrange
+- plan: self
++ plan: Plan { ..self, kept: Map() }
 
 The last companion can't be fitted by hand
 hand.stet, caught by workbench.tests
@@ -151,49 +163,100 @@ trial.stet, caught by trial.tests
 - nest.dragon.points, nest.poses)
 + nest.dragon.points, nest.poses[..min(nest.poses.size, 4)])
 
-Each fold's picture shows the whole dragon
-fold_panel.stet, caught by fold_panel.tests
-- leveled(Dragon(so_far))
-+ leveled(Dragon(studio.wanted.recipe))
+The workbench lets a copy win with one corner too few
+workbench.stet, caught by workbench.tests
+- @corners >= hand.corners_to_match
++ @corners + 1 >= hand.corners_to_match
 
-A shuffle only flips the first fold
-fold_panel.stet, caught by fold_panel.tests
-- { it.flip(round) }
-+ { it.flip(0) }
-
-The dots' rims are somewhere else
-picture.stet, caught by workbench.tests
-- <path d={@dots} stroke="black"
-+ <path d="M0 0h0" stroke="black"
-
-# The claims permit these, so only tests can catch them.
-
-Left folds turn right
-dragon.stet, caught by dragon.tests
-- crease.side == :left
-+ crease.side == :right
-
-The last resort lies inside the nest
-search.stet, caught by search.tests
-- placed.max_by
-+ placed.min_by
+# What's said of a kept copy is true, and only a new recipe drops it.
 
 A kept copy that lost is called yours
 plan.stet, caught by plan.tests
 - == Fate.won
 + != Fate.none_kept
 
-The workbench lets a copy win with one corner too few
-workbench.stet, caught by workbench.tests
-- @corners >= hand.corners_to_match
-+ @corners + 1 >= hand.corners_to_match
+A copy that lost is given the winner's corners
+plan.stet, caught by prove arrange
+- { :won } else { if_it_loses }
++ { :won } else { :touches_fewer(choice.corners) }
 
-The address is written at every move of a slider
-address.stet, caught by address.tests
-- rest = 350ms
-+ rest = 35ms
+A line gives the corners of the first winner
+nest_panel.stet, caught by lost_places.tests
+- choices[i].corners
++ choices[0].corners
 
-# Each of these changes the print of a link that may have been shared.
+A preset that changes nothing drops the hand's copies
+studio.stet, caught by dropped_notice.tests
+- if it.recipe != before {
++ if it.recipe != before or it.companions > 0 {
+
+Adding a fold keeps the hand's copies
+studio.stet, caught by dropped_notice.tests
+- if it.recipe != before {
++ if it.recipe != before and it.recipe.folds.size == before.folds.size {
+
+Only the copies in the print are counted as dropped
+studio.stet, caught by dropped_notice.tests
+- dropped_notice.show(kept_before)
++ dropped_notice.show(min(kept_before, @wanted.companions))
+
+# The search never uses a place that's ruled out, and only a current winner can be turned down.
+
+Only the first companion keeps clear of the places
+plan.stet, caught by prove arrange
+- var tried = search.candidates(nest, @reach, @ruled_out)
++ var tried = search.candidates(nest, @reach, if number == 1 { @ruled_out } else { [] })
+
+The right side is taken even if it's ruled out
+search.stet, caught by plan.tests
+- if not ruled_out.has(pose) { return pose }
++ if not ruled_out.has(pose) or way == 1 { return pose }
+
+Tip to tip never gets past a tip whose places are ruled out
+search.stet, caught by search.tests
+- tip_to_tip(nest, ruled_out)
++ tip_to_tip(nest, [])
+
+The workbench's rival is in a place that's ruled out
+hand.stet, caught by ruled_out.tests
+- studio.wanted.ruled_out
++ []
+
+A winner of an earlier plan can be turned down
+nest_panel.stet, caught by ruled_out.tests
+- not searching.is_running and not @is_spent
++ not @is_spent
+
+# A picked row stays in sight, and the pick ends with its nest.
+
+A pick outlasts its row, on Undo to a plan that once kept one
+pick.stet, caught by pick.tests
+- (@companion, @runner_up_plan) = (none, none)
++ @companion = none
+
+A row that's partly out of view is left so when it's picked
+nest_panel.stet, caught by pick.tests
+- Window.scroll_into_view("copy-{number}")
++ Window.focus("copy-{number}")
+
+A new line about a lost place pushes the picked row down
+nest_panel.stet, caught by pick.tests
+- class.below={pick.nest_came_of_not_this_one}
++ class.below={pick.nest_came_of_not_this_one and searching.is_running}
+
+# Undo takes back one drag or one run of keys.
+
+The rest of a drag joins a key that was pressed during it
+companions_slider.stet, caught by companions_slider.tests
+-  on.pointermove={@means = :pointer}>
++ >
+
+A slide goes on past another edit of the plan
+companions_slider.stet, caught by companions_slider.tests
+- last.edits == studio.edits
++ last.edits <= studio.edits
+
+# A link gives the same print for good.
 
 One of Lagoon's inks is pinker
 style.stet, caught by shared_prints.tests
@@ -265,34 +328,14 @@ picture.stet, caught by shared_prints.tests
 - thickness: F64 = 1.0
 + thickness: F64 = 0.9
 
-# These hide a dragon, or mislead about a copy that was fitted by hand.
+# The address doesn't change too often for a browser.
 
-The view doesn't follow a strip that swings wide
-sheet.stet, caught by camera.tests
-- if square == @square_size(bounds) {
-+ if square <= @square_size(bounds) {
+The address is written at every move of a slider
+address.stet, caught by address.tests
+- rest = 350ms
++ rest = 35ms
 
-The view jumps when a companion appears
-unfolding.stet, caught by camera.tests
-- - appears) / pull_back_seconds)
-+ - appears) / 0.001)
-
-A copy that lost is given the winner's corners
-plan.stet, caught by prove arrange
-- { :won } else { if_it_loses }
-+ { :won } else { :touches_fewer(choice.corners) }
-
-A line gives the corners of the first winner
-nest_panel.stet, caught by lost_places.tests
-- choices[i].corners
-+ choices[0].corners
-
-Only the copies in the print are counted as dropped
-studio.stet, caught by dropped_notice.tests
-- dropped_notice.show(kept_before)
-+ dropped_notice.show(min(kept_before, @wanted.companions))
-
-# These spoil a sheet of real paper, or its fill.
+# Real paper has its margins, and the field is in the middle of what's left.
 
 The margins are narrower
 paper.stet, caught by shared_prints.tests
@@ -308,6 +351,13 @@ The odd spare column goes on the left
 field.stet, caught by prove Measurements.field
 - (columns - @nest.columns()) / 2
 + (columns - @nest.columns() + 1) / 2
+
+A field may have a square too many for each segment
+field.stet, caught by prove misfit
+- squares_per_segment = 200
++ squares_per_segment = 201
+
+# Each filler is the best that's left, and the fill that's shown or printed is the current one.
 
 A copy that touches at one corner is never a filler
 tally.stet, caught by prove highest
@@ -329,6 +379,28 @@ printout.stet, caught by printout.tests
 -   shown.catch_up()
 +   if shown.is_busy and not filling.is_running { shown.catch_up() }
 
+# Dragons unfold in their own places, and the view neither cuts one off nor jumps.
+
+Companions unfold unturned
+picture.stet, caught by player.tests
+- progress={progress} pose={pose}
++ progress={progress} pose={Pose { shift: pose.shift }}
+
+The view doesn't pull back
+camera.stet, caught by player.tests
+- timeline.pull_back(position)
++ 0.0
+
+The view doesn't follow a strip that swings wide
+sheet.stet, caught by camera.tests
+- if square == @square_size(bounds) {
++ if square <= @square_size(bounds) {
+
+The view jumps when a companion appears
+unfolding.stet, caught by camera.tests
+- - appears) / pull_back_seconds)
++ - appears) / 0.001)
+
 The view jumps at the end of a small print on real paper
 sheet.stet, caught by camera.tests
 - min(0.5 + slant, corner_reach)
@@ -339,59 +411,12 @@ camera.stet, caught by camera.tests
 - timeline.settle(position)
 + 0.0
 
+# The unfolding keeps to the clock, and is over within 30 seconds.
+
 The fillers take too long
 unfolding.stet, caught by unfolding.tests
 - most_seconds = 29.0
 + most_seconds = 31.0
-
-# These ignore a place that's ruled out, or mishandle the press that rules it out.
-
-Only the first companion keeps clear of the places
-plan.stet, caught by prove arrange
-- var tried = search.candidates(nest, @reach, @ruled_out)
-+ var tried = search.candidates(nest, @reach, if number == 1 { @ruled_out } else { [] })
-
-The right side is taken even if it's ruled out
-search.stet, caught by plan.tests
-- if not ruled_out.has(pose) { return pose }
-+ if not ruled_out.has(pose) or way == 1 { return pose }
-
-Tip to tip never gets past a tip whose places are ruled out
-search.stet, caught by search.tests
-- tip_to_tip(nest, ruled_out)
-+ tip_to_tip(nest, [])
-
-The workbench's rival is in a place that's ruled out
-hand.stet, caught by ruled_out.tests
-- studio.wanted.ruled_out
-+ []
-
-A winner of an earlier plan can be turned down
-nest_panel.stet, caught by ruled_out.tests
-- not searching.is_running and not @is_spent
-+ not @is_spent
-
-A pick outlasts its row, on Undo to a plan that once kept one
-pick.stet, caught by pick.tests
-- (@companion, @runner_up_plan) = (none, none)
-+ @companion = none
-
-# These hide a picked row, merge two steps of Undo, or lose the unfolding's time.
-
-A row that's partly out of view is left so when it's picked
-nest_panel.stet, caught by pick.tests
-- Window.scroll_into_view("copy-{number}")
-+ Window.focus("copy-{number}")
-
-A new line about a lost place pushes the picked row down
-nest_panel.stet, caught by pick.tests
-- class.below={pick.nest_came_of_not_this_one}
-+ class.below={pick.nest_came_of_not_this_one and searching.is_running}
-
-The rest of a drag joins a key that was pressed during it
-companions_slider.stet, caught by companions_slider.tests
--  on.pointermove={@means = :pointer}>
-+ >
 
 The unfolding goes on while the page is hidden
 player.stet, caught by player.tests
