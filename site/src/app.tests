@@ -1,4 +1,5 @@
 import test_tabs { css, open_tab, wait }
+import ./browsing { open_on, saved }
 
 with test_tabs
 
@@ -6,6 +7,15 @@ test "the page opens on a finished print" {
   tab = open_tab("/")
   expect tab.texts(css(".print text")) == ["LRRRRRRRRR · 4 dragons of 1,024 segments"]
   expect tab.count(css(".print .dragon")) == 4
+}
+
+test "README.md's example gives the print and the file that it says" {
+  tab = open_on("Nest", "folds=LLLLLL&companions=3&reach=tips&theme=woodblock&paper=a4")
+  expect tab.texts(css(".print text")) == ["LLLLLL · 4 dragons of 64 segments"]
+  expect tab.texts(css("tbody td:last-child")) == ["12", "12", "23"]
+  expect saved(tab).lines()[0]
+    == `<svg xmlns="http://www.w3.org/2000/svg" width="210mm" height="297mm"`
+  expect tab.downloads()[0].name == "dragon-LLLLLL.svg"
 }
 
 test "every tab fits a small phone" {
