@@ -28,9 +28,9 @@ pub fn Measurements.new(nest: Nest, layout: Layout) -> Measurements {
   }
 }
 
-// The claims here spell out README.md's numbers, and don't use the constants: 10 units to the
-// millimeter, 200 squares for each segment, and lengths of 2 to 20. So a slip in a constant fails
-// the proof. For the same reason, they count the squares for themselves.
+// The claims here spell out their numbers on purpose: 10 units to the millimeter, 200 squares for
+// each segment, and lengths of 2 to 20. If they used the constants, a slip in one would still be
+// proved. For the same reason, they count the squares for themselves.
 
 // Whether the nest fits the field of this length, and that doesn't have too many squares.
 spec fn Measurements.suits(self, length: Int) -> Bool {
