@@ -375,9 +375,9 @@ filling.stet, caught by paper_panel.tests
 + @last_fill is none
 
 The browser's Print gets an unfinished print
-printout.stet, caught by printout.tests
--   shown.catch_up()
-+   if shown.is_busy and not filling.is_running { shown.catch_up() }
+shown.stet, caught by printout.tests
+- filling.finish_now()
++ if not filling.is_running { filling.finish_now() }
 
 # Dragons unfold in their own places, and the view neither cuts one off nor jumps.
 
